@@ -1,0 +1,100 @@
+// A number of trucks that no plan can get below.
+//
+// Pallets over half of a limit can't share a truck, no three pallets over a third of it can, and
+// so on. In general, for any `parts`, give a pallet one share for each 1/(parts + 1) of the limit
+// that it exceeds. A truck then holds at most `parts` shares. These are Fekete and Schepers's dual
+// feasible functions.
+import ./cargo { Amount, Cargo, Load }
+import ./plan { Plan }
+
+// Finer shares than this seldom say more than the plain totals do.
+const most_parts = 32
+
+type Measure = weight | bays
+
+pub fn lower_bound(cargo: Cargo) -> Int {
+  claim every plan: Plan {
+    if plan.cargo == cargo { result <= plan.trucks.size }
+  }
+
+  max(bound_by(cargo, :weight), bound_by(cargo, :bays))
+}
+
+fn bound_by(cargo: Cargo, measure: Measure) -> Int {
+  claim every plan: Plan {
+    if plan.cargo == cargo { result <= plan.trucks.size }
+  }
+
+  // With this many parts, a share is one kilogram or one bay.
+  var bound = trucks_for_shares(cargo, measure, amount(cargo.limits, measure))
+  for parts in 1..=most_parts { bound = max(bound, trucks_for_shares(cargo, measure, parts)) }
+  bound
+}
+
+fn trucks_for_shares(cargo: Cargo, measure: Measure, parts: Amount) -> Int {
+  claim every plan: Plan {
+    if plan.cargo == cargo { result <= plan.trucks.size }
+  } by {
+    plan_holds(plan, measure, parts)
+  }
+
+  cargo.pallets.sum(pallet => shares(pallet, cargo.limits, measure, parts)).ceil_div(parts)
+}
+
+fn shares(pallet: Load, limits: Load, measure: Measure, parts: Amount) -> Int {
+  ((parts + 1) * amount(pallet, measure) - 1) / amount(limits, measure)
+}
+
+fn amount(load: Load, measure: Measure) -> Amount {
+  match measure {
+    :weight => load.weight
+    :bays => load.bays
+  }
+}
+
+// All the shares fit in any plan's trucks.
+proof fn plan_holds(plan: Plan, measure: Measure, parts: Amount) {
+  claim plan.cargo.pallets.sum(pallet => shares(pallet, plan.cargo.limits, measure, parts))
+    <= parts * plan.trucks.size
+
+  cargo = plan.cargo
+  positions = range_list(0, cargo.pallets.size)
+  prove every truck in plan.trucks {
+    truck.sum(i => shares_at(cargo, i, measure, parts)) <= parts
+  } by {
+    truck_holds(cargo, truck, measure, parts)
+  }
+
+  sum_by_pieces(plan.trucks.flatten(), plan.trucks, i => shares_at(cargo, i, measure, parts))
+  permutation_sum(plan.trucks.flatten(), positions, i => shares_at(cargo, i, measure, parts))
+  prove positions.sum(i => shares_at(cargo, i, measure, parts)) <= parts * plan.trucks.size
+}
+
+proof fn truck_holds(cargo: Cargo, truck: [Size], measure: Measure, parts: Amount) {
+  require plan.is_within_limits(cargo, truck)
+  claim truck.sum(i => shares_at(cargo, i, measure, parts)) <= parts
+
+  shares_round_down(cargo, truck, measure, parts)
+  prove truck.sum(i => amount(cargo.pallets[i], measure)) <= amount(cargo.limits, measure) by {
+    cases measure
+  }
+}
+
+proof fn shares_round_down(cargo: Cargo, truck: [Size], measure: Measure, parts: Amount) {
+  require every i in truck { i < cargo.pallets.size }
+  claim truck.sum(i => shares_at(cargo, i, measure, parts)) * amount(cargo.limits, measure)
+      + truck.size
+    <= (parts + 1) * truck.sum(i => amount(cargo.pallets[i], measure))
+
+  if truck.size > 0 {
+    shares_round_down(cargo, truck[..truck.size - 1], measure, parts)
+  }
+}
+
+spec fn shares_at(cargo: Cargo, position: Int, measure: Measure, parts: Amount) -> Int {
+  if cargo.pallets.get(position) is some(pallet) {
+    shares(pallet, cargo.limits, measure, parts)
+  } else {
+    0
+  }
+}
