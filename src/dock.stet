@@ -1,0 +1,150 @@
+// The pallets that are still waiting to be loaded.
+//
+// Pallets with the same weight and bays are one kind, so the search never tries swapping them.
+// Kinds are numbered from the heaviest to the lightest, and `end` comes after them all.
+import ./cargo { Cargo, Load }
+import ./ring { Ring }
+
+// Room in a truck, or room that's been wasted or may be.
+pub data Space { weight: Int, bays: Int }
+
+pub fn Space.holds(self, pallet: Load) -> Bool {
+  (pallet.weight <= @weight) & (pallet.bays <= @bays)
+}
+
+type Kind { load: Load, waiting: Size }
+
+pub type Dock {
+  kinds: List<Kind>,
+  pallets: List<List<Size>>,  // the positions in the cargo of each kind's pallets
+
+  // Both rings have just the kinds that are still waiting.
+  heaviest_first: Ring,
+  least_dense_first: Ring,  // by weight for each bay
+}
+
+pub fn Dock.new(cargo: Cargo) -> Dock {
+  var groups = Map<Load, List<Size>>()
+  for position, load in cargo.pallets { groups.get_or_insert(load, []).push(position) }
+  loads = groups.keys().sorted_by(load => (-load.weight, -load.bays))
+
+  by_weight = List<Size>.filled_by(loads.size, kind => kind)
+  var by_density = copy by_weight
+  by_density.sort_with((a, b) => loads[a].weight * loads[b].bays < loads[b].weight * loads[a].bays)
+  Dock {
+    kinds: loads.map(load => Kind { load, waiting: groups[load].size }),
+    pallets: loads.map(load => groups[load]),
+    heaviest_first: Ring.new(by_weight),
+    least_dense_first: Ring.new(by_density),
+  }
+}
+
+pub fn Dock.end(self) -> Size { @kinds.size }
+
+pub fn Dock.is_empty(self) -> Bool { @heaviest() == @end() }
+
+pub fn Dock.heaviest(self) -> Size { @heaviest_first.first() }
+
+pub fn Dock.after(self, kind: Size) -> Size { @heaviest_first.next(kind) }
+
+pub fn Dock.load_of(self, kind: Size) -> Load { @kinds[kind].load }
+
+// Removes one pallet, and returns the first kind from `kind` on that's still waiting.
+pub fn Dock.remove(edit self, kind: Size) -> Size {
+  @kinds[kind].waiting -= 1
+  if @kinds[kind].waiting > 0 { return kind }
+  @heaviest_first.remove(kind)
+  @least_dense_first.remove(kind)
+  @after(kind)
+}
+
+// Pallets have to come back in the reverse of the order in which they left.
+pub fn Dock.put_back(edit self, kind: Size) {
+  if @kinds[kind].waiting == 0 {
+    @heaviest_first.restore(kind)
+    @least_dense_first.restore(kind)
+  }
+
+  @kinds[kind].waiting += 1
+}
+
+// Returns the first kind from `from` on that fits, or else `end`.
+pub fn Dock.first_fit(self, from: Size, room: Space) -> Size {
+  if room.bays == 0 { return @end() }
+  var kind = from
+  while kind != @end() and not room.holds(@kinds[kind].load) { kind = @after(kind) }
+  kind
+}
+
+// Returns the position in the cargo of a different pallet for each item of `kinds`.
+pub fn Dock.pick_pallets(self, kinds: [Size]) -> List<Size> {
+  var picked = List<Size>.filled(@kinds.size, 0), positions = List<Size>()
+  for kind in kinds {
+    positions.push(@pallets[kind][picked[kind]])
+    picked[kind] += 1
+  }
+
+  positions
+}
+
+// Returns false only if no pallets from `from` on that fit in `room` weigh as much as `needed`.
+pub fn Dock.may_supply_weight(self, from: Size, room: Space, needed: Int) -> Bool {
+  var kind = from, missing = needed, bays = room.bays
+  while missing > 0 {
+    if kind == @end() or bays == 0 { return false }
+
+    // At best, each of the heaviest pallets takes only one bay.
+    count = min(@kinds[kind].waiting, bays)
+    missing -= count * @kinds[kind].load.weight
+    bays -= count
+    kind = @after(kind)
+  }
+
+  true
+}
+
+// Returns false only if no pallets from `from` on that fit in `room` take `needed` bays.
+pub fn Dock.may_supply_bays(self, from: Size, room: Space, needed: Int) -> Bool {
+  if needed <= 0 { return true }
+  var kind = @least_dense_first.first(), missing = needed, weight = room.weight
+  while kind != @end() and weight > 0 {
+    if kind >= from {
+      Kind { load, waiting } = @kinds[kind]
+
+      // At best, a pallet could be cut to fill the last bays.
+      if waiting * load.bays >= missing { return missing * load.weight <= weight * load.bays }
+      missing -= waiting * load.bays
+      weight -= waiting * load.weight
+    }
+
+    kind = @least_dense_first.next(kind)
+  }
+
+  false
+}
+
+pub fn Dock.has_fit(self, room: Space) -> Bool {
+  if room.bays == 0 { return false }
+  var kind = @heaviest_first.last()
+  while kind != @end() and @kinds[kind].load.weight <= room.weight {
+    if @kinds[kind].load.bays <= room.bays { return true }
+    kind = @heaviest_first.previous(kind)
+  }
+
+  false
+}
+
+// Whether a truck with this much room could swap a pallet of kind `loaded` for a larger one that's
+// waiting. The smaller pallet would then fit wherever the larger one was going.
+pub fn Dock.has_upgrade(self, loaded: Size, room: Space) -> Bool {
+  smaller = @kinds[loaded].load
+
+  // `loaded` may have left the ring, but its links are good: only lighter kinds have left since.
+  var kind = @heaviest_first.previous(loaded)
+  while kind != @end() and @kinds[kind].load.weight - smaller.weight <= room.weight {
+    if 0 <= @kinds[kind].load.bays - smaller.bays <= room.bays { return true }
+    kind = @heaviest_first.previous(kind)
+  }
+
+  false
+}

@@ -1,0 +1,53 @@
+// Cargo for the tests, and a plain solver that shares nothing with the search.
+import random
+import ./cargo { Amount, Cargo, Load }
+
+// Small enough for `fewest_trucks`. The limits vary, so that weight, bays or both may be what
+// counts, and small limits give ties and exact fits.
+pub fn small_cargo(seed: u64) -> Cargo {
+  var rng = random.new(seed)
+  limits = Load { weight: [6, 12, 30, 100][rng.below(4)], bays: [3, 7, 12, 40][rng.below(4)] }
+  heaviest = limits.weight * (3 + rng.below(4)) / 6
+  widest = max(1, limits.bays * rng.below(6) / 6)
+  var pallets = List<Load>()
+  for _ in 0..rng.below(12) {
+    lightest = 1 + rng.below(2) * heaviest / 3
+    weight = lightest + rng.below(heaviest - lightest + 1)
+    pallets.push(Load { weight, bays: 1 + rng.below(widest) })
+  }
+
+  Cargo { limits, pallets }
+}
+
+// One-bay pallets, for trucks with bays to spare.
+pub fn by_weight(limit: Amount, weights: [Amount]) -> Cargo {
+  Cargo {
+    limits: Load { weight: limit, bays: 26 },
+    pallets: weights.map(weight => Load { weight, bays: 1 }),
+  }
+}
+
+// Tries one truck, then two and so on, with every pallet in every truck.
+pub fn fewest_trucks(cargo: Cargo) -> Int {
+  var count = 0
+  loop {
+    var weights = List.filled(count, 0), bays = List.filled(count, 0)
+    if can_place(cargo, 0, edit weights, edit bays) { return count }
+    count += 1
+  }
+}
+
+fn can_place(cargo: Cargo, next: Size, edit weights: List<Int>, edit bays: List<Int>) -> Bool {
+  pallet = cargo.pallets.get(next) else return true
+  for truck in 0..weights.size {
+    weights[truck] += pallet.weight
+    bays[truck] += pallet.bays
+    fits = weights[truck] <= cargo.limits.weight and bays[truck] <= cargo.limits.bays
+    if fits and can_place(cargo, next + 1, edit weights, edit bays) { return true }
+    weights[truck] -= pallet.weight
+    bays[truck] -= pallet.bays
+    if weights[truck] == 0 { break }  // The other empty trucks are no different.
+  }
+
+  false
+}
