@@ -3,19 +3,32 @@
 // Trucks are filled one at a time. A truck starts with the heaviest pallet that's waiting, since
 // that has to go somewhere. Then each kind that fits, from the heaviest down, is a choice: load one
 // more pallet of it, or pass it over for this truck. Loading is tried first.
+//
+// The best plan so far only decides which branches are dropped, and never what the choices are. So
+// a route leads to the same place on any thread, and in a later run.
+import ./branch { Branch, Route }
 import ./cargo { Cargo }
 import ./dock { Dock, Space }
 import ./plan { Trucks }
 
 // Where the search stands, apart from what's on the dock.
 type Position {
-  room: Space,    // in the truck that's being filled
-  wasted: Space,  // in the trucks before it
-  kind: Size,     // the next to consider for this truck
+  room: Space,       // in the truck that's being filled
+  wasted: Space,     // in the trucks before it
+  kind: Size,        // the next to consider for this truck
+  passes: Size = 0,  // since the last load
 }
 
+// What became of the choice to pass a pallet over, in place of loading it.
+type Alternative =
+  | starts_truck  // there was no such choice
+  | unexplored
+  | given_away
+
 // A pallet that's been loaded, and how to undo that.
-type Frame { before: Position, starts_truck: Bool }
+type Frame { before: Position, alternative: Alternative }
+
+const no_space = Space { weight: 0, bays: 0 }
 
 type Step = loaded | dead_end | complete
 
@@ -25,27 +38,30 @@ pub type Search {
   dock: Dock,
   position: Position,
   frames: List<Frame> = [],
-  trucks_to_beat: Size = 0,
-  allowed_waste: Space = Space { weight: 0, bays: 0 },  // in a plan that beats it
+  allowed_waste: Space = no_space,  // in a plan that beats the best so far
   found: Trucks? = none,
 }
 
 // Starts at the root, with no plan to beat.
 pub fn Search.new(cargo: Cargo) -> Search {
   dock = Dock.new(cargo)
-  nothing = Space { weight: 0, bays: 0 }
   var search = Search {
     empty_truck: Space { weight: cargo.limits.weight, bays: cargo.limits.bays },
     total: Space {
       weight: cargo.pallets.sum(pallet => pallet.weight),
       bays: cargo.pallets.sum(pallet => pallet.bays),
     },
-    position: Position { room: nothing, wasted: nothing, kind: dock.end() },
+    position: root(dock),
     dock,
   }
 
   search.aim_below(cargo.pallets.size + 1)
   search
+}
+
+// The root is like a truck with no room left, so the first step starts a new one.
+fn root(dock: Dock) -> Position {
+  Position { room: no_space, wasted: no_space, kind: dock.end() }
 }
 
 // The plan at the end of the first branch, which is what first-fit decreasing gives.
@@ -57,7 +73,6 @@ pub fn first_plan(cargo: Cargo) -> Trucks {
 
 // From now on, drops any branch that can't lead to fewer trucks than this.
 pub fn Search.aim_below(edit self, trucks: Size) {
-  @trucks_to_beat = trucks
   @allowed_waste = Space {
     weight: (trucks - 1) * @empty_truck.weight - @total.weight,
     bays: (trucks - 1) * @empty_truck.bays - @total.bays,
@@ -86,13 +101,81 @@ pub fn Search.run(edit self, steps: Size) -> Bool {
 // Returns the best plan that's been found since the last call, if any.
 pub fn Search.take_plan(edit self) -> Trucks? { @found.take() }
 
+// Drops whatever the search had, and takes over a branch by making its choices again from the root.
+// Returns false if this tree has no such branch.
+pub fn Search.replay(edit self, branch: Branch) -> Bool {
+  while @frames.pop() is some(frame) { @dock.put_back(frame.before.kind) }
+  @position = root(@dock)
+  for run, length in branch.route.runs {
+    for _ in 0..length {
+      if not @reach_choice() { return false }
+      match branch.route.choice_in(run) {
+        :load => @load(:given_away)
+        :pass => @pass()
+      }
+    }
+  }
+
+  var to_open = branch.open_loads
+  for depth in reverse 0..@frames.size {
+    if to_open > 0 and @frames[depth].alternative is :given_away {
+      @frames[depth].alternative = :unexplored
+      to_open -= 1
+    }
+  }
+
+  to_open == 0
+}
+
+// All that this search has yet to do.
+pub fn Search.remaining(self) -> Branch {
+  Branch {
+    route: route_to(@frames, @position.passes),
+    open_loads: @frames.count(frame => frame.alternative is :unexplored),
+  }
+}
+
+// Offers the route to the shallowest unexplored choice, which has the most left below it, as a
+// rule. If `accept` returns true, that choice is no longer this search's, and this returns true
+// too.
+pub fn Search.donate(edit self, accept: fn(Route) -> Bool) -> Bool {
+  depth = @frames.find_where(frame => frame.alternative is :unexplored) else return false
+  if not accept(route_to(@frames[..depth], @frames[depth].before.passes + 1)) { return false }
+  @frames[depth].alternative = :given_away
+  true
+}
+
+// The choices that made these frames, followed by some passes.
+fn route_to(frames: [Frame], passes: Size) -> Route {
+  var route = Route {}
+  for frame in frames {
+    if frame.alternative is :starts_truck { continue }
+    route.add(:pass, frame.before.passes)
+    route.add(:load, 1)
+  }
+
+  route.add(:pass, passes)
+  route
+}
+
+// Goes on to the next choice as `descend` does, but whatever the best plan is. Returns false if
+// there's none.
+fn Search.reach_choice(edit self) -> Bool {
+  loop {
+    @position.kind = @dock.first_fit(@position.kind, @position.room)
+    if @position.kind != @dock.end() { return true }
+    if @could_be_fuller() or @dock.is_empty() { return false }
+    @start_truck()
+  }
+}
+
 // Goes on to the next choice, and loads the pallet there.
 inline fn Search.descend(edit self) -> Step {
   loop {
     @position.kind = @dock.first_fit(@position.kind, @position.room)
     if not @may_beat_best() { return :dead_end }
     if @position.kind != @dock.end() {
-      @load(starts_truck: false)
+      @load(:unexplored)
       return :loaded
     }
 
@@ -106,9 +189,9 @@ inline fn Search.descend(edit self) -> Step {
 inline fn Search.backtrack(edit self) -> Bool {
   while @frames.pop() is some(frame) {
     @dock.put_back(frame.before.kind)
-    if not frame.starts_truck {
+    if frame.alternative is :unexplored {
       @position = frame.before
-      @position.kind = @dock.after(@position.kind)
+      @pass()
       return true
     }
   }
@@ -124,20 +207,26 @@ fn Search.start_truck(edit self) {
     kind: @dock.heaviest(),
   }
 
-  @load(starts_truck: true)
+  @load(:starts_truck)
 }
 
-inline fn Search.load(edit self, starts_truck: Bool) {
-  @frames.push(Frame { before: @position, starts_truck })
+inline fn Search.load(edit self, alternative: Alternative) {
+  @frames.push(Frame { before: @position, alternative })
   pallet = @dock.load_of(@position.kind)
   @position.room.weight -= pallet.weight
   @position.room.bays -= pallet.bays
   @position.kind = @dock.remove(@position.kind)
+  @position.passes = 0
+}
+
+inline fn Search.pass(edit self) {
+  @position.kind = @dock.after(@position.kind)
+  @position.passes += 1
 }
 
 // Fewer trucks leave only so much room unused, so this truck has to be filled far enough.
 inline fn Search.may_beat_best(self) -> Bool {
-  Position { room, wasted, kind } = @position
+  Position { room, wasted, kind, .. } = @position
   spare_weight = @allowed_waste.weight - wasted.weight
   spare_bays = @allowed_waste.bays - wasted.bays
   spare_weight >= 0
@@ -151,7 +240,7 @@ inline fn Search.may_beat_best(self) -> Bool {
 fn Search.could_be_fuller(self) -> Bool {
   if @dock.has_fit(@position.room) { return true }
   for frame in reverse @frames {
-    if frame.starts_truck { break }
+    if frame.alternative is :starts_truck { break }
     if @dock.has_upgrade(frame.before.kind, @position.room) { return true }
   }
 
@@ -162,7 +251,7 @@ fn Search.trucks(self) -> Trucks {
   pallets = @dock.pick_pallets(@frames.map(frame => frame.before.kind))
   var trucks = Trucks()
   for i, frame in @frames {
-    if frame.starts_truck { trucks.push([]) }
+    if frame.alternative is :starts_truck { trucks.push([]) }
     trucks[trucks.size - 1].push(pallets[i])
   }
 

@@ -1,3 +1,4 @@
+import random
 import ./cargo { Load }
 import ./plan { Plan }
 import ./samples
@@ -52,4 +53,84 @@ test "the largest amounts don't overflow" {
   limits = Load { weight: 1_000_000_000, bays: 1_000_000_000 }
   pallets = [3, 4, 3, 3, 4, 3].map(n => Load { weight: n * 100_000_000, bays: n * 100_000_000 })
   expect best_below(Cargo { limits, pallets }, 7) is some(trucks) and trucks.size == 2
+}
+
+// A route with its runs written out, as in "LLPL".
+fn spelled(route: Route) -> Text {
+  var text = ""
+  for run, length in route.runs {
+    text.add((if route.choice_in(run) is :load { "L" } else { "P" }).repeat(length))
+  }
+
+  text
+}
+
+// Takes one step, notes where it was taken from, and keeps the aim fixed, so that the order of the
+// steps can't change what's pruned.
+fn Search.visit(edit self, aim: Size, edit visited: List<Text>) -> Bool {
+  visited.push(spelled(@remaining().route))
+  @aim_below(aim)
+  @run(1)
+}
+
+test "however a search is split up, saved and replayed, each node is visited once" (seed: u64) {
+  cargo = samples.small_cargo(seed)
+  aim = first_plan(cargo).size + 1
+  var alone = Search.new(cargo), expected = List<Text>()
+  while alone.visit(aim, edit expected) {}
+
+  // One Search takes all the branches in turn, as a thread's does.
+  var rng = random.new(seed), search = Search.new(cargo)
+  var open: List<Branch> = [branch.whole_tree()]
+  var visited = List<Text>()
+  while not open.is_empty() {
+    expect search.replay(open.swap_remove(rng.below(open.size)))
+    while search.visit(aim, edit visited) {
+      if rng.below(3) == 0 {
+        _ = search.donate(route => {
+          is_accepted = rng.below(4) > 0
+          if is_accepted { open.push(Branch { route }) }
+          is_accepted
+        })
+      }
+
+      if rng.below(5) == 0 {
+        open.push(search.remaining())
+        break
+      }
+    }
+  }
+
+  expect visited.sorted() == expected.sorted()
+}
+
+// The model knows only the routes that the donor has visited and given away.
+test "a donor gives away its shallowest unexplored choice" (seed: u64) {
+  cargo = samples.small_cargo(seed)
+  var rng = random.new(seed), search = Search.new(cargo)
+  var visited = List<Text>(), given = Set<Text>()
+  while search.visit(cargo.pallets.size + 1, edit visited) and visited.size < 300 {
+    if rng.below(4) > 0 { continue }
+    here = spelled(search.remaining().route)
+    unexplored = List
+      .filled_by(here.size, depth => "{here[..depth]}P")
+      .filter(choice => not here.starts_with(choice) and not given.has(choice))
+
+    var offered: Text? = none
+    _ = search.donate(route => {
+      offered = spelled(route)
+      true
+    })
+
+    expect offered == unexplored.min_by(choice => choice.size)
+    if offered is some(choice) { given.add(choice) }
+  }
+}
+
+test "a branch that isn't in the tree is refused" {
+  var search = Search.new(samples.by_weight(10, [4, 3, 2]))
+  expect search.replay(Branch { route: Route { runs: [2] }, open_loads: 2 })
+  expect not search.replay(Branch { route: Route { runs: [2] }, open_loads: 3 })
+  expect not search.replay(Branch { route: Route { runs: [Int.max_value()] } })
+  expect not search.replay(Branch { route: Route { first: :pass, runs: [3] } })
 }
