@@ -3,7 +3,7 @@
 // The first bit is 1 if the route begins with a pass. Each run's length follows in Elias gamma
 // code: a 0 for each binary digit after the first, and then the digits. The last byte is filled
 // with 0s, which can't be taken for a length, since they're not followed by a 1.
-import ./branch { Route }
+import ./branch { Branch, Route }
 
 pub const max_bytes = 16
 
@@ -28,7 +28,10 @@ pub fn pack(route: Route) -> Handoff? {
   Handoff { bytes: copy bytes[..bits.ceil_div(8)] }
 }
 
-pub fn Handoff.route(self) -> Route {
+// The donor keeps every other choice along the route.
+pub fn Handoff.branch(self) -> Branch { Branch { route: @route(), open_loads: 0 } }
+
+fn Handoff.route(self) -> Route {
   var route = Route { first: if bit(@bytes, 0) == 1 { :pass } else { :load } }
   var at = 1, zeros = 0
   while at < 8 * @bytes.size {
