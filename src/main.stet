@@ -2,24 +2,26 @@
 //
 // Fits the day's pallets into as few trucks as possible, and prints the plan.
 import cli
+import cores
 import io
 import system
-import ./bound
-import ./cargo { Amount, Cargo, Load }
+import ./cargo { Amount, Load }
+import ./crew
 import ./manifest { Manifest }
-import ./plan { Plan, Trucks }
+import ./plan { Plan }
 import ./report
-import ./search { Search }
 
 // Fits pallets into as few trucks as possible.
 data Options {
-  pallets: cli.FileOrDash,  // CSV with the columns pallet, weight and optionally bays
-  weight: Amount,           // the most that a truck can carry
-  bays: Amount,             // how many bays a truck has
+  pallets: cli.FileOrDash,     // CSV with the columns pallet, weight and optionally bays
+  weight: Amount,              // the most that a truck can carry
+  bays: Amount,                // how many bays a truck has
+  threads: crew.ThreadCount?,  // how many threads search (default: one for each core)
+  stats: Bool,                 // say how the work was shared, on standard error
 }
 
 Options is cli.Cli {
-  pallets as "PALLETS", weight as "-w --weight KG", bays as "-b --bays"
+  pallets as "PALLETS", weight as "-w --weight KG", bays as "-b --bays", threads as "-j --threads"
 }
 
 // Each holds the message for the user.
@@ -36,22 +38,14 @@ fn read_manifest(options: Options) -> Manifest {
   }
 }
 
-fn solve(cargo: Cargo) -> Trucks {
-  lower_bound = bound.lower_bound(cargo)
-  var best = search.first_plan(cargo), tree = Search.new(cargo), has_more = true
-  tree.aim_below(best.size)
-  while has_more and best.size > lower_bound {
-    has_more = tree.run(4096)
-    if tree.take_plan() is some(better) { best = better }
-  }
-
-  best
-}
-
 fn run(options: Options) {
   Manifest { names, cargo } = read_manifest(options)
-  best = Plan.checked(cargo, solve(cargo)) else panic("the search only makes plans that fit")
-  io.write_stdout(report.describe(best, names, 0)) catch e {
+  settings = crew.Settings { threads: options.threads else cores.count() }
+  (progress, tally) = crew.solve(cargo, crew.first_progress(cargo), settings)
+  if options.stats { io.print_error(report.describe_tally(tally)) }
+
+  best = Plan.checked(cargo, progress.best) else panic("the search only makes plans that fit")
+  io.write_stdout(report.describe(best, names, progress.open.size)) catch e {
     fail Failure.write_failed("the plan wasn't all printed: {e}")
   }
 }

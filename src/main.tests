@@ -72,3 +72,11 @@ test "a plan that can't be printed is a failure" with scenarios {
     expect process.wait_for_exit(1m) == 1
   })
 }
+
+test "it says how the work was shared" with scenarios {
+  with_tool(() => {
+    result = run_command("awkward -w 1000 -b 4 --threads 1 --stats")
+    expect result.stderr.starts_with("steps: 1\nhandoffs: 0\n")
+    expect run_command(each("day -w 1000 -b 4 -j 0", "day -w 1000 -b 4 -j 257")).exit_code == 2
+  })
+}

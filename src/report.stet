@@ -1,6 +1,7 @@
 // The plan as it's printed.
 import ./bound
 import ./cargo { Cargo }
+import ./exchange { Tally }
 import ./plan { Plan }
 
 type Verdict = meets_bound | nothing_left | not_proved
@@ -46,4 +47,15 @@ fn describe_truck(number: Int, truck: [Size], cargo: Cargo, names: [Text]) -> Te
   }
 
   text + "\n"
+}
+
+pub fn describe_tally(tally: Tally) -> Text {
+  """
+    steps: {tally.steps}
+    handoffs: {tally.handoffs}
+    handoffs by lifeline: {tally.by_lifeline}
+    bytes in all handoffs: {tally.handoff_bytes}
+    bytes in the longest: {tally.longest_handoff}
+    refusals: {tally.refusals}
+    """
 }

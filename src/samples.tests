@@ -51,3 +51,13 @@ fn can_place(cargo: Cargo, next: Size, edit weights: List<Int>, edit bays: List<
 
   false
 }
+
+// These would fit in five trucks by their total, but they need six, as the first plan has.
+pub fn tight_cargo() -> Cargo {
+  by_weight(100, [46, 45, 43, 41, 41, 40, 40, 36, 33, 30, 26, 25, 22, 21])
+}
+
+// These fit in five trucks, but it takes a search to find out how.
+pub fn puzzle_cargo() -> Cargo {
+  by_weight(100, [50, 48, 46, 46, 40, 40, 36, 30, 29, 28, 26, 26, 24, 21])
+}

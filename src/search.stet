@@ -40,6 +40,7 @@ pub type Search {
   frames: List<Frame> = [],
   allowed_waste: Space = no_space,  // in a plan that beats the best so far
   found: Trucks? = none,
+  steps_taken: Size = 0,
 }
 
 // Starts at the root, with no plan to beat.
@@ -82,6 +83,7 @@ pub fn Search.aim_below(edit self, trucks: Size) {
 // Makes up to `steps` choices. Returns false once the branch is finished.
 pub fn Search.run(edit self, steps: Size) -> Bool {
   for _ in 0..steps {
+    @steps_taken += 1
     match @descend() {
       :loaded => continue
       :dead_end => {}
@@ -100,6 +102,9 @@ pub fn Search.run(edit self, steps: Size) -> Bool {
 
 // Returns the best plan that's been found since the last call, if any.
 pub fn Search.take_plan(edit self) -> Trucks? { @found.take() }
+
+// Returns how many steps it has taken since the last call.
+pub fn Search.take_steps(edit self) -> Size { replace(edit @steps_taken, 0) }
 
 // Drops whatever the search had, and takes over a branch by making its choices again from the root.
 // Returns false if this tree has no such branch.
