@@ -17,6 +17,7 @@ pub type ThreadCount = Int where 1 <= it <= 256
 
 pub data Settings {
   threads: ThreadCount,
+  max_steps: Size? = none,  // each thread may finish its batch beyond this
 
   // About a tenth of a millisecond's work: an idle thread doesn't wait long for its answer, and a
   // busy one seldom takes the lock.
@@ -29,9 +30,10 @@ pub fn first_progress(cargo: Cargo) -> Progress {
   Progress { best: search.first_plan(cargo), open: [branch.whole_tree()] }
 }
 
-// Carries on from `start` until a plan meets the lower bound or no branch is left.
+// Carries on from `start` until a plan meets the lower bound or no branch is left. It stops
+// early if it's canceled or out of steps, and the branches that are left are then in the result.
 pub fn solve(cargo: Cargo, start: Progress, settings: Settings) -> (Progress, Tally) {
-  with Board = Exchange.new(settings.threads, start, bound.lower_bound(cargo)) {
+  with Board = Exchange.new(settings.threads, start, bound.lower_bound(cargo), settings.max_steps) {
     cores.each(settings.threads, thread => work(thread, cargo, settings))
     (Board.progress(), Board.statistics())
   }
@@ -64,6 +66,7 @@ fn find_work(thread: Size) -> Branch? {
 }
 
 fn explore(thread: Size, edit tree: Search, settings: Settings) {
+  batch_steps = min(settings.batch_steps, settings.max_steps else settings.batch_steps)
   var has_more = true
   loop {
     news = Board.check_in(thread, tree.take_steps(), tree.take_plan())
@@ -71,7 +74,7 @@ fn explore(thread: Size, edit tree: Search, settings: Settings) {
     if news.is_over { return Board.hand_back(thread, tree.remaining()) }
     if news.is_wanted { share(thread, edit tree) }
     tree.aim_below(news.best_trucks)
-    has_more = tree.run(settings.batch_steps)
+    has_more = tree.run(batch_steps)
     if not tasks.yield_now() { Board.stop() }
   }
 }

@@ -65,3 +65,36 @@ test "a donor refuses if its shallowest choice is too far away, and keeps it" {
     }
   }
 }
+
+test "a search that's stopped again and again takes the same steps in all" (
+  threads: List<FewThreads>,
+  limit: u8,
+) {
+  cargo = samples.tight_cargo()
+  var progress = first_progress(cargo), steps = 0
+  for count in threads + [1] {
+    (later, tally) =
+      solve(cargo, progress, Settings { threads: count, max_steps: limit, batch_steps: 3 })
+    expect tally.steps <= limit + 3 * count
+    progress = later
+    steps += tally.steps
+  }
+
+  (_, rest) = solve(cargo, progress, Settings { threads: 1 })
+  expect steps + rest.steps == solve_with(cargo, 1).1.steps
+}
+
+test "in whatever order the threads run, a stop loses no branch" {
+  cargo = samples.tight_cargo()
+  settings = Settings { threads: 3, max_steps: each(5, 40), batch_steps: 1 }
+  (stopped, before) = simulate(only: [], () => solve(cargo, first_progress(cargo), settings))
+  (_, after) = solve(cargo, stopped, Settings { threads: 1 })
+  expect after.steps > 0 and before.steps + after.steps == solve_with(cargo, 1).1.steps
+}
+
+test "a deadline stops the threads, and loses no branch" {
+  cargo = samples.tight_cargo()
+  (stopped, before) = tasks.limit_waits(0s, () => solve_with(cargo, each(1, 3)))
+  (_, after) = solve(cargo, stopped, Settings { threads: 1 })
+  expect after.steps > 0 and before.steps + after.steps == solve_with(cargo, 1).1.steps
+}

@@ -33,6 +33,7 @@ pub port type Exchange {
   open: List<Branch>,  // those that no thread has
   best: Trucks,
   lower_bound: Int,
+  max_steps: Size?,
   is_stopped: Bool = false,
   tally: Tally = Tally {},
 }
@@ -48,10 +49,21 @@ fn is_lifeline(sleeper: Size, donor: Size, threads: Size) -> Bool {
   u64((donor - sleeper).floor_mod(threads)).is_power_of_two()
 }
 
-pub fn Exchange.new(threads: Size, take start: Progress, lower_bound: Int) -> Exchange {
+pub fn Exchange.new(
+  threads: Size,
+  take start: Progress,
+  lower_bound: Int,
+  max_steps: Size? = none,
+) -> Exchange {
   claim result.unfinished() == (old start).open.size
 
-  Exchange { seats: List.filled(threads, :idle), open: start.open, best: start.best, lower_bound }
+  Exchange {
+    seats: List.filled(threads, :idle),
+    open: start.open,
+    best: start.best,
+    lower_bound,
+    max_steps,
+  }
 }
 
 // How many branches there are, wherever they are. The claims below say that only `give` raises
@@ -109,6 +121,7 @@ pub fn Exchange.check_in(edit self, thread: Size, steps: Size, take found: Truck
   claim if old found is some(trucks) { @best.size <= trucks.size }
 
   @tally.steps += steps
+  if @max_steps is some(limit) and @tally.steps >= limit { @is_stopped = true }
   if found is some(trucks) and trucks.size < @best.size { @best = trucks }
   @wake_all_if_over()
   News {

@@ -1,5 +1,6 @@
 // These tests run the real main on a simulated machine.
 import server/scenarios { CommandResult, run_command, start_command }
+import ./samples
 
 const day =
   "pallet,weight,bays\nale,400,1\nstout,400,2\ncola,300,1\ntonic,300,1\nsoda,300,1\nwater,300,1\n"
@@ -22,8 +23,22 @@ const day_plan = """
 // By the totals these would fit in two trucks, but pallet a can't share with b or c, nor b with c.
 const awkward = "pallet,weight,bays\na,600,2\nb,500,2\nc,500,3\n"
 
+// The first plan for these has six trucks of 100 kg. It takes a search to get them into five.
+fn puzzle() -> Text { csv_of(samples.puzzle_cargo()) }
+
+fn csv_of(cargo: Cargo) -> Text {
+  var text = "pallet,weight,bays\n"
+  for i, pallet in cargo.pallets { text.add("p{i},{pallet.weight},{pallet.bays}\n") }
+  text
+}
+
 fn with_tool(scene: fn()) {
-  scenarios.run(main, autostart: false, files: [("day", day), ("awkward", awkward)], scene)
+  scenarios.run(
+    main,
+    autostart: false,
+    files: [("day", day), ("awkward", awkward), ("puzzle", puzzle())],
+    scene,
+  )
 }
 
 fn last_line(result: CommandResult) -> Text { result.stdout.lines().last() else "" }
@@ -78,5 +93,13 @@ test "it says how the work was shared" with scenarios {
     result = run_command("awkward -w 1000 -b 4 --threads 1 --stats")
     expect result.stderr.starts_with("steps: 1\nhandoffs: 0\n")
     expect run_command(each("day -w 1000 -b 4 -j 0", "day -w 1000 -b 4 -j 257")).exit_code == 2
+  })
+}
+
+test "a search that's cut short prints its best plan, and doesn't call it optimal" with scenarios {
+  with_tool(() => {
+    result = run_command("puzzle -w 100 -b 26 {each("--max-steps 2", "--max-steps 0")}")
+    expect result.exit_code == 3
+    expect last_line(result) == "14 pallets in 6 trucks. Best so far: the lower bound is 5."
   })
 }

@@ -1,33 +1,22 @@
 // The plan as it's printed.
-import ./bound
 import ./cargo { Cargo }
 import ./exchange { Tally }
 import ./plan { Plan }
-
-type Verdict = meets_bound | nothing_left | not_proved
-
-fn judge(chosen: Plan, lower_bound: Int, open_branches: Size) -> Verdict {
-  claim (result is :meets_bound) == (chosen.trucks.size == lower_bound)
-  claim (result is not :not_proved) == (chosen.trucks.size == lower_bound or open_branches == 0)
-
-  if chosen.trucks.size == lower_bound { return :meets_bound }
-  if open_branches == 0 { :nothing_left } else { :not_proved }
-}
+import ./verdict { Verdict }
 
 // Lists each truck's pallets, and ends with a line that says how good the plan is.
-pub fn describe(chosen: Plan, names: [Text], open_branches: Size) -> Text {
+pub fn describe(chosen: Plan, names: [Text], judged: Verdict) -> Text {
   var text = ""
   for index, truck in chosen.trucks {
     text.add(describe_truck(index + 1, truck, chosen.cargo, names))
   }
 
-  lower_bound = bound.lower_bound(chosen.cargo)
   pallets = names.size.with_noun("pallet", "pallets")
   text.add("{pallets} in {chosen.trucks.size.with_noun("truck", "trucks")}. ")
-  text.add(match judge(chosen, lower_bound, open_branches) {
+  text.add(match judged {
     :meets_bound => "Optimal: it meets the lower bound.\n"
     :nothing_left => "Optimal: every other branch was finished or ruled out.\n"
-    :not_proved => "Best so far: the lower bound is {lower_bound}.\n"
+    :best_so_far(lower_bound) => "Best so far: the lower bound is {lower_bound}.\n"
   })
 
   text
