@@ -1,0 +1,56 @@
+// The file that an interrupted search leaves: a heading, a checksum and then the contents.
+import bytes { Bytes }
+import codec
+import sha256
+import ./cargo { Cargo }
+import ./exchange { Progress }
+import ./plan { Plan }
+import ./search { Search }
+
+const heading = "truckload search\n"
+const checksum_size = 32
+
+// Raise this whenever a change to the search makes a route lead somewhere else. An older file's
+// branches would otherwise be taken for others, and a plan might wrongly be called optimal.
+const tree_version = 1
+
+data Contents { tree_id: Text, progress: Progress }
+
+Contents is Bytes { is_saved = true }
+
+pub table Problem | message: Str {
+  not_a_save      | "isn't a saved search"
+  damaged         | "is damaged"
+  other_tree      | "was saved for other pallets or trucks, or by another version"
+}
+
+// A hash of all that decides which plans and routes there are. The pallets' names play no part.
+pub fn tree_id(cargo: Cargo) -> Text {
+  var description = "{tree_version}"
+  for load in [cargo.limits] + cargo.pallets { description.add(" {load.weight},{load.bays}") }
+  codec.hex(sha256.sha256(description))
+}
+
+pub fn encode(cargo: Cargo, progress: Progress) -> List<u8> {
+  contents = bytes.encode(Contents { tree_id: tree_id(cargo), progress })
+  concat([heading, sha256.sha256(contents), contents])
+}
+
+pub fn decode(cargo: Cargo, file: [u8]) -> Progress fails Problem {
+  body = file.strip_prefix(heading) else fail Problem.not_a_save
+
+  // Nothing but the checksum could tell that a branch has gone missing.
+  if body.size < checksum_size { fail Problem.damaged }
+  contents = body[checksum_size..]
+  if body[..checksum_size] != sha256.sha256(contents) { fail Problem.damaged }
+
+  saved = bytes.try_decode<Contents>(contents) else fail Problem.other_tree
+  if saved.tree_id != tree_id(cargo) { fail Problem.other_tree }
+  if Plan.checked(cargo, saved.progress.best) is none { fail Problem.damaged }
+  var tree = Search.new(cargo)
+  for open in saved.progress.open {
+    if not tree.replay(open) { fail Problem.damaged }
+  }
+
+  saved.progress
+}

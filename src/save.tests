@@ -1,0 +1,53 @@
+import ./branch { Branch, Route }
+import ./cargo { Load }
+import ./crew
+import ./samples
+
+fn halfway(cargo: Cargo) -> Progress {
+  settings = crew.Settings { threads: 3, max_steps: 20, batch_steps: 2 }
+  crew.solve(cargo, crew.first_progress(cargo), settings).0
+}
+
+test "a saved search reads back the same" (seed: u64) {
+  cargo = each(samples.tight_cargo(), samples.small_cargo(seed))
+  progress = halfway(cargo)
+  expect decode(cargo, encode(cargo, progress)) == progress
+}
+
+test "a file with any byte changed, or cut anywhere, is refused" {
+  cargo = samples.tight_cargo()
+  file = encode(cargo, halfway(cargo))
+  for at in 0..file.size {
+    var changed = copy file
+    changed[at] ^= 1
+    expected: Problem = if at < heading.size { :not_a_save } else { :damaged }
+    for damaged in [changed[..], file[..at]] {
+      expect decode(cargo, damaged) fails problem and problem == expected
+    }
+  }
+}
+
+test "a search is only resumed with the pallets and trucks that it was for" {
+  cargo = samples.by_weight(10, [4, 3])
+  other = each(
+    samples.by_weight(11, [4, 3]),
+    samples.by_weight(10, [4, 2]),
+    samples.by_weight(10, [3, 4]),
+    samples.by_weight(10, [4, 3, 1]),
+    Cargo { ..cargo, limits: Load { weight: 10, bays: 25 } },
+    Cargo { ..cargo, pallets: [Load { weight: 4, bays: 2 }, Load { weight: 3, bays: 1 }] },
+  )
+
+  expect decode(other, encode(cargo, crew.first_progress(cargo))) fails :other_tree
+}
+
+test "a good checksum doesn't get a bad plan or branch accepted" {
+  cargo = samples.by_weight(10, [6, 5])
+  forged = each(
+    Progress { best: [[0, 1]], open: [] },
+    Progress { best: [[0], [7]], open: [] },
+    Progress { best: [[0], [1]], open: [Branch { route: Route { runs: [9] } }] },
+  )
+
+  expect decode(cargo, encode(cargo, forged)) fails :damaged
+}
