@@ -1,6 +1,7 @@
 // truckload PALLETS --weight KG --bays N
 //
-// Fits the day's pallets into as few trucks as possible, and prints the plan.
+// Fits the day's pallets into as few trucks as possible, and prints the plan. An interrupted search
+// is saved, and the same command carries on from there.
 import cli
 import cores
 import io
@@ -13,9 +14,10 @@ import ./exchange { Progress }
 import ./manifest { Manifest }
 import ./plan { Plan }
 import ./report
-import ./verdict
+import ./save
+import ./verdict { Verdict }
 
-// How long the threads have to stop after a signal, before it ends the program anyway.
+// How long the threads have to stop and save after a signal, before it ends the program anyway.
 const time_to_stop = 1m
 
 // Fits pallets into as few trucks as possible.
@@ -23,22 +25,78 @@ data Options {
   pallets: cli.FileOrDash,     // CSV with the columns pallet, weight and optionally bays
   weight: Amount,              // the most that a truck can carry
   bays: Amount,                // how many bays a truck has
-  threads: crew.ThreadCount?,  // how many threads search (default: one for each core)
+  threads: crew.ThreadCount?,  // how many threads search, if not one for each core
   time_limit: Duration?,       // stop searching after this long, such as 30s or 5m
   max_steps: Size?,            // stop searching after about N steps
+  save: cli.File?,             // where to keep an unfinished search, if not in this folder
   stats: Bool,                 // say how the work was shared, on standard error
 }
 
 Options is cli.Cli {
-  pallets as "PALLETS",
-  weight as "-w --weight KG",
-  bays as "-b --bays",
-  threads as "-j --threads",
+  pallets as "PALLETS"
+  weight as "-w --weight KG"
+  bays as "-b --bays"
+  threads as "-j --threads"
   time_limit as "-t --time-limit"
 }
 
 // Each holds the message for the user.
 type Failure = bad_input(Text) | write_failed(Text)
+
+// Where the search is kept, and how messages name that.
+type SaveFile { path: Path, name: Text }
+
+fn main() -> u8 {
+  options = cli.read<Options>("truckload") catch e { return cli.report(e) }
+  run(options) catch failure {
+    match failure {
+      :bad_input(message) => say(2, message)
+      :write_failed(message) => say(1, message)
+    }
+  }
+}
+
+// Returns the exit code.
+fn run(options: Options) -> u8 {
+  // A saved search is only removed once its plan has been printed and called optimal.
+  claim before io.remove(_, _) { last print_plan returned judged and judged.is_optimal() }
+
+  Manifest { names, cargo } = read_manifest(options)
+  file = save_file(options, cargo)
+  saved = read_saved(file, cargo)
+  start = saved else crew.first_progress(cargo)
+
+  // Saving now shows whether that's going to work, before there's a long search to lose.
+  uses_file =
+    saved is not none or not verdict.judge(best_plan(cargo, start), start.open).is_optimal()
+  if uses_file { write_saved(file, cargo, start) }
+
+  var save_failure: Failure? = none
+  (progress, signal) = sockets.until_signal([:int, :term, :hup], time_to_stop, () => {
+    reached = search(cargo, start, options)
+    if uses_file {
+      as_cleanup(() => write_saved(file, cargo, reached)) catch e { save_failure = e }
+    }
+
+    reached
+  })
+
+  // Shells expect a program to end by the signal that it received. This takes effect after main.
+  if signal is some(received) { Signals.exit_with_signal(received) }
+
+  // The plan is of use even if the search couldn't be saved.
+  judged = print_plan(cargo, names, progress)
+  if save_failure is some(failure) { fail failure }
+  if not judged.is_optimal() {
+    return say(3, "the search is saved in {file.name}. Run the same command to carry on")
+  }
+
+  if uses_file {
+    io.remove(file.path) catch e { fail Failure.write_failed("can't remove {e}") }
+  }
+
+  0
+}
 
 fn read_manifest(options: Options) -> Manifest {
   contents = io.reader_or_stdin(options.pallets.path()).read_all() catch e {
@@ -51,47 +109,55 @@ fn read_manifest(options: Options) -> Manifest {
   }
 }
 
-// Returns the exit code.
-fn run(options: Options) -> u8 {
-  Manifest { names, cargo } = read_manifest(options)
-  start = crew.first_progress(cargo)
-  (progress, signal) =
-    sockets.until_signal([:int, :term, :hup], time_to_stop, () => search(cargo, start, options))
+// The usual name depends on the cargo, so one day's search never gets in the way of another's.
+fn save_file(options: Options, cargo: Cargo) -> SaveFile {
+  if options.save is some(named) { return SaveFile { path: named.path(), name: named.text() } }
+  id = save.tree_id(cargo).first_bytes(12)
+  SaveFile { path: "truckload-{id}.save", name: "truckload-{id}.save" }
+}
 
-  // Shells expect a program to end by the signal that it received. This takes effect after main.
-  if signal is some(received) { Signals.exit_with_signal(received) }
+// Any other file that's there is refused, so that it won't be overwritten.
+fn read_saved(file: SaveFile, cargo: Cargo) -> Progress? {
+  contents = io.read(file.path) catch e {
+    if e.reason is :missing { return none }
+    fail Failure.bad_input("{e}")
+  }
 
-  best = Plan.checked(cargo, progress.best) else panic("the search only makes plans that fit")
+  save.decode(cargo, contents) catch problem {
+    fail Failure.bad_input("{file.name} {problem.message}. Remove it, or name another with --save")
+  }
+}
+
+fn write_saved(file: SaveFile, cargo: Cargo, progress: Progress) {
+  io.save(file.path, save.encode(cargo, progress)) catch e {
+    fail Failure.write_failed("can't save the search: {e}")
+  }
+}
+
+fn search(cargo: Cargo, start: Progress, options: Options) -> Progress {
+  threads = options.threads else cores.count()
+  settings = crew.Settings { threads, max_steps: options.max_steps }
+  time_limit = options.time_limit else forever
+  (progress, tally) = tasks.limit_waits(time_limit, () => crew.solve(cargo, start, settings))
+  if options.stats { io.print_error(report.describe_tally(tally)) }
+  progress
+}
+
+fn print_plan(cargo: Cargo, names: [Text], progress: Progress) -> Verdict {
+  best = best_plan(cargo, progress)
   judged = verdict.judge(best, progress.open)
   io.write_stdout(report.describe(best, names, judged)) catch e {
     fail Failure.write_failed("the plan wasn't all printed: {e}")
   }
 
-  if judged.is_optimal() { 0 } else { 3 }
+  judged
 }
 
-fn search(cargo: Cargo, start: Progress, options: Options) -> Progress {
-  settings = crew.Settings {
-    threads: options.threads else cores.count(),
-    max_steps: options.max_steps,
-  }
-
-  (progress, tally) =
-    tasks.limit_waits(options.time_limit else forever, () => crew.solve(cargo, start, settings))
-  if options.stats { io.print_error(report.describe_tally(tally)) }
-  progress
+fn best_plan(cargo: Cargo, progress: Progress) -> Plan {
+  Plan.checked(cargo, progress.best) else panic("the search only makes plans that fit")
 }
 
-fn complain(exit_code: u8, message: Str) -> u8 {
+// Prints a line on standard error, and returns the exit code.
+fn say(exit_code: u8, message: Str) -> u8 {
   io.report(exit_code, "truckload: {system.unquoted_line(message)}")
-}
-
-fn main() -> u8 {
-  options = cli.read<Options>("truckload") catch e { return cli.report(e) }
-  run(options) catch failure {
-    match failure {
-      :bad_input(message) => complain(2, message)
-      :write_failed(message) => complain(1, message)
-    }
-  }
 }

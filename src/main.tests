@@ -1,5 +1,7 @@
 // These tests run the real main on a simulated machine.
-import server/scenarios { CommandResult, run_command, start_command }
+import server/scenarios {
+  CommandResult, read_file, read_file_bytes, run_command, set_disk_fault, start_command, write_file,
+}
 import ./samples
 
 const day =
@@ -101,5 +103,74 @@ test "a search that's cut short prints its best plan, and doesn't call it optima
     result = run_command("puzzle -w 100 -b 26 {each("--max-steps 2", "--max-steps 0")}")
     expect result.exit_code == 3
     expect last_line(result) == "14 pallets in 6 trucks. Best so far: the lower bound is 5."
+  })
+}
+
+const five_trucks = "14 pallets in 5 trucks. Optimal: it meets the lower bound."
+
+test "the same command carries on from the saved search, and removes it at the end" with scenarios {
+  with_tool(() => {
+    command = "puzzle -w 100 -b 26 --max-steps 10 -j {each(1, 3)}"
+    name = "truckload-{save.tree_id(samples.puzzle_cargo()).first_bytes(12)}.save"
+    var result = run_command(command), runs = 1
+    while result.exit_code == 3 and runs < 100 {
+      expect result.stderr
+        == "truckload: the search is saved in {name}. Run the same command to carry on\n"
+      expect read_file_bytes(name) is not none
+      result = run_command(command)
+      runs += 1
+    }
+
+    expect runs > 1 and result.exit_code == 0 and last_line(result) == five_trucks
+    expect read_file_bytes(name) is none
+  })
+}
+
+test "a file that isn't this search's is left as it is" with scenarios {
+  with_tool(() => {
+    advice = "Remove it, or name another with --save"
+    expect run_command("puzzle -w 100 -b 26 --save puzzle")
+      == refusal("puzzle isn't a saved search. {advice}")
+    expect read_file("puzzle") == puzzle()
+
+    expect run_command("puzzle -w 100 -b 26 --save s --max-steps 1").exit_code == 3
+    saved = read_file_bytes("s") else panic("it was saved")
+    expect run_command("puzzle -w 101 -b 26 --save s")
+      == refusal("s was saved for other pallets or trucks, or by another version. {advice}")
+    expect read_file_bytes("s") == saved
+
+    write_file("s", saved[..saved.size - 1])
+    expect run_command("puzzle -w 100 -b 26 --save s") == refusal("s is damaged. {advice}")
+  })
+}
+
+test "a search that couldn't be saved isn't begun" with scenarios {
+  with_tool(() => {
+    result = run_command("puzzle -w 100 -b 26 --save missing/s")
+    expect result.exit_code == 1 and result.stdout == ""
+    expect result.stderr.starts_with("truckload: can't save the search: ")
+
+    // The first plan is optimal here, so there's nothing to save.
+    set_disk_fault(:full, optional: true)
+    expect run_command("puzzle -w 1000 -b 26").exit_code == 0
+  })
+}
+
+test "a finished search is kept until its plan has been printed" with scenarios {
+  with_tool(() => {
+    process = start_command("puzzle -w 100 -b 26 --save s")
+    process.close_output()
+    expect process.wait_for_exit(1m) == 1
+    expect last_line(run_command("puzzle -w 100 -b 26 --save s --max-steps 0")) == five_trucks
+  })
+}
+
+test "after a kill, a power loss or a failing disk, the search can still be finished"
+    with scenarios {
+  with_tool(() => {
+    command = "puzzle -w 100 -b 26 --save s -j 1"
+    _ = run_command("{command} --max-steps 10")
+    _ = simulate(() => run_command("{command} --max-steps 10"))
+    expect last_line(run_command(command)) == five_trucks
   })
 }
