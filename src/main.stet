@@ -66,16 +66,17 @@ fn run(options: Options) -> u8 {
   saved = read_saved(file, cargo)
   start = saved else crew.first_progress(cargo)
 
-  // Saving now shows whether that's going to work, before there's a long search to lose.
+  // Often the first plan meets the lower bound, and there's nothing to save.
   uses_file =
     saved is not none or not verdict.judge(best_plan(cargo, start), start.open).is_optimal()
-  if uses_file { write_saved(file, cargo, start) }
 
   var save_failure: Failure? = none
   (progress, signal) = sockets.until_signal([:int, :term, :hup], time_to_stop, () => {
+    // Saving now shows whether that's going to work, before there's a long search to lose.
+    if uses_file { write_saved(file, cargo, start) }
     reached = search(cargo, start, options)
     if uses_file {
-      as_cleanup(() => write_saved(file, cargo, reached)) catch e { save_failure = e }
+      write_saved(file, cargo, reached) catch e { save_failure = e }
     }
 
     reached
@@ -128,8 +129,9 @@ fn read_saved(file: SaveFile, cargo: Cargo) -> Progress? {
   }
 }
 
+// This works after a signal too.
 fn write_saved(file: SaveFile, cargo: Cargo, progress: Progress) {
-  io.save(file.path, save.encode(cargo, progress)) catch e {
+  as_cleanup(() => io.save(file.path, save.encode(cargo, progress))) catch e {
     fail Failure.write_failed("can't save the search: {e}")
   }
 }
