@@ -1,0 +1,53 @@
+# Shared by the scripts here, which run the built program, $PROGRAM, in an empty folder.
+
+die() {
+  echo "$*"
+  exit 1
+}
+
+# make_pallets SEED COUNT LIGHTEST HEAVIEST MOST_BAYS
+# Prints the same list on any machine. The weights are for each bay.
+make_pallets() {
+  awk -v x="$1" -v count="$2" -v low="$3" -v high="$4" -v most_bays="$5" 'BEGIN {
+    print "pallet,weight,bays"
+    for (i = 0; i < count; i++) {
+      x = (x * 16807) % 2147483647
+      bays = 1 + int(x / 65536) % most_bays
+      print "p" i "," bays * (low + x % (high - low + 1)) "," bays
+    }
+  }'
+}
+
+# expect_exit CODE COMMAND...
+# Leaves what the command printed in the files out and err.
+expect_exit() {
+  expected=$1
+  shift
+  code=0
+  "$@" > out 2> err || code=$?
+  [ "$code" = "$expected" ] || die "$*: expected exit code $expected, but got $code: $(cat err)"
+}
+
+expect_ending() {
+  tail -n 1 out | grep -qF -- "$1" || die "expected '$1', but got: $(tail -n 1 out)"
+}
+
+# check_plan PALLETS WEIGHT BAYS
+# Checks the printed plan against the list of pallets, without trusting the numbers in it.
+check_plan() {
+  awk -v max_weight="$2" -v max_bays="$3" '
+    function bad(why) { print why; failed = 1; exit 1 }
+    NR == FNR { if (FNR > 1) { split($0, cell, ","); kg[cell[1]] = cell[2]; size[cell[1]] = cell[3] }; next }
+    /^Truck / { weight = 0; bays = 0 }
+    /^  / {
+      if (!($NF in kg) || placed[$NF]++) bad($NF " is unknown or placed twice")
+      weight += kg[$NF]
+      bays += size[$NF]
+      if (weight > max_weight || bays > max_bays) bad($NF " overloads its truck")
+    }
+    END { if (!failed) for (name in kg) if (!(name in placed)) bad(name " is left behind") }
+  ' "$1" out
+}
+
+# Prints one of the numbers from --stats.
+statistic() { sed -n "s/^$1: //p" err; }
