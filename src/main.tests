@@ -170,7 +170,14 @@ test "after a kill, a power loss or a failing disk, the search can still be fini
   with_tool(() => {
     command = "puzzle -w 100 -b 26 --save s -j 1"
     _ = run_command("{command} --max-steps 10")
-    _ = simulate(() => run_command("{command} --max-steps 10"))
+    before = read_file_bytes("s")
+    result = simulate(() => run_command("{command} --max-steps 10"))
+
+    // It doesn't say that the search is saved unless it is.
+    if result.exit_code == 3 {
+      expect read_file_bytes("s") is some(after) and after != before
+    }
+
     expect last_line(run_command(command)) == five_trucks
   })
 }
