@@ -37,6 +37,7 @@ pub port type Exchange {
   is_stopped: Bool = false,
   tally: Tally = Tally {},
 }
+  claim every method { @best.size <= old @best.size }
 
 const bells = tasks.Notify.new()
 
@@ -117,7 +118,7 @@ pub fn Exchange.is_waiting(self, thread: Size) -> Bool {
 // A busy thread calls this between batches of steps, with any plan that it has found.
 pub fn Exchange.check_in(edit self, thread: Size, steps: Size, take found: Trucks?) -> News {
   claim @unfinished() == old @unfinished()
-  claim @best.size <= old @best.size and result.best_trucks == @best.size
+  claim result.best_trucks == @best.size
   claim if old found is some(trucks) { @best.size <= trucks.size }
 
   @tally.steps += steps

@@ -5,10 +5,10 @@
 // with 0s, which can't be taken for a length, since they're not followed by a 1.
 import ./branch { Branch, Route }
 
-pub const max_bytes = 16
+const max_bytes = 16
 
 pub type Handoff { bytes: List<u8> }
-  claim 1 <= @bytes.size <= max_bytes
+  claim 1 <= @bytes.size <= 16  // This is the rule in NOTES.md, whatever the code allows.
 
 pub fn Handoff.size(self) -> Size { @bytes.size }
 
