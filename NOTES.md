@@ -16,3 +16,23 @@
 5. A handoff is at most 16 bytes, and leads the thread that replays it to exactly that choice.
 6. No branch is lost or searched twice, however the threads share them.
 7. An interrupted search saves its best plan and all of its open branches, and can carry on from them.
+
+## Other rules that a user would notice
+- Weights, bays and limits are whole numbers from 1 to 1,000,000,000.
+- Column names ignore case and spaces, and other columns are ignored.
+- The whole list is refused if a pallet doesn't fit in an empty truck, or if a name is blank, repeated
+  or has a control character. Names are compared exactly, apart from the spaces around them.
+- With several threads, which of the equally good plans is printed can differ from run to run.
+- A search is saved in the working folder as truckload-ID.save, unless `--save` names a file. The ID
+  depends on the limits and on the pallets' sizes and order, so changing those starts a new search.
+  Renaming pallets doesn't.
+- The file is also written before the search begins, and the search doesn't begin if that fails. None
+  is written if the first plan meets the lower bound.
+- The file is removed once an optimal plan has been printed. Those of abandoned searches stay.
+- A file that's damaged, is for other pallets or isn't a saved search is refused, and left as it is.
+- If the last save fails, the plan is still printed, and the exit code is 1.
+- Nothing is saved while the search runs, so SIGKILL, a second Ctrl-C or a power loss loses that
+  run's work. The file from its start is still good.
+- Two runs may use one file at once. Each saves a whole search, and the later save wins.
+- `--time-limit` and `--max-steps` are for one run. They don't cover reading the list and making the
+  first plan, and each thread finishes its batch of up to 4,096 steps.
