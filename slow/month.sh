@@ -1,0 +1,57 @@
+#!/bin/sh
+# Runs a distributor's month and then the hard day in README.md, checks each plan, and prints how
+# long the runs took. To try another month, set SEED.
+set -eu
+. "$(dirname "$0")/../test/helpers.sh"
+
+x=${SEED:-1}
+
+# make_day FEWEST MOST LIGHTEST HEAVIEST ONE_IN
+# Draws a number of pallets and their weights for each bay. If ONE_IN isn't 0, one pallet in that
+# many takes two bays.
+make_day() {
+  x=$((x * 48271 % 2147483647))
+  awk -v x="$x" -v fewest="$1" -v most="$2" -v low="$3" -v high="$4" -v one_in="$5" '
+    function draw(from, to) { x = (x * 16807) % 2147483647; return from + x % (to - from + 1) }
+    BEGIN {
+      print "pallet,weight,bays"
+      count = draw(fewest, most)
+      for (i = 0; i < count; i++) {
+        bays = one_in > 0 && draw(1, one_in) == 1 ? 2 : 1
+        print "p" i "," bays * draw(low, high) "," bays
+      }
+    }' > pallets
+}
+
+total=0
+
+# run WEIGHT BAYS OPTION...
+run() {
+  weight=$1
+  bays=$2
+  shift 2
+  began=$(date +%s%N)
+  "$PROGRAM" pallets --weight "$weight" --bays "$bays" "$@" > out 2> err || [ $? = 3 ]
+  took=$((($(date +%s%N) - began) / 1000))
+  total=$((total + took))
+  check_plan pallets "$weight" "$bays"
+  echo "$took us: $(tail -n 1 out)"
+}
+
+# run_days COUNT WEIGHT BAYS FEWEST MOST LIGHTEST HEAVIEST ONE_IN
+run_days() {
+  for _ in $(seq "$1"); do
+    make_day "$4" "$5" "$6" "$7" "$8"
+    run "$2" "$3" --max-steps 200000000
+  done
+}
+
+run_days 10 3000 6 60 80 600 1250 0
+run_days 10 5500 8 200 600 700 1200 0
+run_days 5 3500 6 120 120 450 1150 7
+run_days 5 20000 26 10000 10000 400 1140 0
+
+make_pallets 4 130 200 700 1 > pallets
+run 1000 26 --threads 1
+run 1000 26
+echo "$((total / 1000)) ms in all"
