@@ -15,3 +15,12 @@ pub fn Load.fits_in(self, limits: Load) -> Bool {
 // plan.
 pub data Cargo { limits: Load, pallets: List<Load> }
   where every pallet in pallets { pallet.fits_in(limits) }
+
+// The positions of the pallets, by weight and then by bays. Equal pallets stay in order.
+pub fn Cargo.heaviest_first(self) -> List<Size> {
+  var order = List<Size>.filled_by(@pallets.size, position => position)
+  order.sort_by_int(
+    position => -(@pallets[position].weight * @limits.bays + @pallets[position].bays)
+  )
+  order
+}

@@ -7,6 +7,7 @@ import ./branch { Branch }
 import ./cargo { Cargo }
 import ./exchange { Exchange, Progress, Tally }
 import ./handoff
+import ./repack
 import ./search { Search }
 
 // How many requests an idle thread makes before it sleeps on its lifelines.
@@ -26,8 +27,13 @@ pub data Settings {
 
 locked port Board = Exchange
 
+// The search settles a day this small at once, with no help.
+fn is_small(cargo: Cargo) -> Bool { cargo.pallets.size <= 20 }
+
 pub fn first_progress(cargo: Cargo) -> Progress {
-  Progress { best: search.first_plan(cargo), open: [branch.whole_tree()] }
+  var best = search.first_plan(cargo)
+  if not is_small(cargo) { best = repack.improve(cargo, best, bound.lower_bound(cargo)) }
+  Progress { best, open: [branch.whole_tree()] }
 }
 
 // Carries on from `start` until a plan meets the lower bound or no branch is left. It stops

@@ -61,3 +61,21 @@ pub fn tight_cargo() -> Cargo {
 pub fn puzzle_cargo() -> Cargo {
   by_weight(100, [50, 48, 46, 46, 40, 40, 36, 30, 29, 28, 26, 26, 24, 21])
 }
+
+// A day like a distributor's. The weights are for each bay.
+pub fn drawn(
+  seed: u64,
+  count: Size,
+  lightest: Amount,
+  heaviest: Amount,
+  limits: Load,
+  most_bays: Amount = 1,
+) -> Cargo {
+  var rng = random.new(seed), pallets = List<Load>()
+  for _ in 0..count {
+    bays = 1 + rng.below(most_bays)
+    pallets.push(Load { weight: bays * (lightest + rng.below(heaviest - lightest + 1)), bays })
+  }
+
+  Cargo { limits, pallets }
+}

@@ -1,0 +1,237 @@
+// Improves a plan by local search, before the depth-first search begins.
+//
+// The pallets are dealt evenly to fewer trucks, within the bay limit but whatever they weigh. Each
+// overweight truck then swaps a pallet or two for lighter ones, until none is overweight. This can
+// fail where there is a plan, so it only proposes plans, and never rules anything out.
+import random
+import ./cargo { Cargo, Load }
+import ./plan { Trucks }
+
+// How many times a target may be missed before the rest is left to the search.
+const most_misses = 3
+
+// A truck offers at most this many bundles, so that a swap is quick to find however much it holds.
+const most_bundles = 32
+
+// Its pallets are also offered in pairs, if it has so few that all the bundles then fit.
+const most_pallets_to_pair = 7
+
+// An attempt gives up after it has compared this many pairs of trucks.
+fn patience(cargo: Cargo) -> Int { 50_000 + 10 * cargo.pallets.size }
+
+// Returns a plan with fewer trucks than `best` if it finds one, and otherwise `best`.
+pub fn improve(cargo: Cargo, take best: Trucks, lower_bound: Int) -> Trucks {
+  // The lower bound can usually be met. If not, this halves the range that's left.
+  var fewest = lower_bound, target = lower_bound, misses = 0
+  while fewest < best.size and misses < most_misses {
+    if pack(cargo, target) is some(trucks) {
+      best = trucks
+    } else {
+      fewest = target + 1
+      misses += 1
+    }
+
+    target = (fewest + best.size) / 2
+  }
+
+  best
+}
+
+// Tries to fit the cargo into at most `count` trucks.
+fn pack(cargo: Cargo, count: Int) -> Trucks? {
+  var fleet = try deal(cargo, count)
+  if not shed_weight(cargo, edit fleet) { return none }
+
+  // As in the search's plans, each truck's heaviest pallet comes first, and so does its truck.
+  var truck_of = List.filled(cargo.pallets.size, u32(0))
+  for number, truck in fleet {
+    for pallet in truck.pallets { truck_of[pallet] = u32(number) }
+  }
+
+  var places = List<Size?>.filled(count, none), trucks = Trucks()
+  for pallet in cargo.heaviest_first() {
+    place = places[truck_of[pallet]] else trucks.size
+    places[truck_of[pallet]] = place
+    if place == trucks.size { trucks.push([]) }
+    trucks[place].push(pallet)
+  }
+
+  trucks
+}
+
+type Truck {
+  pallets: List<Size> = [],
+  spare_weight: Int,  // negative while it's overweight
+  spare_bays: Int,
+
+  // What each kilogram too many costs. This rises while the truck can find no swap, until it's
+  // worth making another truck overweight instead, which may have better luck.
+  penalty: Int = 1,
+}
+
+fn Truck.add(edit self, cargo: Cargo, pallet: Size) {
+  @pallets.push(pallet)
+  @spare_weight -= cargo.pallets[pallet].weight
+  @spare_bays -= cargo.pallets[pallet].bays
+}
+
+fn Truck.remove(edit self, cargo: Cargo, slot: Size) -> Size {
+  pallet = @pallets.swap_remove(slot)
+  @spare_weight += cargo.pallets[pallet].weight
+  @spare_bays += cargo.pallets[pallet].bays
+  pallet
+}
+
+// A truck in a queue, which gives the one with the most to spare.
+type Queued { spare: Int, number: Size }
+
+fn has_more_spare(a: Queued, b: Queued) -> Bool { a.spare > b.spare }
+
+// Puts each pallet, from the widest and heaviest down, on the lightest truck with enough bays left.
+fn deal(cargo: Cargo, count: Int) -> List<Truck>? {
+  Load { weight, bays } = cargo.limits
+  var fleet = List.filled(count, Truck { spare_weight: weight, spare_bays: bays })
+  var order = cargo.heaviest_first()
+  order.sort_by_int(pallet => -cargo.pallets[pallet].bays)
+
+  // A truck that's short of bays is set aside until the pallets are narrow enough for it.
+  var by_weight =
+    Heap.of(List.filled_by(count, number => Queued { spare: weight, number }), has_more_spare)
+  var by_bays = Heap<Queued>()
+  for pallet in order {
+    needed = cargo.pallets[pallet].bays
+    while by_bays.peek() is some(Queued { spare, number }) and spare >= needed {
+      by_weight.push(Queued { spare: fleet[number].spare_weight, number }, has_more_spare)
+      by_bays.pop(has_more_spare)
+    }
+
+    number = (try by_weight.peek()).number
+    edit truck = fleet[number]
+    truck.add(cargo, pallet)
+    if truck.spare_bays >= needed {
+      by_weight.replace_first(Queued { spare: truck.spare_weight, number }, has_more_spare)
+    } else {
+      by_weight.pop(has_more_spare)
+      by_bays.push(Queued { spare: truck.spare_bays, number }, has_more_spare)
+    }
+  }
+
+  fleet
+}
+
+// Swaps pallets until no truck is overweight. Returns false if it gives up.
+fn shed_weight(cargo: Cargo, edit fleet: List<Truck>) -> Bool {
+  var overweight = Deque.of(List<Size>.filled_by(fleet.size, number => number))
+  overweight.retain(number => fleet[number].spare_weight < 0)
+
+  // The seed is fixed, so that a day always gets the same first plan.
+  var rng = random.new(0), tries_left = patience(cargo), stalls = 0, taker = 0
+  var offered = Bundles {}, returned = Bundles {}
+  while overweight.pop_front() is some(giver) {
+    if tries_left <= 0 { return false }
+    offered.list(cargo, fleet[giver].pallets)
+    var found: Swap? = none
+    for _ in 0..fleet.size {
+      taker = if taker + 1 == fleet.size { 0 } else { taker + 1 }
+      tries_left -= 1
+
+      // Moving weight to a full truck only pays if it costs less there.
+      if fleet[taker].spare_weight <= 0 and fleet[taker].penalty >= fleet[giver].penalty {
+        continue
+      }
+
+      returned.list(cargo, fleet[taker].pallets)
+      found = best_swap(fleet[giver], offered, fleet[taker], returned)
+      if found is not none { break }
+    }
+
+    if found is some(swap) {
+      was_overweight = fleet[taker].spare_weight < 0
+      fleet.edit_two(giver, taker, (edit from, edit to) => {
+        move(cargo, offered.slots[swap.offered], edit from, returned.slots[swap.returned], edit to)
+      })
+
+      if fleet[taker].spare_weight < 0 and not was_overweight { overweight.push_back(taker) }
+    } else {
+      fleet[giver].penalty += 1 + rng.below(4)
+      stalls += 1
+
+      // Old stalls are gradually forgotten.
+      if stalls % 100 == 0 {
+        for edit truck in fleet { truck.penalty = truck.penalty / 2 + 1 }
+      }
+    }
+
+    if fleet[giver].spare_weight < 0 { overweight.push_back(giver) }
+  }
+
+  true
+}
+
+// A bit for each place in a truck's list of pallets.
+type Slots = u32
+
+// What a truck can put into a swap: nothing, a pallet or a pair. Two Amounts fit in an i32.
+type Bundles {
+  size: Size = 0,
+  slots: [Slots; most_bundles] = [0; most_bundles],
+  weight: [i32; most_bundles] = [0; most_bundles],
+  bays: [i32; most_bundles] = [0; most_bundles],
+}
+
+// The first bundle is always the empty one.
+fn Bundles.list(edit self, cargo: Cargo, pallets: [Size]) {
+  var size = 1
+  for slot, pallet in pallets.first_items(most_bundles - 1) {
+    @slots[size] = u32(1) << slot
+    @weight[size] = i32(cargo.pallets[pallet].weight)
+    @bays[size] = i32(cargo.pallets[pallet].bays)
+    size += 1
+  }
+
+  if pallets.size <= most_pallets_to_pair {
+    for a in 1..=pallets.size {
+      for b in 1..a {
+        @slots[size] = @slots[a] | @slots[b]
+        @weight[size] = @weight[a] + @weight[b]
+        @bays[size] = @bays[a] + @bays[b]
+        size += 1
+      }
+    }
+  }
+
+  @size = size
+}
+
+// The positions of two bundles.
+type Swap { offered: Size, returned: Size }
+
+// Finds the swap that lowers the two trucks' penalties the most, if any does.
+fn best_swap(giver: Truck, offered: Bundles, taker: Truck, returned: Bundles) -> Swap? {
+  excess = -giver.spare_weight
+  room = max(taker.spare_weight, 0)
+  var best: Swap? = none, best_gain = 0
+  for i in 1..offered.size {
+    for j in 0..returned.size {
+      weight = Int(offered.weight[i]) - returned.weight[j]
+      bays = Int(offered.bays[i]) - returned.bays[j]
+      gain = giver.penalty * min(weight, excess) - taker.penalty * max(weight - room, 0)
+      if gain > best_gain and -giver.spare_bays <= bays <= taker.spare_bays {
+        (best, best_gain) = (Swap { offered: i, returned: j }, gain)
+      }
+    }
+  }
+
+  best
+}
+
+fn move(cargo: Cargo, offered: Slots, edit giver: Truck, returned: Slots, edit taker: Truck) {
+  // What's added goes at the end, and removing from the last slot down leaves the others in place.
+  for slot in reverse 0..offered.bit_width() {
+    if (offered >> slot) & 1 == 1 { taker.add(cargo, giver.remove(cargo, slot)) }
+  }
+
+  for slot in reverse 0..returned.bit_width() {
+    if (returned >> slot) & 1 == 1 { giver.add(cargo, taker.remove(cargo, slot)) }
+  }
+}

@@ -1,0 +1,49 @@
+import ./bound
+import ./plan { Plan }
+import ./samples
+import ./search
+
+fn truck_each(cargo: Cargo) -> Trucks { List.filled_by(cargo.pallets.size, i => [i]) }
+
+test "whatever it proposes is a good plan, and no worse than the one before" (seed: u64) {
+  cargo = samples.small_cargo(seed)
+  before = each(truck_each(cargo), search.first_plan(cargo))
+  after = improve(cargo, before, samples.fewest_trucks(cargo))
+  expect Plan.checked(cargo, after) is not none
+  expect after == before or after.size < before.size
+  expect not after.any(truck => truck.is_empty())
+}
+
+test "it meets the lower bound on usual days, where the search's first plan doesn't" {
+  cargo = each(
+    samples.drawn(1, 70, 600, 1250, Load { weight: 3000, bays: 6 }),
+    samples.drawn(2, 300, 700, 1200, Load { weight: 5500, bays: 8 }),
+    samples.drawn(3, 120, 450, 1150, Load { weight: 3500, bays: 6 }, most_bays: 2),
+    samples.drawn(4, 1000, 400, 1140, Load { weight: 20_000, bays: 26 }),
+    samples.drawn(5, 1000, 1, 1000, Load { weight: 51_000, bays: 100 }),
+  )
+
+  first = search.first_plan(cargo)
+  trucks = improve(cargo, first, bound.lower_bound(cargo))
+  expect Plan.checked(cargo, trucks) is not none
+  expect trucks.size == bound.lower_bound(cargo) < first.size
+}
+
+test "if the lower bound can't be met, it settles for more" {
+  cargo = samples.tight_cargo()
+  expect improve(cargo, truck_each(cargo), 5).size == 6
+}
+
+test "the heaviest pallets are listed first" {
+  cargo = samples.by_weight(10, [3, 4, 2, 3, 5, 3])
+  expect improve(cargo, truck_each(cargo), 2).map(truck => truck.map(i => cargo.pallets[i].weight))
+    == [[5, 3, 2], [4, 3, 3]]
+}
+
+test "the largest amounts don't overflow" {
+  limits = Load { weight: 1_000_000_000, bays: 1_000_000_000 }
+  tenth = 100_000_000
+  pallets = [10, 3, 4, 3, 3, 4, 3, 10].map(n => Load { weight: n * tenth, bays: 1 + n % 10 })
+  cargo = Cargo { limits, pallets: pallets + [limits] }
+  expect improve(cargo, truck_each(cargo), 2).size == 5
+}
