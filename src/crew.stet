@@ -7,6 +7,8 @@ import ./branch { Branch }
 import ./cargo { Cargo }
 import ./exchange { Exchange, Progress, Tally }
 import ./handoff
+import ./prices { Prices }
+import ./pricing
 import ./repack
 import ./search { Search }
 
@@ -27,13 +29,32 @@ pub data Settings {
 
 locked port Board = Exchange
 
-// The search settles a day this small at once, with no help.
-fn is_small(cargo: Cargo) -> Bool { cargo.pallets.size <= 20 }
-
 pub fn first_progress(cargo: Cargo) -> Progress {
-  var best = search.first_plan(cargo)
-  if not is_small(cargo) { best = repack.improve(cargo, best, bound.lower_bound(cargo)) }
-  Progress { best, open: [branch.whole_tree()] }
+  Progress { best: search.first_plan(cargo), open: [branch.whole_tree()] }
+}
+
+// The search settles a day with no more pallets than this at once, and needs no help.
+const few_pallets = 20
+
+// What the threads begin with.
+pub data Start { progress: Progress, needs_search: Bool, prices: Prices? = none }
+
+// Looks for a better plan, and then for prices that rule out a better one still. One or the other
+// settles most days.
+pub fn prepare(cargo: Cargo, take progress: Progress) -> Start {
+  lower_bound = bound.lower_bound(cargo)
+  is_open = not progress.open.is_empty() and progress.best.size > lower_bound
+  if not is_open or cargo.pallets.size <= few_pallets {
+    return Start { progress, needs_search: is_open }
+  }
+
+  best = repack.improve(cargo, take progress.best, lower_bound)
+  prices = if best.size > lower_bound { pricing.find(cargo, best.size) } else { none }
+  if best.size <= (prices?.fewest_trucks() else lower_bound) {
+    return Start { progress: Progress { best, open: [] }, needs_search: false }
+  }
+
+  Start { progress: Progress { best, open: take progress.open }, needs_search: true, prices }
 }
 
 // Carries on from `start` until a plan meets the lower bound or no branch is left. It stops

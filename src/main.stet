@@ -10,7 +10,7 @@ import system
 import tasks
 import ./cargo { Amount, Cargo, Load }
 import ./crew
-import ./exchange { Progress }
+import ./exchange { Progress, Tally }
 import ./manifest { Manifest }
 import ./plan { Plan }
 import ./report
@@ -64,26 +64,17 @@ fn run(options: Options) -> u8 {
   Manifest { names, cargo } = read_manifest(options)
   file = save_file(options, cargo)
   saved = read_saved(file, cargo)
-  start = saved else crew.first_progress(cargo)
+  is_resumed = saved is not none
+  start = crew.prepare(cargo, saved else crew.first_progress(cargo))
 
-  // Often the first plan meets the lower bound, and there's nothing to save.
-  uses_file =
-    saved is not none or not verdict.judge(best_plan(cargo, start), start.open).is_optimal()
-
-  var save_failure: Failure? = none
-  (progress, signal) = sockets.until_signal([:int, :term, :hup], time_to_stop, () => {
-    // Saving now shows whether that's going to work, before there's a long search to lose.
-    if uses_file { write_saved(file, cargo, start) }
-    reached = search(cargo, start, options)
-    if uses_file {
-      write_saved(file, cargo, reached) catch e { save_failure = e }
-    }
-
-    reached
-  })
-
-  // Shells expect a program to end by the signal that it received. This takes effect after main.
-  if signal is some(received) { Signals.exit_with_signal(received) }
+  // Often the first plan is optimal, and there's nothing to search or to save.
+  uses_file = is_resumed or start.needs_search
+  (progress, save_failure) = if uses_file {
+    search_and_save(file, cargo, start, options)
+  } else {
+    print_stats(Tally {}, options)
+    (take start.progress, none)
+  }
 
   // The plan is of use even if the search couldn't be saved.
   judged = print_plan(cargo, names, progress)
@@ -136,13 +127,39 @@ fn write_saved(file: SaveFile, cargo: Cargo, progress: Progress) {
   }
 }
 
-fn search(cargo: Cargo, start: Progress, options: Options) -> Progress {
+// Returns how far the search got, and why that couldn't be saved, if it couldn't.
+fn search_and_save(
+  file: SaveFile,
+  cargo: Cargo,
+  start: crew.Start,
+  options: Options,
+) -> (Progress, Failure?) {
+  var save_failure: Failure? = none
+  (progress, signal) = sockets.until_signal([:int, :term, :hup], time_to_stop, () => {
+    // Saving now shows whether that's going to work, before there's a long search to lose.
+    write_saved(file, cargo, start.progress)
+    reached = search(cargo, start, options)
+    write_saved(file, cargo, reached) catch e { save_failure = e }
+    reached
+  })
+
+  // Shells expect a program to end by the signal that it received. This takes effect after main.
+  if signal is some(received) { Signals.exit_with_signal(received) }
+  (progress, save_failure)
+}
+
+fn search(cargo: Cargo, start: crew.Start, options: Options) -> Progress {
   threads = options.threads else cores.count()
   settings = crew.Settings { threads, max_steps: options.max_steps }
   time_limit = options.time_limit else forever
-  (progress, tally) = tasks.limit_waits(time_limit, () => crew.solve(cargo, start, settings))
-  if options.stats { io.print_error(report.describe_tally(tally)) }
+  (progress, tally) =
+    tasks.limit_waits(time_limit, () => crew.solve(cargo, start.progress, settings))
+  print_stats(tally, options)
   progress
+}
+
+fn print_stats(tally: Tally, options: Options) {
+  if options.stats { io.print_error(report.describe_tally(tally)) }
 }
 
 fn print_plan(cargo: Cargo, names: [Text], progress: Progress) -> Verdict {

@@ -181,3 +181,29 @@ test "after a kill, a power loss or a failing disk, the search can still be fini
     expect last_line(run_command(command)) == five_trucks
   })
 }
+
+test "a day that's settled before the search needs no file" with scenarios {
+  with_tool(() => {
+    write_file("hard", csv_of(samples.hard_cargo()))
+    write_file("usual", csv_of(samples.usual_cargo()))
+    set_disk_fault(:full, optional: true)
+    (command, ending) = each(
+      ("hard -w 1000 -b 26", "62 trucks. Optimal: every other branch was finished or ruled out."),
+      ("usual -w 3000 -b 6", "23 trucks. Optimal: it meets the lower bound."),
+    )
+
+    result = run_command("{command} --stats")
+    expect result.exit_code == 0 and last_line(result).ends_with(ending)
+    expect result.stderr.starts_with("steps: 0\n")
+  })
+}
+
+test "a saved search's plan is improved too, and its file is then removed" with scenarios {
+  with_tool(() => {
+    cargo = samples.usual_cargo()
+    write_file("usual", csv_of(cargo))
+    write_file("s", save.encode(cargo, crew.first_progress(cargo)))
+    expect run_command("usual -w 3000 -b 6 --save s --max-steps 0").exit_code == 0
+    expect read_file_bytes("s") is none
+  })
+}

@@ -16,7 +16,7 @@ test "whatever it proposes is a good plan, and no worse than the one before" (se
 
 test "it meets the lower bound on usual days, where the search's first plan doesn't" {
   cargo = each(
-    samples.drawn(1, 70, 600, 1250, Load { weight: 3000, bays: 6 }),
+    samples.usual_cargo(),
     samples.drawn(2, 300, 700, 1200, Load { weight: 5500, bays: 8 }),
     samples.drawn(3, 120, 450, 1150, Load { weight: 3500, bays: 6 }, most_bays: 2),
     samples.drawn(4, 1000, 400, 1140, Load { weight: 20_000, bays: 26 }),

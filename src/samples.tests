@@ -79,3 +79,17 @@ pub fn drawn(
 
   Cargo { limits, pallets }
 }
+
+// The hard day in README.md, which needs 62 trucks.
+pub fn hard_cargo() -> Cargo {
+  var x = 4, weights = List<Amount>()
+  for _ in 0..130 {
+    x = x * 16_807 % 2_147_483_647
+    weights.push(200 + x % 501)
+  }
+
+  by_weight(1000, weights)
+}
+
+// The search's first plan for these is above the lower bound, and swaps soon meet it.
+pub fn usual_cargo() -> Cargo { drawn(1, 70, 600, 1250, Load { weight: 3000, bays: 6 }) }

@@ -4,9 +4,10 @@ set -eu
 . "$(dirname "$0")/helpers.sh"
 
 # The first plan for these is optimal, but it takes 160 million steps to rule out a better one.
-# Since none turns up, every run prunes the same branches.
-make_pallets 4 130 200 700 1 > pallets
-command="$PROGRAM pallets --weight 1000 --bays 26 --stats --save search"
+# Since none turns up, every run prunes the same branches. In kilograms, prices would rule it out
+# with no search, but in grams the day is too large to price.
+make_pallets 4 130 200 700 1 | sed '2,$s/,1$/000,1/' > pallets
+command="$PROGRAM pallets --weight 1000000 --bays 26 --stats --save search"
 optimal="130 pallets in 62 trucks. Optimal: every other branch was finished or ruled out."
 
 expect_exit 0 $command --threads 1
@@ -40,7 +41,7 @@ steps=0
 expect_interrupted() {
   expect_exit "$@"
   expect_ending "Best so far"
-  check_plan pallets 1000 26
+  check_plan pallets 1000000 26
   steps=$((steps + $(statistic steps)))
 }
 
