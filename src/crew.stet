@@ -59,15 +59,20 @@ pub fn prepare(cargo: Cargo, take progress: Progress) -> Start {
 
 // Carries on from `start` until a plan meets the lower bound or no branch is left. It stops
 // early if it's canceled or out of steps, and the branches that are left are then in the result.
-pub fn solve(cargo: Cargo, start: Progress, settings: Settings) -> (Progress, Tally) {
+pub fn solve(
+  cargo: Cargo,
+  start: Progress,
+  settings: Settings,
+  prices: Prices? = none,
+) -> (Progress, Tally) {
   with Board = Exchange.new(settings.threads, start, bound.lower_bound(cargo), settings.max_steps) {
-    cores.each(settings.threads, thread => work(thread, cargo, settings))
+    cores.each(settings.threads, thread => work(thread, cargo, prices, settings))
     (Board.progress(), Board.statistics())
   }
 }
 
-fn work(thread: Size, cargo: Cargo, settings: Settings) {
-  var tree = Search.new(cargo)
+fn work(thread: Size, cargo: Cargo, prices: Prices?, settings: Settings) {
+  var tree = Search.new(cargo, prices)
   while find_work(thread) is some(found) {
     if not tree.replay(found) { panic("every thread has the same tree") }
     explore(thread, edit tree, settings)

@@ -153,7 +153,7 @@ fn search(cargo: Cargo, start: crew.Start, options: Options) -> Progress {
   settings = crew.Settings { threads, max_steps: options.max_steps }
   time_limit = options.time_limit else forever
   (progress, tally) =
-    tasks.limit_waits(time_limit, () => crew.solve(cargo, start.progress, settings))
+    tasks.limit_waits(time_limit, () => crew.solve(cargo, start.progress, settings, start.prices))
   print_stats(tally, options)
   progress
 }

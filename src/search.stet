@@ -4,19 +4,21 @@
 // that has to go somewhere. Then each kind that fits, from the heaviest down, is a choice: load one
 // more pallet of it, or pass it over for this truck. Loading is tried first.
 //
-// The best plan so far only decides which branches are dropped, and never what the choices are. So
-// a route leads to the same place on any thread, and in a later run.
+// The best plan so far and the prices only decide which branches are dropped, and never what the
+// choices are. So a route leads to the same place on any thread, and in a later run.
 import ./branch { Branch, Route }
 import ./cargo { Cargo }
 import ./dock { Dock, Space }
 import ./plan { Trucks }
+import ./prices { Prices }
 
 // Where the search stands, apart from what's on the dock.
 type Position {
-  room: Space,       // in the truck that's being filled
-  wasted: Space,     // in the trucks before it
-  kind: Size,        // the next to consider for this truck
-  passes: Size = 0,  // since the last load
+  room: Space,            // in the truck that's being filled
+  wasted: Space,          // in the trucks before it
+  kind: Size,             // the next to consider for this truck
+  passes: Size = 0,       // since the last load
+  unused_worth: Int = 0,  // of the trucks so far, including the one that's being filled
 }
 
 // What became of the choice to pass a pallet over, in place of loading it.
@@ -35,16 +37,19 @@ type Step = loaded | dead_end | complete
 pub type Search {
   empty_truck: Space,
   total: Space,  // of all the pallets
+  total_worth: Int,
   dock: Dock,
+  prices: Prices?,
   position: Position,
   frames: List<Frame> = [],
   allowed_waste: Space = no_space,  // in a plan that beats the best so far
+  allowed_worth: Int = 0,           // how much of their worth that plan's trucks leave unused
   found: Trucks? = none,
   steps_taken: Size = 0,
 }
 
-// Starts at the root, with no plan to beat.
-pub fn Search.new(cargo: Cargo) -> Search {
+// Starts at the root, with no plan to beat. Prices let it drop more branches.
+pub fn Search.new(cargo: Cargo, prices: Prices? = none) -> Search {
   dock = Dock.new(cargo)
   var search = Search {
     empty_truck: Space { weight: cargo.limits.weight, bays: cargo.limits.bays },
@@ -52,8 +57,10 @@ pub fn Search.new(cargo: Cargo) -> Search {
       weight: cargo.pallets.sum(pallet => pallet.weight),
       bays: cargo.pallets.sum(pallet => pallet.bays),
     },
+    total_worth: prices?.of_all_pallets() else 0,
     position: root(dock),
     dock,
+    prices,
   }
 
   search.aim_below(cargo.pallets.size + 1)
@@ -77,6 +84,10 @@ pub fn Search.aim_below(edit self, trucks: Size) {
   @allowed_waste = Space {
     weight: (trucks - 1) * @empty_truck.weight - @total.weight,
     bays: (trucks - 1) * @empty_truck.bays - @total.bays,
+  }
+
+  if @prices is some(prices) {
+    @allowed_worth = (trucks - 1) * prices.of_truck() - @total_worth
   }
 }
 
@@ -205,11 +216,12 @@ inline fn Search.backtrack(edit self) -> Bool {
 }
 
 fn Search.start_truck(edit self) {
-  Position { room, wasted, .. } = @position
+  Position { room, wasted, unused_worth, .. } = @position
   @position = Position {
     room: @empty_truck,
     wasted: Space { weight: wasted.weight + room.weight, bays: wasted.bays + room.bays },
     kind: @dock.heaviest(),
+    unused_worth: unused_worth + (@prices?.of_truck() else 0),
   }
 
   @load(:starts_truck)
@@ -220,6 +232,7 @@ inline fn Search.load(edit self, alternative: Alternative) {
   pallet = @dock.load_of(@position.kind)
   @position.room.weight -= pallet.weight
   @position.room.bays -= pallet.bays
+  if @prices is some(prices) { @position.unused_worth -= prices.worth[pallet.weight] }
   @position.kind = @dock.remove(@position.kind)
   @position.passes = 0
 }
@@ -236,8 +249,16 @@ inline fn Search.may_beat_best(self) -> Bool {
   spare_bays = @allowed_waste.bays - wasted.bays
   spare_weight >= 0
     and spare_bays >= 0
+    and @may_be_worth_enough()
     and @dock.may_supply_weight(kind, room, room.weight - spare_weight)
     and @dock.may_supply_bays(kind, room, room.bays - spare_bays)
+}
+
+// At best, the rest of this truck is filled with pallets that are worth as much as its room.
+inline fn Search.may_be_worth_enough(self) -> Bool {
+  prices = @prices else return true
+  room = if @position.kind == @dock.end() { 0 } else { @position.room.weight }
+  @position.unused_worth - prices.worth[room] <= @allowed_worth
 }
 
 // Whether this truck could take one more pallet, or swap one for a larger one. If so, another

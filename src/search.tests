@@ -1,11 +1,12 @@
 import random
 import ./cargo { Load }
 import ./plan { Plan }
+import ./pricing
 import ./samples
 
 // Searches the whole tree, and returns the last plan that it finds.
-fn best_below(cargo: Cargo, trucks: Size) -> Trucks? {
-  var search = Search.new(cargo)
+fn best_below(cargo: Cargo, trucks: Size, prices: Prices? = none) -> Trucks? {
+  var search = Search.new(cargo, prices)
   search.aim_below(trucks)
   while search.run(100) {}
   search.take_plan()
@@ -25,6 +26,30 @@ test "it finds as few trucks as trying every placement does" (seed: u64) {
 
     expect best_below(cargo, fewest) is none
   }
+}
+
+test "prices never change which plan it finds" (seed: u64) {
+  for variation in 0..20 {
+    cargo = samples.small_cargo(seed +% u64(variation))
+    prices = pricing.find(cargo, cargo.pallets.size + 1)
+    fewest = samples.fewest_trucks(cargo)
+    for aim in [cargo.pallets.size + 1, fewest + 1, fewest] {
+      expect best_below(cargo, aim, prices) == best_below(cargo, aim)
+    }
+  }
+}
+
+test "nor do they on a day that's too large to try every placement" (seed: u64) {
+  cargo = samples.drawn(seed, 21, 20, 45, Load { weight: 100, bays: 6 })
+  aim = cargo.pallets.size + 1
+  expect best_below(cargo, aim, pricing.find(cargo, aim)) == best_below(cargo, aim)
+}
+
+test "prices drop the hard day's tree at its root" {
+  cargo = samples.hard_cargo()
+  var search = Search.new(cargo, pricing.find(cargo, 62))
+  search.aim_below(62)
+  expect not search.run(1)
 }
 
 test "the first plan is always a good one" (seed: u64) {
