@@ -7,6 +7,7 @@ import ./branch { Branch }
 import ./cargo { Cargo }
 import ./exchange { Exchange, Progress, Tally }
 import ./handoff
+import ./jigsaw
 import ./prices { Prices }
 import ./pricing
 import ./repack
@@ -48,9 +49,13 @@ pub fn prepare(cargo: Cargo, take progress: Progress) -> Start {
     return Start { progress, needs_search: is_open }
   }
 
-  best = repack.improve(cargo, take progress.best, lower_bound)
+  var best = repack.improve(cargo, take progress.best, lower_bound)
   prices = if best.size > lower_bound { pricing.find(cargo, best.size) } else { none }
-  if best.size <= (prices?.fewest_trucks() else lower_bound) {
+  if prices is some(found) and found.fewest_trucks() < best.size {
+    if jigsaw.pack(found, best.size - 1) is some(trucks) { best = trucks }
+  }
+
+  if best.size <= max(lower_bound, prices?.fewest_trucks() else 0) {
     return Start { progress: Progress { best, open: [] }, needs_search: false }
   }
 

@@ -1,4 +1,5 @@
 import ./branch { Route }
+import ./cargo { Load }
 import ./plan { Plan }
 import ./samples
 
@@ -97,4 +98,20 @@ test "a deadline stops the threads, and loses no branch" {
   (stopped, before) = tasks.limit_waits(0s, () => solve_with(cargo, each(1, 3)))
   (_, after) = solve(cargo, stopped, Settings { threads: 1 })
   expect after.steps > 0 and before.steps + after.steps == solve_with(cargo, 1).1.steps
+}
+
+test "a day with no room to spare is settled before the search" {
+  cargo = samples.exact_cargo()
+  expect repack.improve(cargo, search.first_plan(cargo), 23).size == 24
+  start = prepare(cargo, first_progress(cargo))
+  expect start.progress.best.size == 23 and not start.needs_search
+}
+
+test "a prepared day gets as few trucks as the search alone finds" (seed: u64) {
+  cargo = samples.drawn(seed, 21, 20, 70, Load { weight: 100, bays: each(3, 6) })
+  (plain, _) = solve(cargo, first_progress(cargo), Settings { threads: 1 })
+  start = prepare(cargo, first_progress(cargo))
+  (helped, _) = solve(cargo, start.progress, Settings { threads: 2 }, start.prices)
+  expect helped.best.size == plain.best.size and Plan.checked(cargo, helped.best) is not none
+  expect start.needs_search or start.progress.best.size == plain.best.size
 }

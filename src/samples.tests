@@ -93,3 +93,14 @@ pub fn hard_cargo() -> Cargo {
 
 // The search's first plan for these is above the lower bound, and swaps soon meet it.
 pub fn usual_cargo() -> Cargo { drawn(1, 70, 600, 1250, Load { weight: 3000, bays: 6 }) }
+
+// These fill 23 trucks exactly, with three pallets in each.
+pub fn exact_cargo() -> Cargo {
+  var rng = random.new(1), weights = List<Amount>()
+  for _ in 0..23 {
+    (a, b) = (380 + rng.below(111), 250 + rng.below(56))
+    weights.extend([a, b, 1000 - a - b])
+  }
+
+  by_weight(1000, weights)
+}
