@@ -10,6 +10,9 @@ import ./plan { Plan }
 // Finer shares than this seldom say more than the plain totals do.
 const most_parts = 32
 
+// How finely `better_parts` tells sizes apart.
+const size_bits = 10
+
 type Measure = weight | bays
 
 pub fn lower_bound(cargo: Cargo) -> Int {
@@ -26,9 +29,34 @@ fn bound_by(cargo: Cargo, measure: Measure) -> Int {
   }
 
   // With this many parts, a share is one kilogram or one bay.
-  var bound = trucks_for_shares(cargo, measure, amount(cargo.limits, measure))
-  for parts in 1..=most_parts { bound = max(bound, trucks_for_shares(cargo, measure, parts)) }
-  bound
+  by_total = trucks_for_shares(cargo, measure, amount(cargo.limits, measure))
+  parts = better_parts(cargo, measure, by_total) else return by_total
+  trucks_for_shares(cargo, measure, parts)
+}
+
+// The number of parts that asks for the most trucks, if that's more than `trucks`. The bound is
+// safe whichever this picks.
+fn better_parts(cargo: Cargo, measure: Measure, trucks: Int) -> Amount? {
+  // Pallets are counted by rough size first, since that's usually enough to rule all the parts out.
+  limit = amount(cargo.limits, measure)
+  shift = max(u64(limit).bit_width() - size_bits, 0)
+  var from_size = List.filled((limit >> shift) + 2, 0)
+  for pallet in cargo.pallets { from_size[amount(pallet, measure) >> shift] += 1 }
+  for size in reverse 0..from_size.size - 1 { from_size[size] += from_size[size + 1] }
+
+  var best: Amount? = none, most = trucks
+  for parts in 1..=most_parts {
+    var at_most = 0
+    for share in 1..=parts {
+      at_most += from_size[(share * limit / (parts + 1) + 1) >> shift]
+    }
+
+    if at_most <= most * parts { continue }
+    needed = trucks_for_shares(cargo, measure, parts)
+    if needed > most { (best, most) = (parts, needed) }
+  }
+
+  best
 }
 
 fn trucks_for_shares(cargo: Cargo, measure: Measure, parts: Amount) -> Int {

@@ -1,3 +1,5 @@
+import ./samples
+
 // The bound for `count` identical pallets, in trucks of 1,000 kg and 10 bays.
 fn bound_for(count: Size, weight: Amount, bays: Amount) -> Int {
   limits = Load { weight: 1000, bays: 10 }
@@ -23,4 +25,26 @@ test "the bound covers the total weight, to the last kilogram" {
 test "the largest amounts don't overflow" {
   largest = Load { weight: 1_000_000_000, bays: 1_000_000_000 }
   expect lower_bound(Cargo { limits: largest, pallets: List.filled(20, largest) }) == 20
+}
+
+// Tries every number of parts on every pallet.
+fn plain_lower_bound(cargo: Cargo) -> Int {
+  var bound = 0
+  for measure in Measure.all {
+    for parts in List<Amount>.filled_by(32, i => i + 1) + [amount(cargo.limits, measure)] {
+      bound = max(bound, trucks_for_shares(cargo, measure, parts))
+    }
+  }
+
+  bound
+}
+
+test "no number of parts gives a higher bound" (seed: u64, spread: u8) {
+  limit = each(1000, 3000, 999_999_937)
+  lightest = limit / (2 + Int(seed % 30))
+  heaviest = lightest + lightest * spread / 256
+  limits = Load { weight: limit, bays: 26 }
+  for cargo in [samples.small_cargo(seed), samples.drawn(seed, 200, lightest, heaviest, limits)] {
+    expect lower_bound(cargo) == plain_lower_bound(cargo)
+  }
 }
