@@ -165,7 +165,7 @@ fn print_stats(tally: Tally, options: Options) {
 fn print_plan(cargo: Cargo, names: [Text], progress: Progress) -> Verdict {
   best = best_plan(cargo, progress)
   judged = verdict.judge(best, progress.open)
-  io.write_stdout(report.describe(best, names, judged)) catch e {
+  report.describe(best, names, judged, text => io.write_stdout(text)) catch e {
     fail Failure.write_failed("the plan wasn't all printed: {e}")
   }
 
