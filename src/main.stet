@@ -12,6 +12,7 @@ import ./cargo { Amount, Cargo, Load }
 import ./crew
 import ./exchange { Progress, Tally }
 import ./manifest { Manifest }
+import ./names { Names }
 import ./plan { Plan }
 import ./report
 import ./save
@@ -162,7 +163,7 @@ fn print_stats(tally: Tally, options: Options) {
   if options.stats { io.print_error(report.describe_tally(tally)) }
 }
 
-fn print_plan(cargo: Cargo, names: [Text], progress: Progress) -> Verdict {
+fn print_plan(cargo: Cargo, names: Names, progress: Progress) -> Verdict {
   best = best_plan(cargo, progress)
   judged = verdict.judge(best, progress.open)
   report.describe(best, names, judged, text => io.write_stdout(text)) catch e {

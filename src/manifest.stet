@@ -2,8 +2,9 @@
 import csv
 import unicode
 import ./cargo { Amount, Cargo, Load }
+import ./names { Names }
 
-pub data Manifest { names: List<Text>, cargo: Cargo } where names.size == cargo.pallets.size
+pub data Manifest { names: Names, cargo: Cargo } where names.size() == cargo.pallets.size
 
 pub data Mistake { line: Int, message: Text }
 
@@ -20,18 +21,25 @@ fn read_rows(text: Str, limits: Load) -> Manifest {
 
   // A heading such as " Bays" mustn't be ignored, or trucks would be overfilled.
   reader.rename_columns(heading => heading.trim().lower_ascii())
-  if not reader.names.has("pallet") or not reader.names.has("weight") {
-    fail Mistake { line: 1, message: "the first row must name the columns pallet and weight" }
-  }
+  (some(name_column), some(weight_column)) = (
+    reader.names.find("pallet"),
+    reader.names.find("weight"),
+  ) else fail Mistake { line: 1, message: "the first row must name the columns pallet and weight" }
 
-  var names = Set<Text>(), pallets = List<Load>()
+  bays_column = reader.names.find("bays")
+  var names = Names.new(), seen = Set<u64>(), pallets = List<Load>()
+
+  // This is only a guess, and a huge file mustn't take memory before its rows have been checked.
+  rows = min(text.bytes.count(byte => byte == '\n'), 65_536)
+  seen.reserve(rows)
+  pallets.reserve(rows)
   while reader.next() {
-    name = read_name(reader)
-    if not names.add(name) { fail mistake(reader, "pallet {name} is listed twice") }
+    name = read_name(reader, name_column)
+    if not names.add(name, edit seen) { fail mistake(reader, "pallet {name} is listed twice") }
 
     pallet = Load {
-      weight: read_amount(reader, "weight"),
-      bays: if reader.names.has("bays") { read_amount(reader, "bays") } else { 1 },
+      weight: read_amount(reader, weight_column),
+      bays: if bays_column is some(column) { read_amount(reader, column) } else { 1 },
     }
 
     if not pallet.fits_in(limits) {
@@ -41,29 +49,27 @@ fn read_rows(text: Str, limits: Load) -> Manifest {
     pallets.push(pallet)
   }
 
-  Manifest { names: names.keys(), cargo: Cargo { limits, pallets } }
+  Manifest { names, cargo: Cargo { limits, pallets } }
 }
 
-fn read_name(reader: csv.Reader) -> Text {
-  name = cell(reader, "pallet")
+fn read_name(reader: csv.Reader, column: Size) -> Str {
+  name = cell(reader, column)
   if name.is_empty() { fail mistake(reader, "the pallet has no name") }
-  if name.char_list().any(c => c.is_unsafe_to_print() or c is '\n' | '\t') {
+  if name.chars.any(c => c.is_unsafe_to_print() or c is '\n' | '\t') {
     fail mistake(reader, "the pallet's name has a control character")
   }
 
   name
 }
 
-fn read_amount(reader: csv.Reader, column: Str) -> Amount {
+fn read_amount(reader: csv.Reader, column: Size) -> Amount {
   if cell(reader, column).to_int() is some(number) and Amount.of(number) is some(amount) {
     return amount
   }
 
-  fail mistake(reader, "{column} must be a whole number from 1 to 1000000000")
+  fail mistake(reader, "{reader.names[column]} must be a whole number from 1 to 1000000000")
 }
 
-fn cell(reader: csv.Reader, column: Str) -> Text {
-  unicode.trim(reader.get(column) else panic("each row has a cell for each column"))
-}
+fn cell(reader: csv.Reader, column: Size) -> Str { unicode.trim(reader.row[column]) }
 
 fn mistake(reader: csv.Reader, message: Str) -> Mistake { Mistake { line: reader.line, message } }

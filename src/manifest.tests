@@ -1,3 +1,5 @@
+import random
+
 const truck = Load { weight: 1000, bays: 4 }
 
 fn complaint(text: Str) -> Text {
@@ -5,10 +7,12 @@ fn complaint(text: Str) -> Text {
   "accepted"
 }
 
+fn listed(names: Names) -> List<Text> { List<Text>.filled_by(names.size(), i => names.of(i)) }
+
 test "columns are found by name, whatever their order, case or spacing" {
   manifest =
     parse("\u{feff}Bays, note, Weight ,PALLET\r\n4,x,1000,\"Ale, dark\"\r\n\r\n1,, 7, b\r\n", truck)
-  expect manifest.names == ["Ale, dark", "b"]
+  expect listed(manifest.names) == ["Ale, dark", "b"]
   expect manifest.cargo.pallets == [Load { weight: 1000, bays: 4 }, Load { weight: 7, bays: 1 }]
 }
 
@@ -35,4 +39,87 @@ test complaint {
 test "rows that aren't good CSV are refused" {
   expect parse("pallet,weight\na,1\nb,1,200", truck) fails Mistake { line: 3, .. }
   expect parse("pallet,weight,Weight\na,1,2", truck) fails Mistake { line: 1, .. }
+}
+
+// The plain reader, which looks each cell up by name and makes a Text of it.
+fn plain_rows(text: Str, limits: Load) -> (List<Text>, Cargo) {
+  var reader = csv.named_reader(text, ',')
+
+  // A heading such as " Bays" mustn't be ignored, or trucks would be overfilled.
+  reader.rename_columns(heading => heading.trim().lower_ascii())
+  if not reader.names.has("pallet") or not reader.names.has("weight") {
+    fail Mistake { line: 1, message: "the first row must name the columns pallet and weight" }
+  }
+
+  var names = Set<Text>(), pallets = List<Load>()
+  while reader.next() {
+    name = plain_name(reader)
+    if not names.add(name) { fail mistake(reader, "pallet {name} is listed twice") }
+
+    pallet = Load {
+      weight: plain_amount(reader, "weight"),
+      bays: if reader.names.has("bays") { plain_amount(reader, "bays") } else { 1 },
+    }
+
+    if not pallet.fits_in(limits) {
+      fail mistake(reader, "pallet {name} doesn't fit in an empty truck")
+    }
+
+    pallets.push(pallet)
+  }
+
+  (names.keys(), Cargo { limits, pallets })
+}
+
+fn plain_name(reader: csv.Reader) -> Text {
+  name = plain_cell(reader, "pallet")
+  if name.is_empty() { fail mistake(reader, "the pallet has no name") }
+  if name.char_list().any(c => c.is_unsafe_to_print() or c is '\n' | '\t') {
+    fail mistake(reader, "the pallet's name has a control character")
+  }
+
+  name
+}
+
+fn plain_amount(reader: csv.Reader, column: Str) -> Amount {
+  if plain_cell(reader, column).to_int() is some(number) and Amount.of(number) is some(amount) {
+    return amount
+  }
+
+  fail mistake(reader, "{column} must be a whole number from 1 to 1000000000")
+}
+
+fn plain_cell(reader: csv.Reader, column: Str) -> Text {
+  unicode.trim(reader.get(column) else panic("each row has a cell for each column"))
+}
+
+test "it gives the plain reader's pallets, or its complaint" (seed: u64) {
+  headings = ["pallet,weight,bays", " Weight,BAYS,pallet", "pallet,weight,note", "weight,x,y"]
+  odd_cells = ["", " 2 ", "\"3\"", "+4", "0", "1001", "é\u{a0}", "\u{202e}", "a\tb", "\"", "1,1"]
+  var rng = random.new(seed)
+  for _ in 0..50 {
+    var text: Text = headings[rng.below(4)]
+    for _ in 0..rng.below(5) {
+      for separator in [if rng.below(4) == 0 { "\r\n\n" } else { "\n" }, ",", ","] {
+        text.add(separator)
+        text.add(if rng.below(8) == 0 { odd_cells[rng.below(11)] } else { "{1 + rng.below(4)}" })
+      }
+    }
+
+    expected = "{plain_rows(text, truck)}" catch e {
+      match e {
+        Mistake(found) => "{found}"
+        csv.ParseError(found) => "{Mistake { line: found.line, message: "{found.kind.message()}" }}"
+      }
+    }
+
+    actual = {
+      Manifest { names, cargo } = parse(text, truck)
+      "{(listed(names), cargo)}"
+    } catch found {
+      "{found}"
+    }
+
+    expect actual == expected
+  }
 }

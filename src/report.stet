@@ -1,6 +1,7 @@
 // The plan as it's printed.
 import ./cargo { Amount, Cargo }
 import ./exchange { Tally }
+import ./names { Names }
 import ./plan { Plan }
 import ./verdict { Verdict }
 
@@ -8,7 +9,7 @@ import ./verdict { Verdict }
 const piece_size = 32_000
 
 // Lists each truck's pallets, and ends with a line that says how good the plan is.
-pub fn describe<E>(chosen: Plan, names: [Text], judged: Verdict, write: fn(Str) fails E) {
+pub fn describe<E>(chosen: Plan, names: Names, judged: Verdict, write: fn(Str) fails E) {
   var text = ""
   for index, truck in chosen.trucks {
     describe_truck(index + 1, truck, chosen.cargo, names, edit text)
@@ -18,7 +19,7 @@ pub fn describe<E>(chosen: Plan, names: [Text], judged: Verdict, write: fn(Str) 
     }
   }
 
-  pallets = names.size.with_noun("pallet", "pallets")
+  pallets = names.size().with_noun("pallet", "pallets")
   text.add("{pallets} in {chosen.trucks.size.with_noun("truck", "trucks")}. ")
   text.add(match judged {
     :meets_bound => "Optimal: it meets the lower bound.\n"
@@ -29,7 +30,7 @@ pub fn describe<E>(chosen: Plan, names: [Text], judged: Verdict, write: fn(Str) 
   write(text)
 }
 
-fn describe_truck(number: Int, truck: [Size], cargo: Cargo, names: [Text], edit text: Text) {
+fn describe_truck(number: Int, truck: [Size], cargo: Cargo, names: Names, edit text: Text) {
   weight = truck.sum(pallet => cargo.pallets[pallet].weight)
   bays = truck.sum(pallet => cargo.pallets[pallet].bays)
   limits = cargo.limits
@@ -42,7 +43,7 @@ fn describe_truck(number: Int, truck: [Size], cargo: Cargo, names: [Text], edit 
     text.add(" kg  ")
     add_aligned(load.bays, bays_place, edit text)
     if load.bays == 1 { text.add(" bay   ") } else { text.add(" bays  ") }
-    text.add(names[pallet])
+    text.add(names.of(pallet))
     text.push('\n')
   }
 

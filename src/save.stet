@@ -26,8 +26,8 @@ pub table Problem | message: Str {
 
 // A hash of all that decides which plans and routes there are. The pallets' names play no part.
 pub fn tree_id(cargo: Cargo) -> Text {
-  var description = "{tree_version}"
-  for load in [cargo.limits] + cargo.pallets { description.add(" {load.weight},{load.bays}") }
+  var description = "{tree_version} {cargo.limits.weight},{cargo.limits.bays}"
+  for load in cargo.pallets { description.add(" {load.weight},{load.bays}") }
   codec.hex(sha256.sha256(description))
 }
 
