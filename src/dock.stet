@@ -12,11 +12,12 @@ pub fn Space.holds(self, pallet: Load) -> Bool {
   (pallet.weight <= @weight) & (pallet.bays <= @bays)
 }
 
-type Kind { load: Load, waiting: Size }
+// Its pallets come just before `end` in the dock's list, and the last ones are those still waiting.
+type Kind { load: Load, waiting: Size, end: Size }
 
 pub type Dock {
   kinds: List<Kind>,
-  pallets: List<List<Size>>,  // the positions in the cargo of each kind's pallets
+  pallets: List<Size>,  // their positions in the cargo, kind by kind
 
   // Both rings have just the kinds that are still waiting.
   heaviest_first: Ring,
@@ -24,16 +25,25 @@ pub type Dock {
 }
 
 pub fn Dock.new(cargo: Cargo) -> Dock {
-  var groups = Map<Load, List<Size>>()
-  for position, load in cargo.pallets { groups.get_or_insert(load, []).push(position) }
-  loads = groups.keys().sorted_by(load => (-load.weight, -load.bays))
+  pallets = cargo.heaviest_first()
+  var kinds = List<Kind>()
+  for i, position in pallets {
+    load = cargo.pallets[position]
+    if kinds.last()?.load != load { kinds.push(Kind { load, waiting: 0, end: i }) }
+    edit kind = kinds[kinds.size - 1]
+    kind.waiting += 1
+    kind.end += 1
+  }
 
-  by_weight = List<Size>.filled_by(loads.size, kind => kind)
+  by_weight = List<Size>.filled_by(kinds.size, kind => kind)
   var by_density = copy by_weight
-  by_density.sort_with((a, b) => loads[a].weight * loads[b].bays < loads[b].weight * loads[a].bays)
+  by_density.sort_with((a, b) => {
+    kinds[a].load.weight * kinds[b].load.bays < kinds[b].load.weight * kinds[a].load.bays
+  })
+
   Dock {
-    kinds: loads.map(load => Kind { load, waiting: groups[load].size }),
-    pallets: loads.map(load => groups[load]),
+    kinds,
+    pallets,
     heaviest_first: Ring.new(by_weight),
     least_dense_first: Ring.new(by_density),
   }
@@ -48,6 +58,11 @@ pub fn Dock.heaviest(self) -> Size { @heaviest_first.first() }
 pub fn Dock.after(self, kind: Size) -> Size { @heaviest_first.next(kind) }
 
 pub fn Dock.load_of(self, kind: Size) -> Load { @kinds[kind].load }
+
+// The position in the cargo of the pallet that `remove` would take.
+pub fn Dock.next_pallet(self, kind: Size) -> Size {
+  @pallets[@kinds[kind].end - @kinds[kind].waiting]
+}
 
 // Removes one pallet, and returns the first kind from `kind` on that's still waiting.
 pub fn Dock.remove(edit self, kind: Size) -> Size {
@@ -70,7 +85,11 @@ pub fn Dock.put_back(edit self, kind: Size) {
 
 // Returns the first kind from `from` on that fits, or else `end`.
 pub fn Dock.first_fit(self, from: Size, room: Space) -> Size {
-  if room.bays == 0 { return @end() }
+  lightest = @heaviest_first.last()
+  if from == @end() or room.bays == 0 or @kinds[lightest].load.weight > room.weight {
+    return @end()
+  }
+
   var kind = from
   while kind != @end() and not room.holds(@kinds[kind].load) { kind = @after(kind) }
   kind
@@ -78,10 +97,12 @@ pub fn Dock.first_fit(self, from: Size, room: Space) -> Size {
 
 // Returns the position in the cargo of a different pallet for each item of `kinds`.
 pub fn Dock.pick_pallets(self, kinds: [Size]) -> List<Size> {
-  var picked = List<Size>.filled(@kinds.size, 0), positions = List<Size>()
+  var next =
+    List<Size>.filled_by(@kinds.size, kind => if kind == 0 { 0 } else { @kinds[kind - 1].end })
+  var positions = List<Size>()
   for kind in kinds {
-    positions.push(@pallets[kind][picked[kind]])
-    picked[kind] += 1
+    positions.push(@pallets[next[kind]])
+    next[kind] += 1
   }
 
   positions
@@ -109,7 +130,7 @@ pub fn Dock.may_supply_bays(self, from: Size, room: Space, needed: Int) -> Bool 
   var kind = @least_dense_first.first(), missing = needed, weight = room.weight
   while kind != @end() and weight > 0 {
     if kind >= from {
-      Kind { load, waiting } = @kinds[kind]
+      Kind { load, waiting, .. } = @kinds[kind]
 
       // At best, a pallet could be cut to fill the last bays.
       if waiting * load.bays >= missing { return missing * load.weight <= weight * load.bays }

@@ -74,9 +74,23 @@ fn root(dock: Dock) -> Position {
 
 // The plan at the end of the first branch, which is what first-fit decreasing gives.
 pub fn first_plan(cargo: Cargo) -> Trucks {
-  var search = Search.new(cargo)
-  while search.descend() is :loaded {}
-  search.trucks()
+  var dock = Dock.new(cargo), trucks = Trucks(), truck = List<Size>()
+  while not dock.is_empty() {
+    var room = Space { weight: cargo.limits.weight, bays: cargo.limits.bays }
+    var kind = dock.heaviest()
+    while kind != dock.end() {
+      truck.push(dock.next_pallet(kind))
+      room.weight -= dock.load_of(kind).weight
+      room.bays -= dock.load_of(kind).bays
+      kind = dock.remove(kind)
+      kind = dock.first_fit(kind, room)
+    }
+
+    trucks.push(copy truck[..])
+    truck.clear()
+  }
+
+  trucks
 }
 
 // From now on, drops any branch that can't lead to fewer trucks than this.

@@ -57,6 +57,17 @@ test "the first plan is always a good one" (seed: u64) {
   expect Plan.checked(cargo, first_plan(cargo)) is not none
 }
 
+test "the first plan is the one at the end of the first branch" (seed: u64) {
+  cargo = each(
+    samples.small_cargo(seed),
+    samples.drawn(seed, 120, 450, 1150, Load { weight: 3500, bays: 6 }, most_bays: 2),
+  )
+
+  var search = Search.new(cargo)
+  while search.descend() is :loaded {}
+  expect first_plan(cargo) == search.trucks()
+}
+
 test "it improves on the first plan" {
   cargo = samples.by_weight(10, [3, 4, 3, 3, 4, 3])
   expect first_plan(cargo) == [[1, 4], [0, 2, 3], [5]]
