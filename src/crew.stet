@@ -12,6 +12,7 @@ import ./prices { Prices }
 import ./pricing
 import ./repack
 import ./search { Search }
+import ./plan
 
 // How many requests an idle thread makes before it sleeps on its lifelines.
 const requests_before_sleep = 2
@@ -40,8 +41,8 @@ const few_pallets = 20
 // What the threads begin with.
 pub data Start { progress: Progress, needs_search: Bool, prices: Prices? = none }
 
-// Looks for a better plan, and then for prices that rule out a better one still. One or the other
-// settles most days.
+// Looks for a better plan, and for prices that rule out a better one still, which settles most
+// days. The cheapest ways come first.
 pub fn prepare(cargo: Cargo, take progress: Progress) -> Start {
   lower_bound = bound.lower_bound(cargo)
   is_open = not progress.open.is_empty() and progress.best.size > lower_bound
@@ -49,17 +50,29 @@ pub fn prepare(cargo: Cargo, take progress: Progress) -> Start {
     return Start { progress, needs_search: is_open }
   }
 
-  var best = repack.improve(cargo, take progress.best, lower_bound)
-  prices = if best.size > lower_bound { pricing.find(cargo, best.size) } else { none }
-  if prices is some(found) and found.fewest_trucks() < best.size {
+  if repack.try_quickly(cargo, lower_bound) is some(trucks) { return settled(trucks) }
+  if is_short_search(cargo, progress.best.size) { return Start { progress, needs_search: true } }
+
+  prices = pricing.find(cargo, progress.best.size)
+  fewest = max(lower_bound, prices?.fewest_trucks() else 0)
+  var best = repack.improve(cargo, take progress.best, fewest)
+  if best.size > fewest and prices is some(found) {
     if jigsaw.pack(found, best.size - 1) is some(trucks) { best = trucks }
   }
 
-  if best.size <= max(lower_bound, prices?.fewest_trucks() else 0) {
-    return Start { progress: Progress { best, open: [] }, needs_search: false }
-  }
-
+  if best.size <= fewest { return settled(best) }
   Start { progress: Progress { best, open: take progress.open }, needs_search: true, prices }
+}
+
+fn settled(take best: plan.Trucks) -> Start {
+  Start { progress: Progress { best, open: [] }, needs_search: false }
+}
+
+// Whether the search would be over sooner than it could be helped.
+fn is_short_search(cargo: Cargo, trucks: Size) -> Bool {
+  var tree = Search.new(cargo)
+  tree.aim_below(trucks)
+  not tree.run(10_000)
 }
 
 // Carries on from `start` until a plan meets the lower bound or no branch is left. It stops

@@ -108,7 +108,10 @@ test "a day with no room to spare is settled before the search" {
 }
 
 test "a prepared day gets as few trucks as the search alone finds" (seed: u64) {
-  cargo = samples.drawn(seed, 21, 20, 70, Load { weight: 100, bays: each(3, 6) })
+  cargo = each(
+    samples.drawn(seed, 21, 20, 70, Load { weight: 100, bays: 3 }),
+    samples.drawn(seed, 24, 600, 1250, Load { weight: 3000, bays: 6 }),
+  )
   (plain, _) = solve(cargo, first_progress(cargo), Settings { threads: 1 })
   start = prepare(cargo, first_progress(cargo))
   (helped, _) = solve(cargo, start.progress, Settings { threads: 2 }, start.prices)

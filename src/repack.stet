@@ -16,15 +16,22 @@ const most_bundles = 32
 // Its pallets are also offered in pairs, if it has so few that all the bundles then fit.
 const most_pallets_to_pair = 7
 
-// An attempt gives up after it has compared this many pairs of trucks.
-fn patience(cargo: Cargo) -> Int { 50_000 + 10 * cargo.pallets.size }
+// An attempt gives up after it has compared this many pairs of trucks, and ten more for each
+// pallet.
+table Effort | patience: Int {
+  quick      | 3_000
+  thorough   | 50_000
+}
+
+// Tries to fit the cargo into at most `count` trucks, and soon gives up.
+pub fn try_quickly(cargo: Cargo, count: Int) -> Trucks? { pack(cargo, count, :quick) }
 
 // Returns a plan with fewer trucks than `best` if it finds one, and otherwise `best`.
 pub fn improve(cargo: Cargo, take best: Trucks, lower_bound: Int) -> Trucks {
   // The lower bound can usually be met. If not, this halves the range that's left.
   var fewest = lower_bound, target = lower_bound, misses = 0
   while fewest < best.size and misses < most_misses {
-    if pack(cargo, target) is some(trucks) {
+    if pack(cargo, target, :thorough) is some(trucks) {
       best = trucks
     } else {
       fewest = target + 1
@@ -37,10 +44,9 @@ pub fn improve(cargo: Cargo, take best: Trucks, lower_bound: Int) -> Trucks {
   best
 }
 
-// Tries to fit the cargo into at most `count` trucks.
-fn pack(cargo: Cargo, count: Int) -> Trucks? {
+fn pack(cargo: Cargo, count: Int, effort: Effort) -> Trucks? {
   var fleet = try deal(cargo, count)
-  if not shed_weight(cargo, edit fleet) { return none }
+  if not shed_weight(cargo, edit fleet, effort) { return none }
 
   // As in the search's plans, each truck's heaviest pallet comes first, and so does its truck.
   var truck_of = List.filled(cargo.pallets.size, u32(0))
@@ -120,12 +126,13 @@ fn deal(cargo: Cargo, count: Int) -> List<Truck>? {
 }
 
 // Swaps pallets until no truck is overweight. Returns false if it gives up.
-fn shed_weight(cargo: Cargo, edit fleet: List<Truck>) -> Bool {
+fn shed_weight(cargo: Cargo, edit fleet: List<Truck>, effort: Effort) -> Bool {
   var overweight = Deque.of(List<Size>.filled_by(fleet.size, number => number))
   overweight.retain(number => fleet[number].spare_weight < 0)
 
   // The seed is fixed, so that a day always gets the same first plan.
-  var rng = random.new(0), tries_left = patience(cargo), stalls = 0, taker = 0
+  var rng = random.new(Int(effort)), tries_left = effort.patience + 10 * cargo.pallets.size
+  var stalls = 0, taker = 0
   var offered = Bundles {}, returned = Bundles {}
   while overweight.pop_front() is some(giver) {
     if tries_left <= 0 { return false }

@@ -14,7 +14,7 @@ test "whatever it proposes is a good plan, and no worse than the one before" (se
   expect not after.any(truck => truck.is_empty())
 }
 
-test "it meets the lower bound on usual days, where the search's first plan doesn't" {
+test "it soon meets the lower bound on usual days, where the search's first plan doesn't" {
   cargo = each(
     samples.usual_cargo(),
     samples.drawn(2, 300, 700, 1200, Load { weight: 5500, bays: 8 }),
@@ -24,7 +24,7 @@ test "it meets the lower bound on usual days, where the search's first plan does
   )
 
   first = search.first_plan(cargo)
-  trucks = improve(cargo, first, bound.lower_bound(cargo))
+  trucks = try_quickly(cargo, bound.lower_bound(cargo)) else panic("it gave up")
   expect Plan.checked(cargo, trucks) is not none
   expect trucks.size == bound.lower_bound(cargo) < first.size
 }
