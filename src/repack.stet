@@ -12,6 +12,7 @@ const most_misses = 3
 
 // A truck offers at most this many bundles, so that a swap is quick to find however much it holds.
 const most_bundles = 32
+const lanes = 8
 
 // Its pallets are also offered in pairs, if it has so few that all the bundles then fit.
 const most_pallets_to_pair = 7
@@ -126,7 +127,7 @@ fn deal(cargo: Cargo, count: Int) -> List<Truck>? {
 }
 
 // Swaps pallets until no truck is overweight. Returns false if it gives up.
-fn shed_weight(cargo: Cargo, edit fleet: List<Truck>, effort: Effort) -> Bool {
+simd fn shed_weight(cargo: Cargo, edit fleet: List<Truck>, effort: Effort) -> Bool {
   var overweight = Deque.of(List<Size>.filled_by(fleet.size, number => number))
   overweight.retain(number => fleet[number].spare_weight < 0)
 
@@ -178,16 +179,20 @@ fn shed_weight(cargo: Cargo, edit fleet: List<Truck>, effort: Effort) -> Bool {
 // A bit for each place in a truck's list of pallets.
 type Slots = u32
 
-// What a truck can put into a swap: nothing, a pallet or a pair. Two Amounts fit in an i32.
+// The weight or bays of up to two pallets.
+type Total = i32 where 0 <= it <= 2_000_000_000
+type BundleCount = Int where 0 <= it <= most_bundles
+
+// What a truck can put into a swap: nothing, a pallet or a pair.
 type Bundles {
-  size: Size = 0,
+  size: BundleCount = 0,
   slots: [Slots; most_bundles] = [0; most_bundles],
-  weight: [i32; most_bundles] = [0; most_bundles],
-  bays: [i32; most_bundles] = [0; most_bundles],
+  weight: [Total; most_bundles] = [0; most_bundles],
+  bays: [Total; most_bundles] = [0; most_bundles],
 }
 
 // The first bundle is always the empty one.
-fn Bundles.list(edit self, cargo: Cargo, pallets: [Size]) {
+inline fn Bundles.list(edit self, cargo: Cargo, pallets: [Size]) {
   var size = 1
   for slot, pallet in pallets.first_items(most_bundles - 1) {
     @slots[size] = u32(1) << slot
@@ -213,18 +218,31 @@ fn Bundles.list(edit self, cargo: Cargo, pallets: [Size]) {
 // The positions of two bundles.
 type Swap { offered: Size, returned: Size }
 
-// Finds the swap that lowers the two trucks' penalties the most, if any does.
-fn best_swap(giver: Truck, offered: Bundles, taker: Truck, returned: Bundles) -> Swap? {
-  excess = -giver.spare_weight
-  room = max(taker.spare_weight, 0)
-  var best: Swap? = none, best_gain = 0
-  for i in 1..offered.size {
+// Finds the swap that lowers the two trucks' penalties the most, if any does. Each lane has one of
+// the offered bundles. Rounding in the gains can only lead to a poorer choice.
+inline fn best_swap(giver: Truck, offered: Bundles, taker: Truck, returned: Bundles) -> Swap? {
+  (excess, room) = (F32(-giver.spare_weight), F32(max(taker.spare_weight, 0)))
+  (reward, cost) = (F32(giver.penalty), F32(taker.penalty))
+  (fewest_bays, most_bays) = (i32(-giver.spare_bays), i32(taker.spare_bays))
+  var best: Swap? = none, best_gain = F32(0)
+  for first in 0..offered.size by lanes {
+    var gains = [F32(0); lanes], partners = [u32(0); lanes]
     for j in 0..returned.size {
-      weight = Int(offered.weight[i]) - returned.weight[j]
-      bays = Int(offered.bays[i]) - returned.bays[j]
-      gain = giver.penalty * min(weight, excess) - taker.penalty * max(weight - room, 0)
-      if gain > best_gain and -giver.spare_bays <= bays <= taker.spare_bays {
-        (best, best_gain) = (Swap { offered: i, returned: j }, gain)
+      for k in 0..lanes {
+        weight = F32(offered.weight[first + k] - returned.weight[j])
+        bays = offered.bays[first + k] - returned.bays[j]
+        shed = if weight < excess { weight } else { excess }
+        overload = if weight > room { weight - room } else { 0.0 }
+        gain = reward * shed - cost * overload
+        is_better = (gain > gains[k]) & (bays >= fewest_bays) & (bays <= most_bays)
+        gains[k] = if is_better { gain } else { gains[k] }
+        partners[k] = if is_better { u32(j) } else { partners[k] }
+      }
+    }
+
+    for k in 0..lanes {
+      if (gains[k] > best_gain) & (first + k < offered.size) {
+        (best, best_gain) = (Swap { offered: first + k, returned: partners[k] }, gains[k])
       }
     }
   }
