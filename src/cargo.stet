@@ -18,9 +18,36 @@ pub data Cargo { limits: Load, pallets: List<Load> }
 
 // The positions of the pallets, by weight and then by bays. Equal pallets stay in order.
 pub fn Cargo.heaviest_first(self) -> List<Size> {
-  var order = List<Size>.filled_by(@pallets.size, position => position)
-  order.sort_by_int(
-    position => -(@pallets[position].weight * @limits.bays + @pallets[position].bays)
-  )
-  order
+  positions = List<Size>.filled_by(@pallets.size, position => position)
+  largest_first(@widest_first(positions), position => @pallets[position].weight)
+}
+
+// Pallets with the same bays stay in order.
+pub fn Cargo.widest_first(self, take positions: List<Size>) -> List<Size> {
+  largest_first(positions, position => @pallets[position].bays)
+}
+
+// A day has few different amounts, as a rule, so this is a counting sort where it can be.
+inline fn largest_first(take positions: List<Size>, amount: fn(Size) -> Amount) -> List<Size> {
+  var least = Int.max_value(), most = 0
+  for position in positions {
+    (least, most) = (min(least, amount(position)), max(most, amount(position)))
+  }
+
+  if most <= least { return positions }
+  if most - least > positions.size {
+    positions.sort_by_int(position => -amount(position))
+    return positions
+  }
+
+  var next = List<Size>.filled(most - least + 2, 0), sorted = List<Size>.filled(positions.size, 0)
+  for position in positions { next[most - amount(position) + 1] += 1 }
+  for rank in 1..next.size { next[rank] += next[rank - 1] }
+  for position in positions {
+    edit place = next[most - amount(position)]
+    sorted[place] = position
+    place += 1
+  }
+
+  sorted
 }

@@ -26,13 +26,13 @@ pub type Dock {
 
 pub fn Dock.new(cargo: Cargo) -> Dock {
   pallets = cargo.heaviest_first()
-  var kinds = List<Kind>()
-  for i, position in pallets {
-    load = cargo.pallets[position]
-    if kinds.last()?.load != load { kinds.push(Kind { load, waiting: 0, end: i }) }
-    edit kind = kinds[kinds.size - 1]
-    kind.waiting += 1
-    kind.end += 1
+  var kinds = List<Kind>(), start = 0
+  for end in 1..=pallets.size {
+    load = cargo.pallets[pallets[start]]
+    if end == pallets.size or cargo.pallets[pallets[end]] != load {
+      kinds.push(Kind { load, waiting: end - start, end })
+      start = end
+    }
   }
 
   by_weight = List<Size>.filled_by(kinds.size, kind => kind)

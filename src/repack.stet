@@ -46,7 +46,8 @@ pub fn improve(cargo: Cargo, take best: Trucks, lower_bound: Int) -> Trucks {
 }
 
 fn pack(cargo: Cargo, count: Int, effort: Effort) -> Trucks? {
-  var fleet = try deal(cargo, count)
+  order = cargo.heaviest_first()
+  var fleet = try deal(cargo, cargo.widest_first(order), count)
   if not shed_weight(cargo, edit fleet, effort) { return none }
 
   // As in the search's plans, each truck's heaviest pallet comes first, and so does its truck.
@@ -56,10 +57,15 @@ fn pack(cargo: Cargo, count: Int, effort: Effort) -> Trucks? {
   }
 
   var places = List<Size?>.filled(count, none), trucks = Trucks()
-  for pallet in cargo.heaviest_first() {
-    place = places[truck_of[pallet]] else trucks.size
-    places[truck_of[pallet]] = place
-    if place == trucks.size { trucks.push([]) }
+  for pallet in order {
+    number = truck_of[pallet]
+    place = places[number] else trucks.size
+    if place == trucks.size {
+      places[number] = place
+      fleet[number].pallets.clear()
+      trucks.push(replace(edit fleet[number].pallets, []))
+    }
+
     trucks[place].push(pallet)
   }
 
@@ -94,12 +100,11 @@ type Queued { spare: Int, number: Size }
 
 fn has_more_spare(a: Queued, b: Queued) -> Bool { a.spare > b.spare }
 
-// Puts each pallet, from the widest and heaviest down, on the lightest truck with enough bays left.
-fn deal(cargo: Cargo, count: Int) -> List<Truck>? {
+// Puts each pallet, from the widest down, on the lightest truck with enough bays left.
+fn deal(cargo: Cargo, order: [Size], count: Int) -> List<Truck>? {
   Load { weight, bays } = cargo.limits
   var fleet = List.filled(count, Truck { spare_weight: weight, spare_bays: bays })
-  var order = cargo.heaviest_first()
-  order.sort_by_int(pallet => -cargo.pallets[pallet].bays)
+  for edit truck in fleet { truck.pallets.reserve(order.size.ceil_div(count)) }
 
   // A truck that's short of bays is set aside until the pallets are narrow enough for it.
   var by_weight =
