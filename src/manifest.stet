@@ -11,12 +11,19 @@ pub data Mistake { line: Int, message: Text }
 // The first row names the columns: `pallet`, `weight` and, unless every pallet takes one bay,
 // `bays`. Other columns are ignored.
 pub fn parse(text: Str, limits: Load) -> Manifest fails Mistake {
-  read_rows(text, limits) catch csv.ParseError(error) {
+  _ = {
+    manifest = read_rows(text, limits, none)
+    if not manifest.names.may_have_repeats() { return manifest }
+  } catch _ {}
+
+  // Something seems wrong. Looking each name up as it comes finds whichever mistake is the first.
+  read_rows(text, limits, Set<Text>()) catch csv.ParseError(error) {
     fail Mistake { line: error.line, message: "{error.kind.message()}" }
   }
 }
 
-fn read_rows(text: Str, limits: Load) -> Manifest {
+// Repeated names are only refused if there's a set to keep them in.
+fn read_rows(text: Str, limits: Load, take seen: Set<Text>?) -> Manifest {
   var reader = csv.named_reader(text, ',')
 
   // A heading such as " Bays" mustn't be ignored, or trucks would be overfilled.
@@ -27,15 +34,18 @@ fn read_rows(text: Str, limits: Load) -> Manifest {
   ) else fail Mistake { line: 1, message: "the first row must name the columns pallet and weight" }
 
   bays_column = reader.names.find("bays")
-  var names = Names.new(), seen = Set<u64>(), pallets = List<Load>()
 
   // This is only a guess, and a huge file mustn't take memory before its rows have been checked.
   rows = min(text.bytes.count(byte => byte == '\n'), 65_536)
-  seen.reserve(rows)
+  var names = Names.with_room_for(rows), pallets = List<Load>()
   pallets.reserve(rows)
   while reader.next() {
     name = read_name(reader, name_column)
-    if not names.add(name, edit seen) { fail mistake(reader, "pallet {name} is listed twice") }
+    if edit seen is some(earlier) and not earlier.add(name) {
+      fail mistake(reader, "pallet {name} is listed twice")
+    }
+
+    names.add(name)
 
     pallet = Load {
       weight: read_amount(reader, weight_column),

@@ -29,8 +29,8 @@ test "the pieces add up to what plain formatting gives" (seed: u64) {
   chosen = Plan.checked(cargo, search.first_plan(cargo)) else panic("it fits")
   var expected = "", printed = ""
   for index, truck in chosen.trucks { expected.add(plain_truck(index + 1, truck, cargo, names)) }
-  var packed = Names.new(), seen = Set<u64>()
-  for name in names { expect packed.add(name, edit seen) }
+  var packed = Names.with_room_for(0)
+  for name in names { packed.add(name) }
   describe(chosen, packed, :meets_bound, text => printed.add(text))
   expect printed.strip_prefix(expected) is some(ending) and ending.lines().size == 1
 }
