@@ -127,6 +127,7 @@ pub fn Dock.may_supply_weight(self, from: Size, room: Space, needed: Int) -> Boo
 // Returns false only if no pallets from `from` on that fit in `room` take `needed` bays.
 pub fn Dock.may_supply_bays(self, from: Size, room: Space, needed: Int) -> Bool {
   if needed <= 0 { return true }
+  if from == @end() { return false }
   var kind = @least_dense_first.first(), missing = needed, weight = room.weight
   while kind != @end() and weight > 0 {
     if kind >= from {
