@@ -12,7 +12,7 @@ import ./prices { Prices }
 import ./pricing
 import ./repack
 import ./search { Search }
-import ./plan
+import ./plan { Trucks }
 
 // How many requests an idle thread makes before it sleeps on its lifelines.
 const requests_before_sleep = 2
@@ -56,15 +56,17 @@ pub fn prepare(cargo: Cargo, take progress: Progress) -> Start {
   prices = pricing.find(cargo, progress.best.size)
   fewest = max(lower_bound, prices?.fewest_trucks() else 0)
   var best = repack.improve(cargo, take progress.best, fewest)
-  if best.size > fewest and prices is some(found) {
-    if jigsaw.pack(found, best.size - 1) is some(trucks) { best = trucks }
+
+  // With a whole truck's worth to spare, there would be far too many pieces.
+  if best.size > fewest and prices is some(found) and found.fewest_trucks() == fewest {
+    if jigsaw.pack(found, fewest) is some(trucks) { best = trucks }
   }
 
   if best.size <= fewest { return settled(best) }
   Start { progress: Progress { best, open: take progress.open }, needs_search: true, prices }
 }
 
-fn settled(take best: plan.Trucks) -> Start {
+fn settled(take best: Trucks) -> Start {
   Start { progress: Progress { best, open: [] }, needs_search: false }
 }
 
