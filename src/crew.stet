@@ -12,7 +12,7 @@ import ./prices { Prices }
 import ./pricing
 import ./repack
 import ./search { Search }
-import ./plan { Trucks }
+import ./plan { Plan, Trucks }
 
 // How many requests an idle thread makes before it sleeps on its lifelines.
 const requests_before_sleep = 2
@@ -44,13 +44,23 @@ pub data Start { progress: Progress, needs_search: Bool, prices: Prices? = none 
 // Looks for a better plan, and for prices that rule out a better one still, which settles most
 // days. The cheapest ways come first.
 pub fn prepare(cargo: Cargo, take progress: Progress) -> Start {
+  // It leaves the open branches as they are, unless there really is no better plan.
+  claim every other: Plan {
+    if other.cargo == cargo and result.progress.open != (old progress).open {
+      result.progress.best.size <= other.trucks.size
+    }
+  }
+
   lower_bound = bound.lower_bound(cargo)
   is_open = not progress.open.is_empty() and progress.best.size > lower_bound
   if not is_open or cargo.pallets.size <= few_pallets {
     return Start { progress, needs_search: is_open }
   }
 
-  if repack.try_quickly(cargo, lower_bound) is some(trucks) { return settled(trucks) }
+  if repack.try_quickly(cargo, lower_bound) is some(trucks) and trucks.size <= lower_bound {
+    return settled(trucks)
+  }
+
   if is_short_search(cargo, progress.best.size) { return Start { progress, needs_search: true } }
 
   prices = pricing.find(cargo, progress.best.size)

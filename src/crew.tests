@@ -1,6 +1,5 @@
 import ./branch { Route }
 import ./cargo { Load }
-import ./plan { Plan }
 import ./samples
 
 type FewThreads = Int where 1 <= it <= 5

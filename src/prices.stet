@@ -21,6 +21,8 @@ spec fn never_gains(worth: [Worth], weight: Int) -> Bool {
 
 // Returns none if a truck's pallets might be worth more than the truck.
 pub fn Prices.checked(cargo: Cargo, take worth: List<Worth>) -> Prices? {
+  claim if result is some(prices) { prices.cargo == cargo }
+
   if worth.size != cargo.limits.weight + 1 or worth[cargo.limits.weight] == 0 { return none }
   if not cargo.pallets.all(pallet => can_split(worth, pallet.weight)) { return none }
   Prices { cargo, worth }
@@ -28,10 +30,17 @@ pub fn Prices.checked(cargo: Cargo, take worth: List<Worth>) -> Prices? {
 
 simd fn can_split(worth: [Worth], weight: Size) -> Bool {
   require weight < worth.size
+  claim result == never_gains(worth, weight)
 
   price = worth[weight]
   var gain: i32 = 0
-  for rest, whole in worth[weight..] { gain = max(gain, price + worth[rest] - whole) }
+  for rest in 0..worth.size - weight {
+    invariant gain >= 0
+    invariant (gain == 0) == every less in 0..rest { price + worth[less] <= worth[weight + less] }
+
+    gain = max(gain, price + worth[rest] - worth[weight + rest])
+  }
+
   gain == 0
 }
 
@@ -44,7 +53,54 @@ pub fn Prices.of_all_pallets(self) -> Int {
 pub fn Prices.fewest_trucks(self) -> Int {
   claim every plan: Plan {
     if plan.cargo == @cargo { result <= plan.trucks.size }
+  } by {
+    if plan.cargo == @cargo { plan_holds(self, plan) }
   }
 
   @of_all_pallets().ceil_div(@of_truck())
+}
+
+// All the pallets' worth fits in any plan's trucks.
+proof fn plan_holds(prices: Prices, plan: Plan) {
+  require plan.cargo == prices.cargo
+  claim prices.of_all_pallets() <= prices.of_truck() * plan.trucks.size
+
+  positions = range_list(0, prices.cargo.pallets.size)
+  prove every truck in plan.trucks { truck.sum(i => worth_at(prices, i)) <= prices.of_truck() } by {
+    truck_holds(prices, truck, prices.cargo.limits.weight)
+  }
+
+  trucks_hold(prices, plan.trucks, prices.of_truck())
+  sum_by_pieces(plan.trucks.flatten(), plan.trucks, i => worth_at(prices, i))
+  permutation_sum(plan.trucks.flatten(), positions, i => worth_at(prices, i))
+  prove positions.sum(i => worth_at(prices, i)) <= prices.of_truck() * plan.trucks.size
+}
+
+proof fn trucks_hold(prices: Prices, trucks: [List<Size>], most: Int) {
+  require every truck in trucks { truck.sum(i => worth_at(prices, i)) <= most }
+  claim trucks.sum(truck => truck.sum(i => worth_at(prices, i))) <= most * trucks.size
+
+  if trucks.size > 0 { trucks_hold(prices, trucks[..trucks.size - 1], most) }
+}
+
+// Pallets that fit in some room are worth no more than it is.
+proof fn truck_holds(prices: Prices, truck: [Size], room: Int) {
+  require every i in truck { i < prices.cargo.pallets.size }
+  require truck.sum(i => prices.cargo.pallets[i].weight) <= room <= prices.cargo.limits.weight
+  claim room >= 0 and truck.sum(i => worth_at(prices, i)) <= prices.worth[room]
+
+  if truck.size > 0 {
+    weight = prices.cargo.pallets[truck[truck.size - 1]].weight
+    truck_holds(prices, truck[..truck.size - 1], room - weight)
+    prove never_gains(prices.worth, weight)
+    prove prices.worth[weight] + prices.worth[room - weight] <= prices.worth[room]
+  }
+}
+
+spec fn worth_at(prices: Prices, position: Int) -> Int {
+  if prices.cargo.pallets.get(position) is some(pallet) {
+    Int(prices.worth[pallet.weight])
+  } else {
+    0
+  }
 }

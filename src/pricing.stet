@@ -22,6 +22,8 @@ const tolerance = 1e-9
 // Stops as soon as the prices show that no plan has fewer than `trucks`. Returns none if the day is
 // too large to price quickly.
 pub fn find(cargo: Cargo, trucks: Size) -> Prices? {
+  claim if result is some(prices) { prices.cargo == cargo }
+
   // Checking the prices takes a pass over the table for each pallet.
   limit = cargo.limits.weight
   if cargo.pallets.is_empty()
