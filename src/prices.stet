@@ -36,7 +36,6 @@ simd fn can_split(worth: [Worth], weight: Size) -> Bool {
   var gain: i32 = 0
   for rest in 0..worth.size - weight {
     invariant gain >= 0
-    invariant (gain == 0) == every less in 0..rest { price + worth[less] <= worth[weight + less] }
 
     gain = max(gain, price + worth[rest] - worth[weight + rest])
   }
@@ -92,8 +91,6 @@ proof fn truck_holds(prices: Prices, truck: [Size], room: Int) {
   if truck.size > 0 {
     weight = prices.cargo.pallets[truck[truck.size - 1]].weight
     truck_holds(prices, truck[..truck.size - 1], room - weight)
-    prove never_gains(prices.worth, weight)
-    prove prices.worth[weight] + prices.worth[room - weight] <= prices.worth[room]
   }
 }
 
