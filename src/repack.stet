@@ -10,6 +10,9 @@ import ./plan { Trucks }
 // How many times a target may be missed before the rest is left to the search.
 const most_misses = 3
 
+// No attempt begins once this many pallets have been dealt in all, which takes a second or two.
+const most_dealt = 2_000_000
+
 // A truck offers at most this many bundles, so that a swap is quick to find however much it holds.
 const most_bundles = 32
 const lanes = 8
@@ -30,8 +33,9 @@ pub fn try_quickly(cargo: Cargo, count: Int) -> Trucks? { pack(cargo, count, :qu
 // Returns a plan with fewer trucks than `best` if it finds one, and otherwise `best`.
 pub fn improve(cargo: Cargo, take best: Trucks, lower_bound: Int) -> Trucks {
   // The lower bound can usually be met. If not, this halves the range that's left.
-  var fewest = lower_bound, target = lower_bound, misses = 0
-  while fewest < best.size and misses < most_misses {
+  var fewest = lower_bound, target = lower_bound, misses = 0, dealt = 0
+  while fewest < best.size and misses < most_misses and dealt < most_dealt {
+    dealt += cargo.pallets.size
     if pack(cargo, target, :thorough) is some(trucks) {
       best = trucks
     } else {
@@ -166,6 +170,8 @@ simd fn shed_weight(cargo: Cargo, edit fleet: List<Truck>, effort: Effort) -> Bo
 
       if fleet[taker].spare_weight < 0 and not was_overweight { overweight.push_back(taker) }
     } else {
+      // A stall looks at every truck, so a huge fleet can't afford one for each hundred overweight.
+      if overweight.size / 100 * fleet.size > tries_left { return false }
       fleet[giver].penalty += 1 + rng.below(4)
       stalls += 1
 
