@@ -51,3 +51,17 @@ test "a good checksum doesn't get a bad plan or branch accepted" {
 
   expect decode(cargo, encode(cargo, forged)) fails :damaged
 }
+
+// The first version of the program saved this after 40 of the tree's 267 steps.
+const first_version_file = """
+  dHJ1Y2tsb2FkIHNlYXJjaApsfFL3iHYgLywkghbqhLIpiIoJD0fn729mzx3gXvAJN4L9Zk6FWEBh
+  OWQ2NWUzNGFiMTNiZDdkOGMxNDhkYzJjYjE5OTUwYTFiNzUzODEwOGZhNjlhZjA3YjFmNGYyM2Ey
+  Y2Y5ZTM1gjgUlxdmQgABQgIDQgQFQwYHDEMICQpCCw2hAuVwBI0EgsCQCffA7r9FAQMCAQE=
+  """
+
+test "a search that the first version saved carries on where it stopped" {
+  cargo = samples.tight_cargo()
+  file = codec.from_base64(first_version_file) else panic("it's base64")
+  (progress, tally) = crew.solve(cargo, decode(cargo, file), crew.Settings { threads: 1 })
+  expect progress.open.is_empty() and tally.steps == 227
+}

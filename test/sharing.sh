@@ -56,3 +56,16 @@ expect_ending "$optimal"
 steps=$((steps + $(statistic steps)))
 [ "$steps" = "$all_steps" ] || die "the interrupted runs took $steps steps, and not $all_steps"
 [ ! -e search ] || die "the finished search was left behind"
+
+# This day is priced, and still takes 3 million steps. The threads and a later run all have to come
+# to the same prices.
+make_pallets 16 62 600 1250 1 > pallets
+command="$PROGRAM pallets --weight 3000 --bays 6 --stats --save search"
+expect_exit 0 $command --threads 1
+all_steps=$(statistic steps)
+expect_exit 3 $command --threads 4 --max-steps 1000000
+steps=$(statistic steps)
+expect_exit 0 $command --threads 3
+expect_ending "62 pallets in 20 trucks. Optimal: every other branch was finished or ruled out."
+steps=$((steps + $(statistic steps)))
+[ "$steps" = "$all_steps" ] || die "the priced runs took $steps steps, and not $all_steps"

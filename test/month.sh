@@ -1,8 +1,8 @@
 #!/bin/sh
-# Runs a distributor's month and then the hard day in README.md, checks each plan, and prints how
-# long the runs took. To try another month, set SEED.
+# Runs a distributor's month and then the hard day in README.md, checks that each plan fits and is
+# optimal, and prints how long the runs took. To try another month, set SEED.
 set -eu
-. "$(dirname "$0")/../test/helpers.sh"
+. "$(dirname "$0")/helpers.sh"
 
 x=${SEED:-1}
 
@@ -31,7 +31,7 @@ run() {
   bays=$2
   shift 2
   began=$(date +%s%N)
-  "$PROGRAM" pallets --weight "$weight" --bays "$bays" "$@" > out 2> err || [ $? = 3 ]
+  expect_exit 0 "$PROGRAM" pallets --weight "$weight" --bays "$bays" "$@"
   took=$((($(date +%s%N) - began) / 1000))
   total=$((total + took))
   check_plan pallets "$weight" "$bays"
@@ -54,4 +54,5 @@ run_days 5 20000 26 10000 10000 400 1140 0
 make_pallets 4 130 200 700 1 > pallets
 run 1000 26 --threads 1
 run 1000 26
+expect_ending "130 pallets in 62 trucks. Optimal: every other branch was finished or ruled out."
 echo "$((total / 1000)) ms in all"
