@@ -6,6 +6,8 @@
 - **Are the trucks alike?** They're taken to be, with as many to hand as the plan needs.
 - **How many bytes is "a few"?** It's taken as at most 16. If the path to a donor's shallowest choice
   needs more, the donor refuses, since it may not give a deeper choice in its place.
+- **Does it matter which of the equally good plans is printed?** It's taken not to. A day of more
+  than 20 pallets may get another plan than the search alone would find, even on one thread.
 
 ## Rules that must always hold
 1. Every pallet is on exactly one truck.
@@ -27,12 +29,14 @@
   depends on the limits and on the pallets' sizes and order, so changing those starts a new search.
   Renaming pallets doesn't.
 - The file is also written before the search begins, and the search doesn't begin if that fails. None
-  is written if the first plan meets the lower bound.
+  is written if the day is settled before the search, and `--stats` then shows no steps.
 - The file is removed once an optimal plan has been printed. Those of abandoned searches stay.
 - A file that's damaged, is for other pallets or isn't a saved search is refused, and left as it is.
 - If the last save fails, the plan is still printed, and the exit code is 1.
 - Nothing is saved while the search runs, so SIGKILL, a second Ctrl-C or a power loss loses that
   run's work. The file from its start is still good.
 - Two runs may use one file at once. Each saves a whole search, and the later save wins.
-- `--time-limit` and `--max-steps` are for one run. They don't cover reading the list and making the
-  first plan, and each thread finishes its batch of up to 4,096 steps.
+- `--time-limit` and `--max-steps` are for one run. They don't cover reading the list, making the
+  first plan or the help before the search, and each thread finishes its batch of up to 4,096 steps.
+- That help is given again in each resumed run, and takes up to about 0.2 s, or some seconds for a
+  million pallets. A signal before the search begins ends the program with nothing printed.

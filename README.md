@@ -20,12 +20,18 @@ a depth-first branch-and-bound search on all cores. Build it with `stet build -o
 Weights are whole kilograms. Without a `bays` column, each pallet takes one bay. `-` reads standard
 input, and `--help` lists the options.
 
-Some days take far too long to settle. Ctrl-C, SIGTERM, SIGHUP, `--time-limit` or `--max-steps`
-stops the search, prints the best plan so far, and saves it with the open branches. Run the same
-command to carry on, with any number of `--threads`. This one takes a few runs:
+Most days are settled in a few milliseconds, even this hard one, whose tree has 160 million steps:
 
     $ awk 'BEGIN { x = 4; print "pallet,weight"; for (i = 0; i < 130; i++) { x = x * 16807 % 2147483647; print "p" i "," 200 + x % 501 } }' > hard.csv
-    $ ./truckload hard.csv --weight 1000 --bays 26 --time-limit 300ms --stats
+    $ ./truckload hard.csv --weight 1000 --bays 26
+
+Some days take far too long to settle. Ctrl-C, SIGTERM, SIGHUP, `--time-limit` or `--max-steps`
+stops the search, prints the best plan so far, and saves it with the open branches. Run the same
+command to carry on, with any number of `--threads`. With each weight a thousand times as large, the
+hard day is too large to price (see below), and takes a few runs:
+
+    $ sed '2,$s/$/000/' hard.csv > harder.csv
+    $ ./truckload harder.csv --weight 1000000 --bays 26 --time-limit 300ms --stats
 
 The exit code is 0 for an optimal plan, 3 for the best so far, 2 for bad input, and 1 if something
 couldn't be written. After a signal, the program ends by that signal.
@@ -40,10 +46,22 @@ couldn't be written. After a signal, the program ends by that signal.
 - **A handoff** (src/handoff.stet) is the path to the donor's shallowest unexplored choice, packed
   into at most 16 bytes, and 4 or so as a rule. The receiver replays it from the root.
 
-A thread takes about 40 million steps a second, and four threads finish hard.csv in 1.1 s where one
-takes 4. A day of 10,000 one-bay pallets, 26 to a truck, gets an optimal plan in 0.3 s. The hard
-days are those with only three or so pallets to a truck. With a few hundred of those, the search may
-never improve on its first plan, which can be some 15% above the lower bound.
+A day of more than 20 pallets gets some help before the search begins (`prepare` in src/crew.stet),
+and that usually leaves nothing to search.
+- **Swaps** (src/repack.stet) deal the pallets evenly to fewer trucks, and trade them until no truck
+  is overweight.
+- **Prices** (src/pricing.stet, src/prices.stet) give each weight a worth, such that no truckload is
+  worth more than a truck. A branch that leaves too much worth unused is dropped, and that's often
+  the whole tree. Only days with up to a few hundred different weights, and trucks of up to
+  100,000 kg, are priced.
+- **The jigsaw** (src/jigsaw.stet) is for days of up to 128 pallets with almost no room to spare. It
+  lists the truckloads that waste little enough, and pieces them together.
+
+A distributor's usual day of up to 600 pallets takes under 2 ms and 2.5 MB, most of it to start the
+program, and one of 10,000 takes 5 ms and 3.3 MB. test/month.sh times a month of them. Of days with
+60 to 80 pallets, about one in a hundred needs the jigsaw and 10 to 100 ms, and 3 in 10,000 were
+still open after 200 million steps. A thread takes 30 to 40 million steps a second on such days, and
+can be far slower on thousands of pallets that differ widely in bays.
 
 ## How sure it is
 **Checked on every run.** Each pallet is on exactly one truck, and no truck is over either limit. A
@@ -52,6 +70,9 @@ both rules.
 
 **Proved**
 - No plan can use fewer trucks than the lower bound.
+- Nor can any use fewer than the prices ask for. Finding good prices is only tested.
+- The help before the search only rules the open branches out if no plan has fewer trucks than its
+  own. Otherwise it leaves them as they are.
 - A plan is judged optimal exactly when it meets that bound or the search reports no open branch.
 - The exchange between the threads keeps a true count of the branches. Only a donation adds one,
   only a thread that says it has finished removes one, and as many as are left are reported as open.
@@ -61,7 +82,9 @@ both rules.
 
 **Only tested**
 - That the search never drops a branch that it needs. It's compared with a solver that tries every
-  placement, on up to 11 pallets.
+  placement, on up to 11 pallets, and has to find the same plan with prices as without, on up to 21.
+- That the swaps and the jigsaw find plans, and that the lower bound is as high as trying each of
+  its formulas makes it.
 - That a donor gives its shallowest unexplored choice, and that a handoff leads to just that choice.
 - That no branch is lost or repeated. However a search is shared, interrupted and resumed, it has to
   take the steps that one thread would, both in simulated orders and with real threads and signals.

@@ -8,11 +8,11 @@ import ./cargo { Cargo }
 import ./exchange { Exchange, Progress, Tally }
 import ./handoff
 import ./jigsaw
+import ./plan { Plan, Trucks }
 import ./prices { Prices }
 import ./pricing
 import ./repack
 import ./search { Search }
-import ./plan { Plan, Trucks }
 
 // How many requests an idle thread makes before it sleeps on its lifelines.
 const requests_before_sleep = 2
