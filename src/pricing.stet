@@ -52,7 +52,10 @@ pub fn find(cargo: Cargo, trucks: Size) -> Prices? {
     fill_worth(weights, prices, edit worth)
     var total = 0.0
     for weight, count in pallets { total += F64(count) * F64(worth[weight]) }
-    if total / F64(worth[limit]) > best_bound {
+
+    // A table with larger numbers has been rounded, and wouldn't pass the check.
+    is_exact = worth[limit] < 4.0 * truck_worth
+    if is_exact and total / F64(worth[limit]) > best_bound {
       best_bound = total / F64(worth[limit])
       best_worth.copy_from(worth)
     }

@@ -25,3 +25,9 @@ test "a day that would take too long isn't priced" {
 
   expect find(cargo, 2) is none
 }
+
+// One round makes a truckload of the 1 kg pallet worth over eight trucks.
+test "a round whose table is too large to be exact isn't used" {
+  cargo = samples.by_weight(100, [26, 33, 9, 34, 25, 36, 22, 36, 6, 37, 1])
+  expect find(cargo, 12)?.fewest_trucks() == 3
+}
