@@ -104,3 +104,20 @@ pub fn exact_cargo() -> Cargo {
 
   by_weight(1000, weights)
 }
+
+// For trucks of 100 kg and 7 bays, so that either limit can fill one.
+pub fn by_weight_and_bays(weights: [Amount], bays: [Amount]) -> Cargo {
+  Cargo {
+    limits: Load { weight: 100, bays: 7 },
+    pallets: List.filled_by(weights.size, i => Load { weight: weights[i], bays: bays[i] }),
+  }
+}
+
+// Pallets of one weight differ in bays, and those with the same bays differ in weight. Some are the
+// same in both, and some are as dense as each other.
+pub fn mixed_cargo() -> Cargo {
+  by_weight_and_bays(
+    [30, 45, 30, 20, 45, 30, 20, 45, 15, 20, 30, 40],
+    [1, 3, 3, 2, 1, 2, 4, 2, 1, 2, 3, 4],
+  )
+}

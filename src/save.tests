@@ -65,3 +65,21 @@ test "a search that the first version saved carries on where it stopped" {
   (progress, tally) = crew.solve(cargo, decode(cargo, file), crew.Settings { threads: 1 })
   expect progress.open.is_empty() and tally.steps == 227
 }
+
+// The first version saved this after 300 of the tree's 723 steps.
+const first_version_mixed_file = """
+  dHJ1Y2tsb2FkIHNlYXJjaAo9HPSpGJrPBv5itNjVzHX0G1AebbvmHT0I1ff3szWHq4L9Zk6FWEBi
+  NTg1YTE4Zjc5OTA3NmM2OWRkODk3MTNlMDFjZTgwMmE3MmM5ODc5OTFkOWNkY2NmNzNjYzdjMDUw
+  ODFjYTMwgjgUlxdnQgcBQgUIQg0EQw8DBkMOCgBCDAJCCQuhAuVwBI0EgsCQCffAYghFAgICAgQ=
+  """
+
+test "so does one whose pallets of equal weight differ in bays" {
+  cargo = samples.by_weight_and_bays(
+    [20, 45, 30, 35, 45, 45, 20, 45, 45, 30, 30, 20, 30, 45, 35, 45],
+    [2, 2, 3, 2, 1, 2, 4, 3, 2, 3, 4, 3, 4, 2, 1, 1],
+  )
+
+  file = codec.from_base64(first_version_mixed_file) else panic("it's base64")
+  (progress, tally) = crew.solve(cargo, decode(cargo, file), crew.Settings { threads: 1 })
+  expect progress.open.is_empty() and tally.steps == 423
+}

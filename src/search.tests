@@ -1,4 +1,7 @@
+import codec
 import random
+import sha256
+import ./branch { Choice }
 import ./cargo { Load }
 import ./plan { Plan }
 import ./pricing
@@ -169,4 +172,29 @@ test "a branch that isn't in the tree is refused" {
   expect not search.replay(Branch { route: Route { runs: [2] }, open_loads: 3 })
   expect not search.replay(Branch { route: Route { runs: [Int.max_value()] } })
   expect not search.replay(Branch { route: Route { first: :pass, runs: [3] } })
+}
+
+// Adds a line for this route and for each one below it, with the pallets that it loads.
+fn Search.list_routes(edit self, route: Route, edit listing: Text) {
+  if not @replay(Branch { route }) { return }
+  listing.add("{spelled(route)} {@trucks()}\n")
+  for choice in Choice.all {
+    var longer = copy route
+    longer.add(choice, 1)
+    @list_routes(longer, edit listing)
+  }
+}
+
+// The first version of the program gave these hashes. If one changes, the routes in a saved file
+// would lead elsewhere, so raise `tree_version` in save.stet before you put in the new one.
+test "every route leads where it did in the first version" {
+  (cargo, expected) = each(
+    (samples.mixed_cargo(), "cb14ee164b5389d0"),
+    (Cargo { ..samples.mixed_cargo(), limits: Load { weight: 90, bays: 11 } }, "14ee383cdc3bbaa2"),
+    (samples.by_weight(20, [9, 4, 7, 4, 12, 3, 7, 4, 6, 1]), "898358d6f60c3b4c"),
+  )
+
+  var search = Search.new(cargo), listing = ""
+  search.list_routes(Route {}, edit listing)
+  expect codec.hex(sha256.sha256(listing)).first_bytes(16) == expected
 }
