@@ -117,3 +117,27 @@ test "a prepared day gets as few trucks as the search alone finds" (seed: u64) {
   expect helped.best.size == plain.best.size and Plan.checked(cargo, helped.best) is not none
   expect start.needs_search or start.progress.best.size == plain.best.size
 }
+
+// The help usually settles a day, so this also searches without it, and with only its prices.
+fn expect_fewest(cargo: Cargo, fewest: Int) {
+  start = prepare(cargo, first_progress(cargo))
+  prices = pricing.find(cargo, fewest + 1)
+  expect prices is not none
+  for (progress, _) in [
+    solve(cargo, start.progress, Settings { threads: 2 }, start.prices),
+    solve(cargo, first_progress(cargo), Settings { threads: 2 }),
+    solve(cargo, first_progress(cargo), Settings { threads: 2 }, prices),
+  ] {
+    expect progress.best.size == fewest and Plan.checked(cargo, progress.best) is not none
+  }
+}
+
+test "a day of 21 to 30 pallets gets as few trucks as trying every truckload does" (seed: u64) {
+  cargo = samples.few_kinds_cargo(seed)
+  expect_fewest(cargo, samples.fewest_by_kinds(cargo))
+}
+
+test "a day that was cut from full trucks is put back into as many" (seed: u64) {
+  trucks = each(7, 9)
+  expect_fewest(samples.cut_cargo(seed, trucks), trucks)
+}

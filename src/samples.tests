@@ -121,3 +121,71 @@ pub fn mixed_cargo() -> Cargo {
     [1, 3, 3, 2, 1, 2, 4, 2, 1, 2, 3, 4],
   )
 }
+
+// A day that's large enough to be helped before the search, with few enough kinds of pallet for
+// `fewest_by_kinds`. A truck takes two to four of them.
+pub fn few_kinds_cargo(seed: u64) -> Cargo {
+  var rng = random.new(seed)
+  limits = Load { weight: [20, 100][rng.below(2)], bays: [4, 7, 12][rng.below(3)] }
+  var kinds = List<Load>(), pallets = List<Load>()
+  for _ in 0..3 + rng.below(3) {
+    weight = limits.weight * (20 + rng.below(36)) / 100
+    kinds.push(Load { weight, bays: 1 + rng.below(limits.bays * 2 / 3) })
+  }
+
+  for _ in 0..21 + rng.below(10) { pallets.push(kinds[rng.below(kinds.size)]) }
+  Cargo { limits, pallets }
+}
+
+// Tries every truckload on every set of pallets that could be left, and has no bounds.
+pub fn fewest_by_kinds(cargo: Cargo) -> Int {
+  // A set is a number with a digit for each kind, which says how many pallets of it there are.
+  kinds = Set.of(cargo.pallets).keys()
+  var places: List<Int> = [1]
+  for i, kind in kinds {
+    places.push(places[i] * (cargo.pallets.count(p => p == kind) + 1))
+  }
+
+  counts = List.filled_by(places[kinds.size], set => {
+    List.filled_by(kinds.size, i => set % places[i + 1] / places[i])
+  })
+
+  truckloads = List.filled_by(counts.size - 1, i => i + 1).filter(set => {
+    loaded = List.filled_by(kinds.size, i => (counts[set][i], kinds[i]))
+    loaded.sum(((count, kind)) => count * kind.weight) <= cargo.limits.weight
+      and loaded.sum(((count, kind)) => count * kind.bays) <= cargo.limits.bays
+  })
+
+  var fewest = List.filled(counts.size, cargo.pallets.size)
+  fewest[0] = 0
+  for set in 1..counts.size {
+    for truck in truckloads {
+      if every i in 0..kinds.size { counts[truck][i] <= counts[set][i] } {
+        fewest[set] = min(fewest[set], fewest[set - truck] + 1)
+      }
+    }
+  }
+
+  fewest[counts.size - 1]
+}
+
+test "the two plain solvers agree" (seed: u64) {
+  cargo = small_cargo(seed)
+  expect fewest_by_kinds(cargo) == fewest_trucks(cargo)
+}
+
+// A day that's cut from this many trucks, each of which is full by weight and by bays. So it needs
+// just that many, and nearly every bound is exact on the way to them.
+pub fn cut_cargo(seed: u64, trucks: Size) -> Cargo {
+  var rng = random.new(seed), pallets = List<Load>()
+  for _ in 0..trucks {
+    (a, b) = (200 + rng.below(200), 200 + rng.below(200))
+    (a_bays, b_bays) = (1 + rng.below(3), 1 + rng.below(3))
+    pallets.push(Load { weight: a, bays: a_bays })
+    pallets.push(Load { weight: b, bays: b_bays })
+    pallets.push(Load { weight: 1000 - a - b, bays: 7 - a_bays - b_bays })
+  }
+
+  rng.shuffle(edit pallets)
+  Cargo { limits: Load { weight: 1000, bays: 7 }, pallets }
+}
