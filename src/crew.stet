@@ -9,10 +9,11 @@ import ./exchange { Exchange, Progress, Tally }
 import ./handoff
 import ./jigsaw
 import ./plan { Plan, Trucks }
-import ./prices { Prices }
+import ./prices { Prices, are_for }
 import ./pricing
 import ./repack
 import ./search { Search }
+import ./verdict
 
 // How many requests an idle thread makes before it sleeps on its lifelines.
 const requests_before_sleep = 2
@@ -51,6 +52,20 @@ pub fn prepare(cargo: Cargo, take progress: Progress) -> Start {
     }
   }
 
+  claim result.progress.open == (old progress).open or result.progress.open.is_empty()
+
+  // A resumed search's plan gets no worse.
+  claim result.progress.best.size <= (old progress).best.size
+
+  // There's a search, and so a file, just if the plan can't be called optimal yet.
+  claim every best: Plan {
+    if best.cargo == cargo and best.trucks == result.progress.best {
+      result.needs_search == not verdict.judge(best, result.progress.open).is_optimal()
+    }
+  }
+
+  claim are_for(result.prices, cargo)
+
   lower_bound = bound.lower_bound(cargo)
   is_open = not progress.open.is_empty() and progress.best.size > lower_bound
   if not is_open or cargo.pallets.size <= few_pallets {
@@ -69,7 +84,7 @@ pub fn prepare(cargo: Cargo, take progress: Progress) -> Start {
 
   // With a whole truck's worth to spare, there would be far too many pieces.
   if best.size > fewest and prices is some(found) and found.fewest_trucks() == fewest {
-    if jigsaw.pack(found, fewest) is some(trucks) { best = trucks }
+    if jigsaw.pack(found, fewest) is some(trucks) and trucks.size <= fewest { best = trucks }
   }
 
   if best.size <= fewest { return settled(best) }
@@ -95,6 +110,8 @@ pub fn solve(
   settings: Settings,
   prices: Prices? = none,
 ) -> (Progress, Tally) {
+  proved require are_for(prices, cargo)
+
   with Board = Exchange.new(settings.threads, start, bound.lower_bound(cargo), settings.max_steps) {
     cores.each(settings.threads, thread => work(thread, cargo, prices, settings))
     (Board.progress(), Board.statistics())
@@ -102,6 +119,8 @@ pub fn solve(
 }
 
 fn work(thread: Size, cargo: Cargo, prices: Prices?, settings: Settings) {
+  proved require are_for(prices, cargo)
+
   var tree = Search.new(cargo, prices)
   while find_work(thread) is some(found) {
     if not tree.replay(found) { panic("every thread has the same tree") }

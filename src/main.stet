@@ -14,6 +14,7 @@ import ./exchange { Progress, Tally }
 import ./manifest { Manifest }
 import ./names { Names }
 import ./plan { Plan }
+import ./prices
 import ./report
 import ./save
 import ./verdict { Verdict }
@@ -61,6 +62,16 @@ fn main() -> u8 {
 fn run(options: Options) -> u8 {
   // A saved search is only removed once its plan has been printed and called optimal.
   claim before io.remove(_, _) { last print_plan returned judged and judged.is_optimal() }
+
+  // It only says that the search is saved if the latest save worked, and had what was printed.
+  claim before say(_, _) {
+    last write_saved(_, _, saved) returned _
+      and last print_plan(_, _, printed) returned _
+      and saved == printed
+  }
+
+  // It only ends with 0 after it has printed a plan and called it optimal.
+  claim if succeeds and result == 0 { last print_plan returned judged and judged.is_optimal() }
 
   Manifest { names, cargo } = read_manifest(options)
   file = save_file(options, cargo)
@@ -135,6 +146,8 @@ fn search_and_save(
   start: crew.Start,
   options: Options,
 ) -> (Progress, Failure?) {
+  proved require prices.are_for(start.prices, cargo)
+
   var save_failure: Failure? = none
   (progress, signal) = sockets.until_signal([:int, :term, :hup], time_to_stop, () => {
     // Saving now shows whether that's going to work, before there's a long search to lose.
@@ -150,6 +163,8 @@ fn search_and_save(
 }
 
 fn search(cargo: Cargo, start: crew.Start, options: Options) -> Progress {
+  proved require prices.are_for(start.prices, cargo)
+
   threads = options.threads else cores.count()
   settings = crew.Settings { threads, max_steps: options.max_steps }
   time_limit = options.time_limit else forever

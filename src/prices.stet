@@ -13,6 +13,11 @@ pub type Prices { pub readonly cargo: Cargo, pub readonly worth: List<Worth> }
 
 pub type Worth = i32 where 0 <= it < 1 << 30
 
+// Another day's prices say nothing about this one's pallets.
+pub spec fn are_for(prices: Prices?, cargo: Cargo) -> Bool {
+  if prices is some(given) { given.cargo == cargo } else { true }
+}
+
 // Splitting a pallet off from any room never gives two parts that are worth more than the whole.
 spec fn never_gains(worth: [Worth], weight: Int) -> Bool {
   0 <= weight < worth.size

@@ -32,6 +32,8 @@ pub fn try_quickly(cargo: Cargo, count: Int) -> Trucks? { pack(cargo, count, :qu
 
 // Returns a plan with fewer trucks than `best` if it finds one, and otherwise `best`.
 pub fn improve(cargo: Cargo, take best: Trucks, lower_bound: Int) -> Trucks {
+  claim result.size <= (old best).size
+
   // The lower bound can usually be met. If not, this halves the range that's left.
   var fewest = lower_bound, target = lower_bound, misses = 0, dealt = 0
   while fewest < best.size and misses < most_misses and dealt < most_dealt {
@@ -50,6 +52,8 @@ pub fn improve(cargo: Cargo, take best: Trucks, lower_bound: Int) -> Trucks {
 }
 
 fn pack(cargo: Cargo, count: Int, effort: Effort) -> Trucks? {
+  claim if result is some(trucks) { trucks.size <= count }
+
   order = cargo.heaviest_first()
   var fleet = try deal(cargo, cargo.widest_first(order), count)
   if not shed_weight(cargo, edit fleet, effort) { return none }
@@ -62,6 +66,11 @@ fn pack(cargo: Cargo, count: Int, effort: Effort) -> Trucks? {
 
   var places = List<Size?>.filled(count, none), trucks = Trucks()
   for pallet in order {
+    invariant places.size == count and trucks.size <= places.count(place => place is not none)
+    invariant every place in places {
+      if place is some(used) { used < trucks.size }
+    }
+
     number = truck_of[pallet]
     place = places[number] else trucks.size
     if place == trucks.size {

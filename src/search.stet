@@ -10,7 +10,7 @@ import ./branch { Branch, Route }
 import ./cargo { Cargo }
 import ./dock { Dock, Space }
 import ./plan { Trucks }
-import ./prices { Prices }
+import ./prices { Prices, are_for }
 
 // Where the search stands, apart from what's on the dock.
 type Position {
@@ -50,6 +50,8 @@ pub type Search {
 
 // Starts at the root, with no plan to beat. Prices let it drop more branches.
 pub fn Search.new(cargo: Cargo, prices: Prices? = none) -> Search {
+  proved require are_for(prices, cargo)
+
   dock = Dock.new(cargo)
   var search = Search {
     empty_truck: Space { weight: cargo.limits.weight, bays: cargo.limits.bays },
