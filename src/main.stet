@@ -179,9 +179,16 @@ fn print_stats(tally: Tally, options: Options) {
 }
 
 fn print_plan(cargo: Cargo, names: Names, progress: Progress) -> Verdict {
+  // It prints the search's best plan, once that has passed the check, and the verdict on it.
+  claim if succeeds {
+    Plan.checked(cargo, progress.best) is some(best)
+      and result == verdict.judge(best, progress.open)
+      and io.printed() == report.listing(best, names.added, result)
+  }
+
   best = best_plan(cargo, progress)
   judged = verdict.judge(best, progress.open)
-  report.describe(best, names, judged, text => io.write_stdout(text)) catch e {
+  report.print(best, names, judged) catch e {
     fail Failure.write_failed("the plan wasn't all printed: {e}")
   }
 

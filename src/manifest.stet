@@ -11,6 +11,9 @@ pub data Mistake { line: Int, message: Text }
 // The first row names the columns: `pallet`, `weight` and, unless every pallet takes one bay,
 // `bays`. Other columns are ignored.
 pub fn parse(text: Str, limits: Load) -> Manifest fails Mistake {
+  // No two pallets have the same name.
+  claim if succeeds { result.names.added.all_distinct(name => name) }
+
   _ = {
     manifest = read_rows(text, limits, none)
     if not manifest.names.may_have_repeats() { return manifest }
@@ -24,6 +27,8 @@ pub fn parse(text: Str, limits: Load) -> Manifest fails Mistake {
 
 // Repeated names are only refused if there's a set to keep them in.
 fn read_rows(text: Str, limits: Load, take seen: Set<Text>?) -> Manifest {
+  claim if succeeds and old seen is not none { result.names.added.all_distinct(name => name) }
+
   var reader = csv.named_reader(text, ',')
 
   // A heading such as " Bays" mustn't be ignored, or trucks would be overfilled.
@@ -40,6 +45,11 @@ fn read_rows(text: Str, limits: Load, take seen: Set<Text>?) -> Manifest {
   var names = Names.with_room_for(rows), pallets = List<Load>()
   pallets.reserve(rows)
   while reader.next() {
+    invariant (seen is none) == (old seen is none)
+    invariant if seen is some(earlier) {
+      names.added.all_distinct(name => name) and every name in names.added { earlier.has(name) }
+    }
+
     name = read_name(reader, name_column)
     if edit seen is some(earlier) and not earlier.add(name) {
       fail mistake(reader, "pallet {name} is listed twice")

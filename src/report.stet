@@ -1,4 +1,5 @@
 // The plan as it's printed.
+import io
 import ./cargo { Amount, Cargo }
 import ./exchange { Tally }
 import ./names { Names }
@@ -8,13 +9,87 @@ import ./verdict { Verdict }
 // The plan is written in pieces of about this many bytes, so that it's never all in memory.
 const piece_size = 32_000
 
-// Lists each truck's pallets, and ends with a line that says how good the plan is.
-pub fn describe<E>(chosen: Plan, names: Names, judged: Verdict, write: fn(Str) fails E) {
+// All that's printed: each truck's pallets, and then a line that says how good the plan is.
+pub spec fn listing(chosen: Plan, names: [Text], judged: Verdict) -> [u8] {
+  pallets = counted(names.size, "pallet")
+  trucks = counted(chosen.trucks.size, "truck")
+  truck_listings(chosen, names, chosen.trucks.size)
+    + pallets
+    + " in "
+    + trucks
+    + ". "
+    + match judged {
+      :meets_bound => "Optimal: it meets the lower bound.\n".bytes
+      :nothing_left => "Optimal: every other branch was finished or ruled out.\n".bytes
+      :best_so_far(bound) =>
+        "Best so far: the lower bound is ".bytes + signed_decimal(bound) + ".\n"
+    }
+}
+
+spec fn counted(count: Int, noun: [u8]) -> [u8] {
+  decimal_with_commas(count) + " " + if count == 1 { noun } else { noun + "s" }
+}
+
+// Those of the first so many trucks.
+spec fn truck_listings(chosen: Plan, names: [Text], count: Int) -> [u8] {
+  truck = chosen.trucks.get(count - 1) else return []
+  truck_listings(chosen, names, count - 1) + truck_listing(count, truck, chosen.cargo, names)
+}
+
+spec fn truck_listing(number: Int, truck: [Size], cargo: Cargo, names: [Text]) -> [u8] {
+  heading(number, truck, cargo) + truck.flat_map(pallet => pallet_line(pallet, cargo, names)) + "\n"
+}
+
+spec fn heading(number: Int, truck: [Size], cargo: Cargo) -> [u8] {
+  weight = truck.sum(pallet => cargo.pallets.get(pallet)?.weight else 0)
+  bays = truck.sum(pallet => cargo.pallets.get(pallet)?.bays else 0)
+  "Truck ".bytes
+    + signed_decimal(number)
+    + ": "
+    + signed_decimal(weight)
+    + " of "
+    + signed_decimal(cargo.limits.weight)
+    + " kg, "
+    + signed_decimal(bays)
+    + " of "
+    + signed_decimal(cargo.limits.bays)
+    + " bays\n"
+}
+
+spec fn pallet_line(pallet: Size, cargo: Cargo, names: [Text]) -> [u8] {
+  (some(load), some(name)) = (cargo.pallets.get(pallet), names.get(pallet)) else return []
+  unit = if load.bays == 1 { " bay   " } else { " bays  " }
+  "  ".bytes
+    + aligned(load.weight, place_of(cargo.limits.weight))
+    + " kg  "
+    + aligned(load.bays, place_of(cargo.limits.bays))
+    + unit
+    + name
+    + "\n"
+}
+
+spec fn place_of(amount: Int) -> Int {
+  if amount < 10 { 1 } else { 10 * place_of(amount / 10) }
+}
+
+spec fn aligned(amount: Int, place: Int) -> [u8] { padding(amount, place) + signed_decimal(amount) }
+
+spec fn padding(amount: Int, place: Int) -> [u8] {
+  decreases max(place - amount, 0)
+
+  if 0 < amount < place { [' '] + padding(10 * amount, place) } else { [] }
+}
+
+pub fn print(chosen: Plan, names: Names, judged: Verdict) {
+  claim if succeeds { io.printed() == listing(chosen, names.added, judged) }
+
   var text = ""
   for index, truck in chosen.trucks {
+    invariant io.printed() is some(out) and out + text == truck_listings(chosen, names.added, index)
+
     describe_truck(index + 1, truck, chosen.cargo, names, edit text)
     if text.size >= piece_size {
-      write(text)
+      io.write_stdout(text)
       text.clear()
     }
   }
@@ -27,16 +102,23 @@ pub fn describe<E>(chosen: Plan, names: Names, judged: Verdict, write: fn(Str) f
     :best_so_far(lower_bound) => "Best so far: the lower bound is {lower_bound}.\n"
   })
 
-  write(text)
+  io.write_stdout(text)
 }
 
 fn describe_truck(number: Int, truck: [Size], cargo: Cargo, names: Names, edit text: Text) {
+  claim text == old text + truck_listing(number, truck, cargo, names.added)
+
   weight = truck.sum(pallet => cargo.pallets[pallet].weight)
   bays = truck.sum(pallet => cargo.pallets[pallet].bays)
   limits = cargo.limits
   text.add("Truck {number}: {weight} of {limits.weight} kg, {bays} of {limits.bays} bays\n")
   (weight_place, bays_place) = (highest_place(limits.weight), highest_place(limits.bays))
-  for pallet in truck {
+  for done, pallet in truck {
+    invariant text
+      == old text
+        + heading(number, truck, cargo)
+        + truck[..done].flat_map(earlier => pallet_line(earlier, cargo, names.added))
+
     load = cargo.pallets[pallet]
     text.add("  ")
     add_aligned(load.weight, weight_place, edit text)
@@ -52,15 +134,26 @@ fn describe_truck(number: Int, truck: [Size], cargo: Cargo, names: Names, edit t
 
 // What the first digit counts, such as 100 for 365.
 fn highest_place(amount: Amount) -> Int {
+  claim result == place_of(amount)
+
   var place = 1
-  while 10 * place <= amount { place *= 10 }
+  while 10 * place <= amount {
+    invariant place >= 1 and place * place_of(amount / place) == place_of(amount)
+
+    place *= 10
+  }
+
   place
 }
 
 // Writes a space for each digit that's missing, from this place down.
 inline fn add_aligned(amount: Amount, place: Int, edit text: Text) {
+  claim text == old text + aligned(amount, place)
+
   var shifted: Int = amount
   while shifted < place {
+    invariant shifted > 0 and text + padding(shifted, place) == old text + padding(amount, place)
+
     text.push(' ')
     shifted *= 10
   }

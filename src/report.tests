@@ -1,3 +1,4 @@
+import system { FakeStdout }
 import ./cargo { Load }
 import ./samples
 import ./search
@@ -18,7 +19,7 @@ fn plain_truck(number: Int, truck: [Size], cargo: Cargo, names: [Text]) -> Text 
   text + "\n"
 }
 
-test "the pieces add up to what plain formatting gives" (seed: u64) {
+test "the pieces add up to what plain formatting gives" (seed: u64) with Stdout = FakeStdout.new() {
   cargo = each(
     samples.small_cargo(seed),
     samples.drawn(seed, 20, 1, 2000, Load { weight: 1_000_000_000, bays: 1000 }, most_bays: 200),
@@ -27,10 +28,11 @@ test "the pieces add up to what plain formatting gives" (seed: u64) {
 
   names = List.filled_by(cargo.pallets.size, i => "pallet №{i}")
   chosen = Plan.checked(cargo, search.first_plan(cargo)) else panic("it fits")
-  var expected = "", printed = ""
+  var expected = ""
   for index, truck in chosen.trucks { expected.add(plain_truck(index + 1, truck, cargo, names)) }
   var packed = Names.with_room_for(0)
   for name in names { packed.add(name) }
-  describe(chosen, packed, :meets_bound, text => printed.add(text))
+  print(chosen, packed, :meets_bound)
+  printed = Stdout.out.utf8_lossy()
   expect printed.strip_prefix(expected) is some(ending) and ending.lines().size == 1
 }
