@@ -23,6 +23,12 @@ pub type Dock {
   heaviest_first: Ring,
   least_dense_first: Ring,  // by weight for each bay
 }
+  claim has_those_waiting(@heaviest_first, @kinds) and has_those_waiting(@least_dense_first, @kinds)
+  claim every kind, rank in @heaviest_first.rank { rank == kind }
+
+spec fn has_those_waiting(ring: Ring, kinds: [Kind]) -> Bool {
+  ring.has.size == kinds.size and every i, kind in kinds { ring.has[i] == (kind.waiting > 0) }
+}
 
 pub fn Dock.new(cargo: Cargo) -> Dock {
   pallets = cargo.heaviest_first()
@@ -41,6 +47,7 @@ pub fn Dock.new(cargo: Cargo) -> Dock {
     kinds[a].load.weight * kinds[b].load.bays < kinds[b].load.weight * kinds[a].load.bays
   })
 
+  prove by_weight == range_list(0, kinds.size)
   Dock {
     kinds,
     pallets,
@@ -66,6 +73,8 @@ pub fn Dock.next_pallet(self, kind: Size) -> Size {
 
 // Removes one pallet, and returns the first kind from `kind` on that's still waiting.
 pub fn Dock.remove(edit self, kind: Size) -> Size {
+  claim @is_without(old self, kind)
+
   @kinds[kind].waiting -= 1
   if @kinds[kind].waiting > 0 { return kind }
   @heaviest_first.remove(kind)
@@ -73,14 +82,34 @@ pub fn Dock.remove(edit self, kind: Size) -> Size {
   @after(kind)
 }
 
-// Pallets have to come back in the reverse of the order in which they left.
-pub fn Dock.put_back(edit self, kind: Size) {
+// Pallets have to come back in the reverse of the order in which they left. `earlier` is the dock
+// before this one did.
+pub fn Dock.put_back(edit self, kind: Size, earlier: ProofOnly<Dock>) {
+  proved require @is_without(earlier, kind)
+  claim identical(self, earlier)
+
   if @kinds[kind].waiting == 0 {
-    @heaviest_first.restore(kind)
-    @least_dense_first.restore(kind)
+    @heaviest_first.restore(kind, proof_only(earlier.heaviest_first))
+    @least_dense_first.restore(kind, proof_only(earlier.least_dense_first))
   }
 
   @kinds[kind].waiting += 1
+}
+
+// Whether this is what removing a pallet of this kind made of `earlier`.
+pub spec fn Dock.is_without(self, earlier: Dock, kind: Size) -> Bool {
+  opaque
+
+  was = earlier.kinds.get(kind) else return false
+  if was.waiting == 0 or @pallets != earlier.pallets { return false }
+  @kinds == earlier.kinds.with_item_at(kind, Kind { ..was, waiting: was.waiting - 1 })
+    and if was.waiting == 1 {
+      @heaviest_first.is_without(earlier.heaviest_first, kind)
+        and @least_dense_first.is_without(earlier.least_dense_first, kind)
+    } else {
+      identical(@heaviest_first, earlier.heaviest_first)
+        and identical(@least_dense_first, earlier.least_dense_first)
+    }
 }
 
 // Returns the first kind from `from` on that fits, or else `end`.

@@ -12,13 +12,14 @@ import ./dock { Dock, Space }
 import ./plan { Trucks }
 import ./prices { Prices, are_for }
 
-// Where the search stands, apart from what's on the dock.
+// Where the search stands. Only proofs keep a copy of the dock here.
 type Position {
   room: Space,            // in the truck that's being filled
   wasted: Space,          // in the trucks before it
   kind: Size,             // the next to consider for this truck
   passes: Size = 0,       // since the last load
   unused_worth: Int = 0,  // of the trucks so far, including the one that's being filled
+  dock: ProofOnly<Dock>,
 }
 
 // What became of the choice to pass a pallet over, in place of loading it.
@@ -47,6 +48,18 @@ pub type Search {
   found: Trucks? = none,
   steps_taken: Size = 0,
 }
+  claim identical(@dock, @position.dock) and is_chain(@frames, @position)
+
+// Each frame's load led to the next frame, and the last one's to `end`.
+spec fn is_chain(frames: [Frame], end: Position) -> Bool {
+  every depth, frame in frames {
+    position_at(frames, depth + 1, end).dock.is_without(frame.before.dock, frame.before.kind)
+  }
+}
+
+spec fn position_at(frames: [Frame], depth: Int, end: Position) -> Position {
+  if 0 <= depth < frames.size { frames[depth].before } else { end }
+}
 
 // Starts at the root, with no plan to beat. Prices let it drop more branches.
 pub fn Search.new(cargo: Cargo, prices: Prices? = none) -> Search {
@@ -71,7 +84,7 @@ pub fn Search.new(cargo: Cargo, prices: Prices? = none) -> Search {
 
 // The root is like a truck with no room left, so the first step starts a new one.
 fn root(dock: Dock) -> Position {
-  Position { room: no_space, wasted: no_space, kind: dock.end() }
+  Position { room: no_space, wasted: no_space, kind: dock.end(), dock: proof_only(dock) }
 }
 
 // The plan at the end of the first branch, which is what first-fit decreasing gives.
@@ -136,7 +149,14 @@ pub fn Search.take_steps(edit self) -> Size { replace(edit @steps_taken, 0) }
 // Drops whatever the search had, and takes over a branch by making its choices again from the root.
 // Returns false if this tree has no such branch.
 pub fn Search.replay(edit self, branch: Branch) -> Bool {
-  while @frames.pop() is some(frame) { @dock.put_back(frame.before.kind) }
+  spec var at = @position
+  while @frames.pop() is some(frame) {
+    invariant identical(@dock, at.dock) and is_chain(@frames, at)
+
+    @dock.put_back(frame.before.kind, frame.before.dock)
+    spec at = frame.before
+  }
+
   @position = root(@dock)
   for run, length in branch.route.runs {
     for _ in 0..length {
@@ -219,8 +239,12 @@ inline fn Search.descend(edit self) -> Step {
 
 // Goes back to the deepest unexplored choice, and takes it. Returns false if there's none.
 inline fn Search.backtrack(edit self) -> Bool {
+  spec var at = @position
   while @frames.pop() is some(frame) {
-    @dock.put_back(frame.before.kind)
+    invariant identical(@dock, at.dock) and is_chain(@frames, at)
+
+    @dock.put_back(frame.before.kind, frame.before.dock)
+    spec at = frame.before
     if frame.alternative is :unexplored {
       @position = frame.before
       @pass()
@@ -228,6 +252,7 @@ inline fn Search.backtrack(edit self) -> Bool {
     }
   }
 
+  @position = root(@dock)
   false
 }
 
@@ -238,6 +263,7 @@ fn Search.start_truck(edit self) {
     wasted: Space { weight: wasted.weight + room.weight, bays: wasted.bays + room.bays },
     kind: @dock.heaviest(),
     unused_worth: unused_worth + (@prices?.of_truck() else 0),
+    dock: @position.dock,
   }
 
   @load(:starts_truck)
@@ -251,6 +277,7 @@ inline fn Search.load(edit self, alternative: Alternative) {
   if @prices is some(prices) { @position.unused_worth -= prices.worth[pallet.weight] }
   @position.kind = @dock.remove(@position.kind)
   @position.passes = 0
+  @position.dock = proof_only(@dock)
 }
 
 inline fn Search.pass(edit self) {
