@@ -4,7 +4,7 @@
 // so on. In general, for any `parts`, give a pallet one share for each 1/(parts + 1) of the limit
 // that it exceeds. A truck then holds at most `parts` shares. These are Fekete and Schepers's dual
 // feasible functions.
-import ./cargo { Amount, Cargo, Load }
+import ./cargo { Amount, Cargo, Load, Measure }
 import ./plan { Plan }
 
 // Finer shares than this seldom say more than the plain totals do.
@@ -12,8 +12,6 @@ const most_parts = 32
 
 // How finely `better_parts` tells sizes apart.
 const size_bits = 10
-
-type Measure = weight | bays
 
 pub fn lower_bound(cargo: Cargo) -> Int {
   claim every plan: Plan {
@@ -29,7 +27,7 @@ fn bound_by(cargo: Cargo, measure: Measure) -> Int {
   }
 
   // With this many parts, a share is one kilogram or one bay.
-  by_total = trucks_for_shares(cargo, measure, amount(cargo.limits, measure))
+  by_total = trucks_for_shares(cargo, measure, cargo.limits.amount(measure))
   parts = better_parts(cargo, measure, by_total) else return by_total
   trucks_for_shares(cargo, measure, parts)
 }
@@ -38,10 +36,10 @@ fn bound_by(cargo: Cargo, measure: Measure) -> Int {
 // safe whichever this picks.
 fn better_parts(cargo: Cargo, measure: Measure, trucks: Int) -> Amount? {
   // Pallets are counted by rough size first, since that's usually enough to rule all the parts out.
-  limit = amount(cargo.limits, measure)
+  limit = cargo.limits.amount(measure)
   shift = max(u64(limit).bit_width() - size_bits, 0)
   var from_size = List.filled((limit >> shift) + 2, 0)
-  for pallet in cargo.pallets { from_size[amount(pallet, measure) >> shift] += 1 }
+  for pallet in cargo.pallets { from_size[pallet.amount(measure) >> shift] += 1 }
   for size in reverse 0..from_size.size - 1 { from_size[size] += from_size[size + 1] }
 
   var best: Amount? = none, most = trucks
@@ -70,14 +68,7 @@ fn trucks_for_shares(cargo: Cargo, measure: Measure, parts: Amount) -> Int {
 }
 
 fn shares(pallet: Load, limits: Load, measure: Measure, parts: Amount) -> Int {
-  ((parts + 1) * amount(pallet, measure) - 1) / amount(limits, measure)
-}
-
-fn amount(load: Load, measure: Measure) -> Amount {
-  match measure {
-    :weight => load.weight
-    :bays => load.bays
-  }
+  ((parts + 1) * pallet.amount(measure) - 1) / limits.amount(measure)
 }
 
 // All the shares fit in any plan's trucks.
@@ -103,16 +94,16 @@ proof fn truck_holds(cargo: Cargo, truck: [Size], measure: Measure, parts: Amoun
   claim truck.sum(i => shares_at(cargo, i, measure, parts)) <= parts
 
   shares_round_down(cargo, truck, measure, parts)
-  prove truck.sum(i => amount(cargo.pallets[i], measure)) <= amount(cargo.limits, measure) by {
+  prove truck.sum(i => cargo.pallets[i].amount(measure)) <= cargo.limits.amount(measure) by {
     cases measure
   }
 }
 
 proof fn shares_round_down(cargo: Cargo, truck: [Size], measure: Measure, parts: Amount) {
   require every i in truck { i < cargo.pallets.size }
-  claim truck.sum(i => shares_at(cargo, i, measure, parts)) * amount(cargo.limits, measure)
+  claim truck.sum(i => shares_at(cargo, i, measure, parts)) * cargo.limits.amount(measure)
       + truck.size
-    <= (parts + 1) * truck.sum(i => amount(cargo.pallets[i], measure))
+    <= (parts + 1) * truck.sum(i => cargo.pallets[i].amount(measure))
 
   if truck.size > 0 {
     shares_round_down(cargo, truck[..truck.size - 1], measure, parts)

@@ -31,7 +31,7 @@ test "the largest amounts don't overflow" {
 fn plain_lower_bound(cargo: Cargo) -> Int {
   var bound = 0
   for measure in Measure.all {
-    for parts in List<Amount>.filled_by(32, i => i + 1) + [amount(cargo.limits, measure)] {
+    for parts in List<Amount>.filled_by(32, i => i + 1) + [cargo.limits.amount(measure)] {
       bound = max(bound, trucks_for_shares(cargo, measure, parts))
     }
   }

@@ -5,7 +5,7 @@
 part proofs/tree_plans
 
 import ./branch { Choice }
-import ./cargo { Cargo, Load }
+import ./cargo { Cargo, Load, comes_before }
 import ./plan { Plan }
 
 // Like a Space, with no limit on its numbers.
@@ -54,10 +54,6 @@ pub spec fn root(cargo: Cargo) -> Node {
     passed: in_order(cargo.pallets),
     offered: [],
   }
-}
-
-pub spec fn comes_before(a: Load, b: Load) -> Bool {
-  a.weight > b.weight or (a.weight == b.weight and a.bays > b.bays)
 }
 
 pub spec fn in_order(pallets: [Load]) -> [Load] {

@@ -23,11 +23,7 @@ spec fn is_full(node: Node, extra: [Load], later: [List<Load>]) -> Bool {
 }
 
 spec fn loads_in(plan: Plan) -> [List<Load>] {
-  plan.trucks.map(truck => truck.map(position => load_at(plan.cargo, position)))
-}
-
-spec fn load_at(cargo: Cargo, position: Int) -> Load {
-  cargo.pallets.get(position) else cargo.limits
+  plan.trucks.map(truck => truck.map(position => plan.cargo.load_at(position)))
 }
 
 proof fn plan_completes_root(plan: Plan) {
@@ -47,7 +43,7 @@ proof fn plan_completes_root(plan: Plan) {
   }
 
   prove every truck in plan.trucks {
-    room_of(plan.cargo.limits).holds(total(truck.map(position => load_at(plan.cargo, position))))
+    room_of(plan.cargo.limits).holds(total(truck.map(position => plan.cargo.load_at(position))))
   }
 }
 
@@ -56,19 +52,19 @@ proof fn plan_has_each(plan: Plan, pallet: Load) {
 
   cargo = plan.cargo
   positions = range_list(0, cargo.pallets.size)
-  permutation_map(plan.trucks.flatten(), positions, position => load_at(cargo, position))
-  prove positions.map(position => load_at(cargo, position)) == cargo.pallets
+  permutation_map(plan.trucks.flatten(), positions, position => cargo.load_at(position))
+  prove positions.map(position => cargo.load_at(position)) == cargo.pallets
   count_by_trucks(cargo, plan.trucks, pallet)
   permutation_count_of(
-    plan.trucks.flatten().map(position => load_at(cargo, position)),
+    plan.trucks.flatten().map(position => cargo.load_at(position)),
     cargo.pallets,
     pallet,
   )
 }
 
 proof fn count_by_trucks(cargo: Cargo, trucks: [List<Size>], pallet: Load) {
-  claim count_in(trucks.map(truck => truck.map(position => load_at(cargo, position))), pallet)
-    == trucks.flat_map(truck => truck).map(position => load_at(cargo, position)).count_of(pallet)
+  claim count_in(trucks.map(truck => truck.map(position => cargo.load_at(position))), pallet)
+    == trucks.flat_map(truck => truck).map(position => cargo.load_at(position)).count_of(pallet)
 
   if trucks.size > 0 { count_by_trucks(cargo, trucks[..trucks.size - 1], pallet) }
 }
