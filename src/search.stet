@@ -6,20 +6,22 @@
 //
 // The best plan so far and the prices only decide which branches are dropped, and never what the
 // choices are. So a route leads to the same place on any thread, and in a later run.
+part proofs/search_frames
+
 import ./branch { Branch, Route }
 import ./cargo { Cargo }
 import ./dock { Dock, Space }
 import ./plan { Trucks }
 import ./prices { Prices, are_for }
 
-// Where the search stands. Only proofs keep a copy of the dock here.
+// Where the search stands, apart from what's on the dock.
 type Position {
   room: Space,            // in the truck that's being filled
   wasted: Space,          // in the trucks before it
   kind: Size,             // the next to consider for this truck
   passes: Size = 0,       // since the last load
   unused_worth: Int = 0,  // of the trucks so far, including the one that's being filled
-  dock: ProofOnly<Dock>,
+  place: ProofOnly<Place>,
 }
 
 // What became of the choice to pass a pallet over, in place of loading it.
@@ -48,18 +50,8 @@ pub type Search {
   found: Trucks? = none,
   steps_taken: Size = 0,
 }
-  claim identical(@dock, @position.dock) and is_chain(@frames, @position)
-
-// Each frame's load led to the next frame, and the last one's to `end`.
-spec fn is_chain(frames: [Frame], end: Position) -> Bool {
-  every depth, frame in frames {
-    position_at(frames, depth + 1, end).dock.is_without(frame.before.dock, frame.before.kind)
-  }
-}
-
-spec fn position_at(frames: [Frame], depth: Int, end: Position) -> Position {
-  if 0 <= depth < frames.size { frames[depth].before } else { end }
-}
+  claim identical(@dock, @position.place.dock) and is_valid(@position)
+  claim is_chain(@frames, @position)
 
 // Starts at the root, with no plan to beat. Prices let it drop more branches.
 pub fn Search.new(cargo: Cargo, prices: Prices? = none) -> Search {
@@ -84,7 +76,12 @@ pub fn Search.new(cargo: Cargo, prices: Prices? = none) -> Search {
 
 // The root is like a truck with no room left, so the first step starts a new one.
 fn root(dock: Dock) -> Position {
-  Position { room: no_space, wasted: no_space, kind: dock.end(), dock: proof_only(dock) }
+  Position {
+    room: no_space,
+    wasted: no_space,
+    kind: dock.end(),
+    place: proof_only(Place { dock, added: [] }),
+  }
 }
 
 // The plan at the end of the first branch, which is what first-fit decreasing gives.
@@ -94,6 +91,8 @@ pub fn first_plan(cargo: Cargo) -> Trucks {
     var room = Space { weight: cargo.limits.weight, bays: cargo.limits.bays }
     var kind = dock.heaviest()
     while kind != dock.end() {
+      invariant dock.is_linked(kind)
+
       truck.push(dock.next_pallet(kind))
       room.weight -= dock.load_of(kind).weight
       room.bays -= dock.load_of(kind).bays
@@ -151,9 +150,9 @@ pub fn Search.take_steps(edit self) -> Size { replace(edit @steps_taken, 0) }
 pub fn Search.replay(edit self, branch: Branch) -> Bool {
   spec var at = @position
   while @frames.pop() is some(frame) {
-    invariant identical(@dock, at.dock) and is_chain(@frames, at)
+    invariant identical(@dock, at.place.dock) and is_chain(@frames, at)
 
-    @dock.put_back(frame.before.kind, frame.before.dock)
+    @dock.put_back(frame.before.kind, proof_only(frame.before.place.dock))
     spec at = frame.before
   }
 
@@ -162,7 +161,7 @@ pub fn Search.replay(edit self, branch: Branch) -> Bool {
     for _ in 0..length {
       if not @reach_choice() { return false }
       match branch.route.choice_in(run) {
-        :load => @load(:given_away)
+        :load => @load(@position, :given_away)
         :pass => @pass()
       }
     }
@@ -213,6 +212,8 @@ fn route_to(frames: [Frame], passes: Size) -> Route {
 // Goes on to the next choice as `descend` does, but whatever the best plan is. Returns false if
 // there's none.
 fn Search.reach_choice(edit self) -> Bool {
+  claim if result { @position.kind != @dock.end() }
+
   loop {
     @position.kind = @dock.first_fit(@position.kind, @position.room)
     if @position.kind != @dock.end() { return true }
@@ -227,7 +228,7 @@ inline fn Search.descend(edit self) -> Step {
     @position.kind = @dock.first_fit(@position.kind, @position.room)
     if not @may_beat_best() { return :dead_end }
     if @position.kind != @dock.end() {
-      @load(:unexplored)
+      @load(@position, :unexplored)
       return :loaded
     }
 
@@ -241,9 +242,9 @@ inline fn Search.descend(edit self) -> Step {
 inline fn Search.backtrack(edit self) -> Bool {
   spec var at = @position
   while @frames.pop() is some(frame) {
-    invariant identical(@dock, at.dock) and is_chain(@frames, at)
+    invariant identical(@dock, at.place.dock) and is_chain(@frames, at)
 
-    @dock.put_back(frame.before.kind, frame.before.dock)
+    @dock.put_back(frame.before.kind, proof_only(frame.before.place.dock))
     spec at = frame.before
     if frame.alternative is :unexplored {
       @position = frame.before
@@ -257,30 +258,45 @@ inline fn Search.backtrack(edit self) -> Bool {
 }
 
 fn Search.start_truck(edit self) {
+  proved require not @dock.is_empty()
+
   Position { room, wasted, unused_worth, .. } = @position
-  @position = Position {
+  empty = Position {
     room: @empty_truck,
     wasted: Space { weight: wasted.weight + room.weight, bays: wasted.bays + room.bays },
     kind: @dock.heaviest(),
     unused_worth: unused_worth + (@prices?.of_truck() else 0),
-    dock: @position.dock,
+    place: @position.place,
   }
 
-  @load(:starts_truck)
+  proof dock.starts_with_its_kind(@dock, empty.kind)
+  @load(empty, :starts_truck)
 }
 
-inline fn Search.load(edit self, alternative: Alternative) {
-  @frames.push(Frame { before: @position, alternative })
+inline fn Search.load(edit self, before: Position, alternative: Alternative) {
+  proved require before.kind != @dock.end() and @dock.is_linked(before.kind)
+  proved require identical(before.place, @position.place)
+  proved require alternative is :starts_truck or identical(before, @position)
+
+  @frames.push(Frame { before, alternative })
+  @position = before
   pallet = @dock.load_of(@position.kind)
   @position.room.weight -= pallet.weight
   @position.room.bays -= pallet.bays
   if @prices is some(prices) { @position.unused_worth -= prices.worth[pallet.weight] }
   @position.kind = @dock.remove(@position.kind)
   @position.passes = 0
-  @position.dock = proof_only(@dock)
+  @position.place = proof_only(
+    Place {
+      dock: @dock,
+      added: if alternative is :starts_truck { [] } else { before.place.added + [before.kind] },
+    }
+  )
 }
 
 inline fn Search.pass(edit self) {
+  proved require @position.kind != @dock.end()
+
   @position.kind = @dock.after(@position.kind)
   @position.passes += 1
 }
@@ -308,7 +324,9 @@ inline fn Search.may_be_worth_enough(self) -> Bool {
 // branch has the fuller truck, and a plan that's at least as good as any in this one.
 fn Search.could_be_fuller(self) -> Bool {
   if @dock.has_fit(@position.room) { return true }
-  for frame in reverse @frames {
+  for depth, frame in reverse @frames {
+    invariant position_at(@frames, depth, @position).place.added.is_prefix_of(@position.place.added)
+
     if frame.alternative is :starts_truck { break }
     if @dock.has_upgrade(frame.before.kind, @position.room) { return true }
   }
