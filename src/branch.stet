@@ -12,7 +12,25 @@ pub fn Route.choice_in(self, run: Size) -> Choice {
   if (run % 2 == 0) == (@first is :load) { :load } else { :pass }
 }
 
+// The list that it stands for.
+pub spec fn Route.choices(self) -> [Choice] { spelled_out(@first, @runs) }
+
+pub spec fn spelled_out(first: Choice, runs: [RunLength]) -> [Choice] {
+  length = runs.last() else return []
+  choice: Choice = if (runs.size % 2 == 1) == (first is :load) { :load } else { :pass }
+  spelled_out(first, runs[..runs.size - 1]) + repeated(choice, length)
+}
+
+pub spec fn repeated(choice: Choice, count: Int) -> [Choice] {
+  decreases max(count, 0)
+  claim result.size == max(count, 0) and every each in result { each == choice }
+
+  if count <= 0 { [] } else { repeated(choice, count - 1) + [choice] }
+}
+
 pub fn Route.add(edit self, choice: Choice, count: Size) {
+  claim @choices() == old @choices() + repeated(choice, count)
+
   if count == 0 { return }
   if @runs.is_empty() { @first = choice }
   if @choice_in(@runs.size) == choice { @runs.push(count) } else { @runs[@runs.size - 1] += count }
