@@ -8,11 +8,12 @@
 // choices are. So a route leads to the same place on any thread, and in a later run.
 part proofs/search_frames
 
-import ./branch { Branch, Route }
+import ./branch { Branch, Choice, Route, repeated }
 import ./cargo { Cargo }
 import ./dock { Dock, Space }
 import ./plan { Trucks }
 import ./prices { Prices, are_for }
+import ./tree { Node, room_of }
 
 // Where the search stands, apart from what's on the dock.
 type Position {
@@ -38,6 +39,7 @@ const no_space = Space { weight: 0, bays: 0 }
 type Step = loaded | dead_end | complete
 
 pub type Search {
+  pub readonly cargo: ProofOnly<Cargo>,
   empty_truck: Space,
   total: Space,  // of all the pallets
   total_worth: Int,
@@ -50,22 +52,29 @@ pub type Search {
   found: Trucks? = none,
   steps_taken: Size = 0,
 }
-  claim identical(@dock, @position.place.dock) and is_valid(@position)
-  claim is_chain(@frames, @position)
+  claim identical(@dock, @position.place.dock) and is_valid(@position, @cargo)
+  claim is_chain(@frames, @position, @cargo)
+  claim @empty_truck.exact() == room_of(@cargo.limits) and are_for(@prices, @cargo)
+  claim every method { @cargo == old @cargo }
+
+// The choices that led to where it stands.
+pub spec fn Search.choices(self) -> [Choice] { @position.place.choices }
 
 // Starts at the root, with no plan to beat. Prices let it drop more branches.
 pub fn Search.new(cargo: Cargo, prices: Prices? = none) -> Search {
   proved require are_for(prices, cargo)
+  claim result.cargo == cargo
 
   dock = Dock.new(cargo)
   var search = Search {
+    cargo: proof_only(cargo),
     empty_truck: Space { weight: cargo.limits.weight, bays: cargo.limits.bays },
     total: Space {
       weight: cargo.pallets.sum(pallet => pallet.weight),
       bays: cargo.pallets.sum(pallet => pallet.bays),
     },
     total_worth: prices?.of_all_pallets() else 0,
-    position: root(dock),
+    position: root(dock, proof_only(cargo)),
     dock,
     prices,
   }
@@ -75,13 +84,13 @@ pub fn Search.new(cargo: Cargo, prices: Prices? = none) -> Search {
 }
 
 // The root is like a truck with no room left, so the first step starts a new one.
-fn root(dock: Dock) -> Position {
-  Position {
-    room: no_space,
-    wasted: no_space,
-    kind: dock.end(),
-    place: proof_only(Place { dock, added: [] }),
-  }
+fn root(dock: Dock, cargo: ProofOnly<Cargo>) -> Position {
+  proved require dock.waiting() == tree.root(cargo).passed
+  claim is_valid(result, cargo) and is_chain([], result, cargo) by { root_is_valid(result, cargo) }
+  claim identical(result.place.dock, dock) and result.place.choices.size == 0
+
+  spec place = Place { dock, added: [], choices: [], node: tree.root(cargo) }
+  Position { room: no_space, wasted: no_space, kind: dock.end(), place: proof_only(place) }
 }
 
 // The plan at the end of the first branch, which is what first-fit decreasing gives.
@@ -150,13 +159,13 @@ pub fn Search.take_steps(edit self) -> Size { replace(edit @steps_taken, 0) }
 pub fn Search.replay(edit self, branch: Branch) -> Bool {
   spec var at = @position
   while @frames.pop() is some(frame) {
-    invariant identical(@dock, at.place.dock) and is_chain(@frames, at)
+    invariant identical(@dock, at.place.dock) and is_chain(@frames, at, @cargo)
 
     @dock.put_back(frame.before.kind, proof_only(frame.before.place.dock))
     spec at = frame.before
   }
 
-  @position = root(@dock)
+  @position = root(@dock, @cargo)
   for run, length in branch.route.runs {
     for _ in 0..length {
       if not @reach_choice() { return false }
@@ -212,10 +221,17 @@ fn route_to(frames: [Frame], passes: Size) -> Route {
 // Goes on to the next choice as `descend` does, but whatever the best plan is. Returns false if
 // there's none.
 fn Search.reach_choice(edit self) -> Bool {
-  claim if result { @position.kind != @dock.end() }
+  claim @choices() == old @choices()
+  claim if result {
+    is_choice(@position)
+  } else {
+    @position.place.node.follow([]).offered.size == 0
+  }
 
   loop {
-    @position.kind = @dock.first_fit(@position.kind, @position.room)
+    invariant @choices() == old @choices()
+
+    @skip_misfits()
     if @position.kind != @dock.end() { return true }
     if @could_be_fuller() or @dock.is_empty() { return false }
     @start_truck()
@@ -225,7 +241,7 @@ fn Search.reach_choice(edit self) -> Bool {
 // Goes on to the next choice, and loads the pallet there.
 inline fn Search.descend(edit self) -> Step {
   loop {
-    @position.kind = @dock.first_fit(@position.kind, @position.room)
+    @skip_misfits()
     if not @may_beat_best() { return :dead_end }
     if @position.kind != @dock.end() {
       @load(@position, :unexplored)
@@ -242,7 +258,7 @@ inline fn Search.descend(edit self) -> Step {
 inline fn Search.backtrack(edit self) -> Bool {
   spec var at = @position
   while @frames.pop() is some(frame) {
-    invariant identical(@dock, at.place.dock) and is_chain(@frames, at)
+    invariant identical(@dock, at.place.dock) and is_chain(@frames, at, @cargo)
 
     @dock.put_back(frame.before.kind, proof_only(frame.before.place.dock))
     spec at = frame.before
@@ -253,12 +269,12 @@ inline fn Search.backtrack(edit self) -> Bool {
     }
   }
 
-  @position = root(@dock)
+  @position = root(@dock, @cargo)
   false
 }
 
 fn Search.start_truck(edit self) {
-  proved require not @dock.is_empty()
+  proved require needs_truck(@position.place.node)
 
   Position { room, wasted, unused_worth, .. } = @position
   empty = Position {
@@ -269,15 +285,27 @@ fn Search.start_truck(edit self) {
     place: @position.place,
   }
 
-  proof dock.starts_with_its_kind(@dock, empty.kind)
   @load(empty, :starts_truck)
 }
 
 inline fn Search.load(edit self, before: Position, alternative: Alternative) {
-  proved require before.kind != @dock.end() and @dock.is_linked(before.kind)
-  proved require identical(before.place, @position.place)
-  proved require alternative is :starts_truck or identical(before, @position)
+  spec place = old @position.place
+  proved require if alternative is :starts_truck {
+    needs_truck(place.node)
+      and identical(before.place, place)
+      and @dock.is_linked(before.kind)
+      and @dock.passed(before.kind).size == 0
+      and @dock.offered(before.kind) == place.node.passed
+      and before.room == @empty_truck
+      and before.passes == 0
+  } else {
+    is_choice(@position) and identical(before, @position)
+  }
 
+  proof dock.starts_with_its_kind(@dock, before.kind)
+  proof if alternative is not :starts_truck { tree.reaches_next(place.node, place.choices, :load) }
+  spec loads = if alternative is :starts_truck { place.node.passed } else { place.node.offered }
+  prove loads == @dock.offered(before.kind) and loads[0] == @dock.load_of(before.kind)
   @frames.push(Frame { before, alternative })
   @position = before
   pallet = @dock.load_of(@position.kind)
@@ -286,19 +314,36 @@ inline fn Search.load(edit self, before: Position, alternative: Alternative) {
   if @prices is some(prices) { @position.unused_worth -= prices.worth[pallet.weight] }
   @position.kind = @dock.remove(@position.kind)
   @position.passes = 0
-  @position.place = proof_only(
-    Place {
-      dock: @dock,
-      added: if alternative is :starts_truck { [] } else { before.place.added + [before.kind] },
-    }
-  )
+  @position.place = proof_only(after_load(before, alternative, @dock))
+  prove @position.place.node.room == @position.room.exact() by { cases alternative }
+  prove @position.place.node.offered == @dock.offered(@position.kind) by { cases alternative }
 }
 
 inline fn Search.pass(edit self) {
-  proved require @position.kind != @dock.end()
+  proved require is_choice(@position)
 
+  proof passes_the_same(@position, @cargo)
   @position.kind = @dock.after(@position.kind)
   @position.passes += 1
+  @position.place = proof_only(after_pass(@position.place))
+}
+
+// Goes on to the next kind that fits, or else to the end.
+inline fn Search.skip_misfits(edit self) {
+  claim @position.kind == @dock.end() or is_choice(@position)
+  claim (@position.kind == @dock.end()) == (@position.place.node.offered.size == 0)
+
+  kind = @dock.first_fit(@position.kind, @position.room)
+  spec skipped = @dock.between(@position.kind, kind).size
+  proof {
+    skips_between(@position, @cargo, kind)
+    tree.skips_misfits(@position.place.node, skipped)
+    dock.starts_with_its_kind(@dock, kind)
+  }
+
+  @position.kind = kind
+  @position.place =
+    proof_only(Place { ..@position.place, node: @position.place.node.skip(skipped) })
 }
 
 // Fewer trucks leave only so much room unused, so this truck has to be filled far enough.
@@ -323,11 +368,21 @@ inline fn Search.may_be_worth_enough(self) -> Bool {
 // Whether this truck could take one more pallet, or swap one for a larger one. If so, another
 // branch has the fuller truck, and a plan that's at least as good as any in this one.
 fn Search.could_be_fuller(self) -> Bool {
+  spec node = @position.place.node
+  proved require @position.kind == @dock.end()
+  claim result == tree.could_be_fuller(node.room, node.added, node.passed)
+
   if @dock.has_fit(@position.room) { return true }
   for depth, frame in reverse @frames {
     invariant position_at(@frames, depth, @position).place.added.is_prefix_of(@position.place.added)
+    invariant every i in position_at(@frames, depth, @position).place.added.size..node.added.size {
+      every pallet in node.passed { not tree.is_upgrade(node.room, node.added[i], pallet) }
+    }
 
     if frame.alternative is :starts_truck { break }
+    spec i = frame.before.place.added.size
+    prove i < node.added.size and @position.place.added[i] == frame.before.kind
+    prove node.added[i] == @dock.load_of(frame.before.kind) and node.passed == @dock.waiting()
     if @dock.has_upgrade(frame.before.kind, @position.room) { return true }
   }
 

@@ -2,9 +2,9 @@
 //
 // It has no bounds and no prices, and keeps the pallets in plain lists. The search is proved to
 // follow it, and `has_every_plan` says that it has a plan as good as any.
-part proofs/tree_plans
+part proofs/tree_plans, proofs/tree_routes
 
-import ./branch { Choice }
+import ./branch { Branch, Choice }
 import ./cargo { Cargo, Load, comes_before }
 import ./plan { Plan }
 
@@ -125,6 +125,18 @@ pub spec fn Node.follow(self, choices: [Choice]) -> Node {
 
   if not @room.holds(room_of(@offered[0])) { return @skip(1).follow(choices) }
   if choices.size == 0 { self } else { @choose(choices[0]).follow(choices[1..]) }
+}
+
+// Whether the tree has each of these choices to make, with none left over.
+pub spec fn is_route(cargo: Cargo, choices: [Choice]) -> Bool {
+  opaque
+
+  every made in 0..choices.size { root(cargo).follow(choices[..made]).offered.size > 0 }
+}
+
+pub spec fn has_branch(cargo: Cargo, branch: Branch) -> Bool {
+  choices = branch.route.choices()
+  is_route(cargo, choices) and branch.open_loads <= choices.count_of(:load)
 }
 
 // Whether these choices load every pallet, in fewer than `aim` trucks.
