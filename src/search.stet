@@ -6,9 +6,9 @@
 //
 // The best plan so far and the prices only decide which branches are dropped, and never what the
 // choices are. So a route leads to the same place on any thread, and in a later run.
-part proofs/search_frames
+part proofs/search_frames, proofs/search_subtrees
 
-import ./branch { Branch, Choice, Route, repeated }
+import ./branch { Branch, Choice, Route, open_passes, repeated, spelled_out, spells_a_prefix }
 import ./cargo { Cargo }
 import ./dock { Dock, Space }
 import ./plan { Trucks }
@@ -52,18 +52,23 @@ pub type Search {
   found: Trucks? = none,
   steps_taken: Size = 0,
 }
-  claim identical(@dock, @position.place.dock) and is_valid(@position, @cargo)
-  claim is_chain(@frames, @position, @cargo)
+  claim are_in_step(@dock, @frames, @position, @cargo)
   claim @empty_truck.exact() == room_of(@cargo.limits) and are_for(@prices, @cargo)
   claim every method { @cargo == old @cargo }
 
 // The choices that led to where it stands.
 pub spec fn Search.choices(self) -> [Choice] { @position.place.choices }
 
+// The choices that lead to each of its unexplored choices, and make it.
+pub spec fn Search.unexplored(self) -> [List<Choice>] { unexplored_in(@frames) }
+
+// All that it has yet to do.
+pub spec fn Search.subtrees(self) -> [List<Choice>] { @unexplored() + [@choices()] }
+
 // Starts at the root, with no plan to beat. Prices let it drop more branches.
 pub fn Search.new(cargo: Cargo, prices: Prices? = none) -> Search {
   proved require are_for(prices, cargo)
-  claim result.cargo == cargo
+  claim result.cargo == cargo and result.unexplored().size == 0 and result.choices().size == 0
 
   dock = Dock.new(cargo)
   var search = Search {
@@ -157,9 +162,13 @@ pub fn Search.take_steps(edit self) -> Size { replace(edit @steps_taken, 0) }
 // Drops whatever the search had, and takes over a branch by making its choices again from the root.
 // Returns false if this tree has no such branch.
 pub fn Search.replay(edit self, branch: Branch) -> Bool {
+  claim result == tree.has_branch(@cargo, branch)
+  claim if result { @subtrees() == branch.subtrees() }
+
   spec var at = @position
   while @frames.pop() is some(frame) {
     invariant identical(@dock, at.place.dock) and is_chain(@frames, at, @cargo)
+    invariant gives_from_the_top(@frames)
 
     @dock.put_back(frame.before.kind, proof_only(frame.before.place.dock))
     spec at = frame.before
@@ -167,8 +176,23 @@ pub fn Search.replay(edit self, branch: Branch) -> Bool {
 
   @position = root(@dock, @cargo)
   for run, length in branch.route.runs {
-    for _ in 0..length {
-      if not @reach_choice() { return false }
+    spec earlier = spelled_out(branch.route.first, branch.route.runs[..run])
+
+    invariant are_in_step(@dock, @frames, @position, @cargo)
+    invariant @choices() == earlier and has_none_unexplored(@frames)
+
+    proof spells_a_prefix(branch.route, run, 0)
+    for _made in 0..length {
+      invariant are_in_step(@dock, @frames, @position, @cargo)
+      invariant @choices() == earlier + repeated(branch.route.choice_in(run), _made)
+      invariant has_none_unexplored(@frames)
+
+      if not @reach_choice() {
+        proof spells_a_prefix(branch.route, run, _made)
+        proof tree.ends_there(@position.place.node, @choices(), branch.route.choices())
+        return false
+      }
+
       match branch.route.choice_in(run) {
         :load => @load(@position, :given_away)
         :pass => @pass()
@@ -176,19 +200,35 @@ pub fn Search.replay(edit self, branch: Branch) -> Bool {
     }
   }
 
+  prove @choices() == branch.route.choices()
+  spec replayed = @frames
+  proof chain_has_choices(@frames, @position, @cargo)
   var to_open = branch.open_loads
   for depth in reverse 0..@frames.size {
+    invariant are_alike(@frames, replayed) and @frames[..depth] == replayed[..depth]
+    invariant to_open == max(branch.open_loads - choices_in(replayed[depth..]), 0)
+    invariant unexplored_count(@frames) == branch.open_loads - to_open
+    invariant gives_from_the_top(@frames)
+    invariant to_open == 0
+      or every frame in @frames[depth..] { frame.alternative is not :given_away }
+
     if to_open > 0 and @frames[depth].alternative is :given_away {
       @frames[depth].alternative = :unexplored
       to_open -= 1
     }
   }
 
+  proof alike_are_chains(@frames, replayed, @position, @cargo)
+  proof chain_has_unexplored(@frames, @position, @cargo)
   to_open == 0
 }
 
 // All that this search has yet to do.
 pub fn Search.remaining(self) -> Branch {
+  claim result.subtrees() == @subtrees() and tree.has_branch(@cargo, result)
+
+  proof chain_has_choices(@frames, @position, @cargo)
+  proof chain_has_unexplored(@frames, @position, @cargo)
   Branch {
     route: route_to(@frames, @position.passes),
     open_loads: @frames.count(frame => frame.alternative is :unexplored),
@@ -199,16 +239,49 @@ pub fn Search.remaining(self) -> Branch {
 // rule. If `accept` returns true, that choice is no longer this search's, and this returns true
 // too.
 pub fn Search.donate(edit self, accept: fn(Route) -> Bool) -> Bool {
+  spec unexplored = (old self).unexplored()
+
+  // It offers the shallowest, whenever there's one, and that's a branch that any thread can replay.
+  claim before offer(route, _) {
+    unexplored.size > 0
+      and route.choices() == unexplored[0]
+      and (every other in unexplored[1..] { other.size > route.choices().size })
+      and tree.is_route((old self).cargo, route.choices())
+  }
+
+  claim offer.calls.size == min(unexplored.size, 1) and result == (offer returned true)
+
+  // It keeps all the rest.
+  claim @choices() == old @choices()
+  claim if result {
+    unexplored.size > 0 and @unexplored() == unexplored[1..]
+  } else {
+    identical(self, old self)
+  }
+
+  proof none_is_unexplored(@frames)
   depth = @frames.find_where(frame => frame.alternative is :unexplored) else return false
-  if not accept(route_to(@frames[..depth], @frames[depth].before.passes + 1)) { return false }
+  proof first_is_shallowest(@frames, @position, @cargo, depth)
+  if not offer(route_to(@frames[..depth], @frames[depth].before.passes + 1), accept) {
+    return false
+  }
+
   @frames[depth].alternative = :given_away
+  proof alike_are_chains(@frames, old @frames, @position, @cargo)
   true
 }
 
+// This gives `donate`'s claims a call to name.
+fn offer(route: Route, accept: fn(Route) -> Bool) -> Bool { accept(route) }
+
 // The choices that made these frames, followed by some passes.
 fn route_to(frames: [Frame], passes: Size) -> Route {
+  claim result.choices() == choices_to(frames) + repeated(:pass, passes)
+
   var route = Route {}
-  for frame in frames {
+  for depth, frame in frames {
+    invariant route.choices() == choices_to(frames[..depth])
+
     if frame.alternative is :starts_truck { continue }
     route.add(:pass, frame.before.passes)
     route.add(:load, 1)
@@ -221,7 +294,8 @@ fn route_to(frames: [Frame], passes: Size) -> Route {
 // Goes on to the next choice as `descend` does, but whatever the best plan is. Returns false if
 // there's none.
 fn Search.reach_choice(edit self) -> Bool {
-  claim @choices() == old @choices()
+  proved require has_none_unexplored(@frames)
+  claim @choices() == old @choices() and has_none_unexplored(@frames)
   claim if result {
     is_choice(@position)
   } else {
@@ -229,7 +303,7 @@ fn Search.reach_choice(edit self) -> Bool {
   }
 
   loop {
-    invariant @choices() == old @choices()
+    invariant @choices() == old @choices() and has_none_unexplored(@frames)
 
     @skip_misfits()
     if @position.kind != @dock.end() { return true }
@@ -259,6 +333,7 @@ inline fn Search.backtrack(edit self) -> Bool {
   spec var at = @position
   while @frames.pop() is some(frame) {
     invariant identical(@dock, at.place.dock) and is_chain(@frames, at, @cargo)
+    invariant gives_from_the_top(@frames)
 
     @dock.put_back(frame.before.kind, proof_only(frame.before.place.dock))
     spec at = frame.before
@@ -275,6 +350,8 @@ inline fn Search.backtrack(edit self) -> Bool {
 
 fn Search.start_truck(edit self) {
   proved require needs_truck(@position.place.node)
+  claim @choices() == old @choices() and @unexplored() == old @unexplored()
+  claim has_none_unexplored(@frames) == has_none_unexplored(old @frames)
 
   Position { room, wasted, unused_worth, .. } = @position
   empty = Position {
@@ -302,6 +379,16 @@ inline fn Search.load(edit self, before: Position, alternative: Alternative) {
     is_choice(@position) and identical(before, @position)
   }
 
+  proved require alternative is not :given_away or has_none_unexplored(@frames)
+  claim identical(@frames, old @frames + [Frame { before, alternative }])
+  claim alternative is :unexplored
+    or has_none_unexplored(@frames) == has_none_unexplored(old @frames)
+  claim if alternative is :starts_truck {
+    @choices() == place.choices and @position.place.node == place.node.start_truck()
+  } else {
+    @choices() == place.choices + [Choice.load] and @position.place.node == place.node.choose(:load)
+  }
+
   proof dock.starts_with_its_kind(@dock, before.kind)
   proof if alternative is not :starts_truck { tree.reaches_next(place.node, place.choices, :load) }
   spec loads = if alternative is :starts_truck { place.node.passed } else { place.node.offered }
@@ -321,6 +408,7 @@ inline fn Search.load(edit self, before: Position, alternative: Alternative) {
 
 inline fn Search.pass(edit self) {
   proved require is_choice(@position)
+  claim @choices() == old @choices() + [Choice.pass] and identical(@frames, old @frames)
 
   proof passes_the_same(@position, @cargo)
   @position.kind = @dock.after(@position.kind)
@@ -330,6 +418,7 @@ inline fn Search.pass(edit self) {
 
 // Goes on to the next kind that fits, or else to the end.
 inline fn Search.skip_misfits(edit self) {
+  claim @choices() == old @choices() and identical(@frames, old @frames)
   claim @position.kind == @dock.end() or is_choice(@position)
   claim (@position.kind == @dock.end()) == (@position.place.node.offered.size == 0)
 

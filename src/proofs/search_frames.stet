@@ -9,6 +9,13 @@ spec data Place {
   node: Node,             // the same place in the model
 }
 
+spec fn are_in_step(dock: Dock, frames: [Frame], position: Position, cargo: Cargo) -> Bool {
+  identical(dock, position.place.dock)
+    and is_valid(position, cargo)
+    and is_chain(frames, position, cargo)
+    and gives_from_the_top(frames)
+}
+
 spec fn is_valid(position: Position, cargo: Cargo) -> Bool {
   Place { dock, added, choices, node } = position.place
   dock.is_linked(position.kind)
