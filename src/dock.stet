@@ -2,11 +2,11 @@
 //
 // Pallets with the same weight and bays are one kind, so the search never tries swapping them.
 // Kinds are numbered from the heaviest to the lightest, and `end` comes after them all.
-part proofs/dock_lists
+part proofs/dock_bounds, proofs/dock_lists
 
 import ./cargo { Cargo, Load, comes_before }
 import ./ring { Ring }
-import ./tree { Room, room_of }
+import ./tree { Room, can_supply }
 
 // Room in a truck, or room that's been wasted or may be.
 pub data Space { weight: Int, bays: Int }
@@ -31,6 +31,7 @@ pub type Dock {
   claim has_those_waiting(@heaviest_first, @kinds) and has_those_waiting(@least_dense_first, @kinds)
   claim every kind, rank in @heaviest_first.rank { rank == kind }
   claim @kinds.strictly_sorted((a, b) => comes_before(a.load, b.load))
+  claim is_by_density(@least_dense_first.order, @kinds)
 
 spec fn has_those_waiting(ring: Ring, kinds: [Kind]) -> Bool {
   ring.has.size == kinds.size and every i, kind in kinds { ring.has[i] == (kind.waiting > 0) }
@@ -92,6 +93,7 @@ pub fn Dock.new(cargo: Cargo) -> Dock {
     kinds[a].load.weight * kinds[b].load.bays < kinds[b].load.weight * kinds[a].load.bays
   })
 
+  proof densities_are_ordered(kinds)
   prove by_weight == range_list(0, kinds.size)
   Dock {
     kinds,
@@ -222,8 +224,21 @@ pub fn Dock.pick_pallets(self, kinds: [Size]) -> List<Size> {
 
 // Returns false only if no pallets from `from` on that fit in `room` weigh as much as `needed`.
 pub fn Dock.may_supply_weight(self, from: Size, room: Space, needed: Int) -> Bool {
+  spec could = can_supply(@offered(from), room.exact(), :weight, needed)
+  proved require @is_linked(from)
+  claim result or not could
+  claim if from == @end() { result == (needed <= 0) }
+
+  proof if could {
+    supplies_no_more_than_heaviest(self, from, room.exact(), needed)
+  }
+
   var kind = from, missing = needed, bays = room.bays
   while missing > 0 {
+    invariant @is_linked(kind) and (from != @end() or (kind == from and missing == needed))
+    invariant not could or (bays >= 0 and missing <= weight_of_first(@offered(kind), bays))
+
+    proof takes_heaviest(self, kind, bays)
     if kind == @end() or bays == 0 { return false }
 
     // At best, each of the heaviest pallets takes only one bay.
@@ -238,10 +253,24 @@ pub fn Dock.may_supply_weight(self, from: Size, room: Space, needed: Int) -> Boo
 
 // Returns false only if no pallets from `from` on that fit in `room` take `needed` bays.
 pub fn Dock.may_supply_bays(self, from: Size, room: Space, needed: Int) -> Bool {
+  spec could = can_supply(@offered(from), room.exact(), :bays, needed)
+  proved require @is_linked(from)
+  claim result or not could
+
+  proof starts_with_its_kind(self, from)
   if needed <= 0 { return true }
   if from == @end() { return false }
+  proof if could { supplies_no_more_than_cut(self, from, room.exact(), needed) }
   var kind = @least_dense_first.first(), missing = needed, weight = room.weight
   while kind != @end() and weight > 0 {
+    invariant @is_linked(kind) and missing > 0
+    invariant not could or could_cut(self, from, rank_of(self, kind), weight, missing)
+
+    proof if could {
+      cuts_least_dense(self, from, kind, weight, missing)
+      takes_least_dense(self, from, kind, weight, missing)
+    }
+
     if kind >= from {
       Kind { load, waiting, .. } = @kinds[kind]
 
@@ -254,6 +283,7 @@ pub fn Dock.may_supply_bays(self, from: Size, room: Space, needed: Int) -> Bool 
     kind = @least_dense_first.next(kind)
   }
 
+  proof if could { cuts_least_dense(self, from, kind, weight, missing) }
   false
 }
 

@@ -10,6 +10,7 @@ pub type Ring {
   pub readonly has: ProofOnly<List<Bool>>,    // whether each number is in the ring now
 }
   claim @links.size == @order.size + 1 and @has.size == @order.size and are_inverses(@order, @rank)
+  claim is_permutation(@order, range_list(0, @order.size))
   claim every item in 0..@links.size {
     if item == @order.size or @has[item] {
       are_neighbors(@rank, @has, item, @links[item].next)

@@ -5,7 +5,7 @@
 part proofs/tree_plans, proofs/tree_routes
 
 import ./branch { Branch, Choice }
-import ./cargo { Cargo, Load, comes_before }
+import ./cargo { Cargo, Load, Measure, comes_before }
 import ./plan { Plan }
 
 // Like a Space, with no limit on its numbers.
@@ -23,6 +23,14 @@ pub spec fn Room.holds(self, other: Room) -> Bool {
 
 pub spec fn Room.minus(self, other: Room) -> Room {
   Room { weight: @weight - other.weight, bays: @bays - other.bays }
+}
+
+// Whether some of these pallets fit in the room together, and take `needed` kilograms or bays.
+pub spec fn can_supply(pallets: [Load], room: Room, measure: Measure, needed: Int) -> Bool {
+  if room.weight < 0 or room.bays < 0 { return false }
+  first = pallets.first() else return needed <= 0
+  can_supply(pallets[1..], room, measure, needed)
+    or can_supply(pallets[1..], room.minus(room_of(first)), measure, needed - first.amount(measure))
 }
 
 // Where some choices lead.
