@@ -3,8 +3,10 @@
 // Each weight has a worth, and no pallets that fit in so many kilograms are worth more than that.
 // So a pallet that's awkward to combine with others can be worth more than its share of a truck,
 // and a truck that's worth less than a full one wastes the difference.
-import ./cargo { Cargo }
+import ./branch { Choice }
+import ./cargo { Cargo, Load }
 import ./plan { Plan }
+import ./tree { Node, Trail }
 
 // The worth of each weight from 0 to the truck's limit.
 pub type Prices { pub readonly cargo: Cargo, pub readonly worth: List<Worth> }
@@ -105,4 +107,55 @@ spec fn worth_at(prices: Prices, position: Int) -> Int {
   } else {
     0
   }
+}
+
+pub spec fn Prices.of_weight(self, weight: Int) -> Int { @worth.get(weight) else 0 }
+
+pub spec fn Prices.of_pallets(self, pallets: [Load]) -> Int {
+  pallets.sum(pallet => @of_weight(pallet.weight))
+}
+
+// Whether the waiting pallets' worth fits in the rest of this truck and in the later ones.
+pub spec fn has_worth_for(prices: Prices, node: Node, aim: Int) -> Bool {
+  in_this_truck = if node.offered.size == 0 { 0 } else { prices.of_weight(node.room.weight) }
+  prices.of_pallets(node.waiting())
+    <= in_this_truck + (aim - 1 - node.trucks) * prices.of_weight(prices.cargo.limits.weight)
+}
+
+// This is what lets the search drop a branch by its prices.
+pub proof fn needs_worth(prices: Prices, node: Node, aim: Int) {
+  require node.cargo == prices.cargo, node.is_valid(), node.can_beat(aim)
+  claim has_worth_for(prices, node, aim)
+
+  prove every trail: Trail {
+    if node.beats(trail.choices, aim) { has_worth_for(prices, node, aim) }
+  } by {
+    trail_needs_worth(prices, node, trail.choices, aim)
+  }
+}
+
+proof fn trail_needs_worth(prices: Prices, node: Node, choices: [Choice], aim: Int) {
+  require node.cargo == prices.cargo, node.is_valid(), node.beats(choices, aim)
+  decreases (node.passed.size + node.offered.size, node.offered.size)
+  claim has_worth_for(prices, node, aim)
+
+  if node.offered.size == 0 {
+    if node.passed.size > 0 {
+      trail_needs_worth(prices, node.start_truck(), choices, aim)
+      splits_off(prices, node.passed[0], node.cargo.limits.weight)
+    }
+  } else if not node.is_choice() {
+    tree.skip_is_valid(node, 1)
+    trail_needs_worth(prices, node.skip(1), choices, aim)
+  } else if choices.size > 0 {
+    tree.choice_is_valid(node, choices[0])
+    trail_needs_worth(prices, node.choose(choices[0]), choices[1..], aim)
+    splits_off(prices, node.offered[0], node.room.weight)
+  }
+}
+
+proof fn splits_off(prices: Prices, pallet: Load, room: Int) {
+  require prices.cargo.pallets.has(pallet), pallet.weight <= room <= prices.cargo.limits.weight
+  claim prices.of_weight(pallet.weight) + prices.of_weight(room - pallet.weight)
+    <= prices.of_weight(room)
 }

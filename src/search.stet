@@ -6,13 +6,13 @@
 //
 // The best plan so far and the prices only decide which branches are dropped, and never what the
 // choices are. So a route leads to the same place on any thread, and in a later run.
-part proofs/search_frames, proofs/search_subtrees
+part proofs/search_bounds, proofs/search_frames, proofs/search_subtrees
 
 import ./branch { Branch, Choice, Route, open_passes, repeated, spelled_out, spells_a_prefix }
 import ./cargo { Cargo }
 import ./dock { Dock, Space }
 import ./plan { Trucks }
-import ./prices { Prices, are_for }
+import ./prices { Prices, are_for, needs_worth }
 import ./tree { Node, room_of }
 
 // Where the search stands, apart from what's on the dock.
@@ -47,13 +47,22 @@ pub type Search {
   prices: Prices?,
   position: Position,
   frames: List<Frame> = [],
-  allowed_waste: Space = no_space,  // in a plan that beats the best so far
-  allowed_worth: Int = 0,           // how much of their worth that plan's trucks leave unused
-  found: Trucks? = none,
+  allowed_waste: Space,               // in a plan that beats the best so far
+  allowed_worth: Int,                 // how much of their worth that plan's trucks leave unused
+  pub readonly aim: ProofOnly<Size>,  // the number of trucks in the best so far
+  pub readonly found: Trucks? = none,
   steps_taken: Size = 0,
 }
   claim are_in_step(@dock, @frames, @position, @cargo)
   claim @empty_truck.exact() == room_of(@cargo.limits) and are_for(@prices, @cargo)
+  claim are_counted(@frames, @position, @prices)
+  claim @total.exact() == tree.total(@cargo.pallets)
+  claim @allowed_waste.weight == (@aim - 1) * @empty_truck.weight - @total.weight
+  claim @allowed_waste.bays == (@aim - 1) * @empty_truck.bays - @total.bays
+  claim if @prices is some(prices) {
+    @total_worth == prices.of_pallets(@cargo.pallets)
+      and @allowed_worth == (@aim - 1) * prices.of_weight(@cargo.limits.weight) - @total_worth
+  }
   claim every method { @cargo == old @cargo }
 
 // The choices that led to where it stands.
@@ -71,17 +80,23 @@ pub fn Search.new(cargo: Cargo, prices: Prices? = none) -> Search {
   claim result.cargo == cargo and result.unexplored().size == 0 and result.choices().size == 0
 
   dock = Dock.new(cargo)
+  total = Space {
+    weight: cargo.pallets.sum(pallet => pallet.weight),
+    bays: cargo.pallets.sum(pallet => pallet.bays),
+  }
+
+  total_worth = prices?.of_all_pallets() else 0
   var search = Search {
     cargo: proof_only(cargo),
     empty_truck: Space { weight: cargo.limits.weight, bays: cargo.limits.bays },
-    total: Space {
-      weight: cargo.pallets.sum(pallet => pallet.weight),
-      bays: cargo.pallets.sum(pallet => pallet.bays),
-    },
-    total_worth: prices?.of_all_pallets() else 0,
+    total,
+    total_worth,
     position: root(dock, proof_only(cargo)),
     dock,
     prices,
+    allowed_waste: Space { weight: -total.weight, bays: -total.bays },
+    allowed_worth: -total_worth,
+    aim: proof_only(1),
   }
 
   search.aim_below(cargo.pallets.size + 1)
@@ -93,6 +108,9 @@ fn root(dock: Dock, cargo: ProofOnly<Cargo>) -> Position {
   proved require dock.waiting() == tree.root(cargo).passed
   claim is_valid(result, cargo) and is_chain([], result, cargo) by { root_is_valid(result, cargo) }
   claim identical(result.place.dock, dock) and result.place.choices.size == 0
+  claim every prices: Prices? { is_counted(result, prices) } by {
+    root_is_counted(result, cargo, prices)
+  }
 
   spec place = Place { dock, added: [], choices: [], node: tree.root(cargo) }
   Position { room: no_space, wasted: no_space, kind: dock.end(), place: proof_only(place) }
@@ -123,6 +141,10 @@ pub fn first_plan(cargo: Cargo) -> Trucks {
 
 // From now on, drops any branch that can't lead to fewer trucks than this.
 pub fn Search.aim_below(edit self, trucks: Size) {
+  claim @aim == trucks and @found == old @found
+  claim identical(@frames, old @frames) and identical(@position, old @position)
+
+  @aim = proof_only(trucks)
   @allowed_waste = Space {
     weight: (trucks - 1) * @empty_truck.weight - @total.weight,
     bays: (trucks - 1) * @empty_truck.bays - @total.bays,
@@ -168,7 +190,7 @@ pub fn Search.replay(edit self, branch: Branch) -> Bool {
   spec var at = @position
   while @frames.pop() is some(frame) {
     invariant identical(@dock, at.place.dock) and is_chain(@frames, at, @cargo)
-    invariant gives_from_the_top(@frames)
+    invariant gives_from_the_top(@frames) and are_counted(@frames, @position, @prices)
 
     @dock.put_back(frame.before.kind, proof_only(frame.before.place.dock))
     spec at = frame.before
@@ -179,11 +201,13 @@ pub fn Search.replay(edit self, branch: Branch) -> Bool {
     spec earlier = spelled_out(branch.route.first, branch.route.runs[..run])
 
     invariant are_in_step(@dock, @frames, @position, @cargo)
+      and are_counted(@frames, @position, @prices)
     invariant @choices() == earlier and has_none_unexplored(@frames)
 
     proof spells_a_prefix(branch.route, run, 0)
     for _made in 0..length {
       invariant are_in_step(@dock, @frames, @position, @cargo)
+        and are_counted(@frames, @position, @prices)
       invariant @choices() == earlier + repeated(branch.route.choice_in(run), _made)
       invariant has_none_unexplored(@frames)
 
@@ -333,7 +357,7 @@ inline fn Search.backtrack(edit self) -> Bool {
   spec var at = @position
   while @frames.pop() is some(frame) {
     invariant identical(@dock, at.place.dock) and is_chain(@frames, at, @cargo)
-    invariant gives_from_the_top(@frames)
+    invariant gives_from_the_top(@frames) and are_counted(@frames, @position, @prices)
 
     @dock.put_back(frame.before.kind, proof_only(frame.before.place.dock))
     spec at = frame.before
@@ -353,6 +377,8 @@ fn Search.start_truck(edit self) {
   claim @choices() == old @choices() and @unexplored() == old @unexplored()
   claim has_none_unexplored(@frames) == has_none_unexplored(old @frames)
 
+  proof dock.starts_with_its_kind(@dock, @position.kind)
+  prove @position.kind == @dock.end() and @position.place.node.passed == @dock.waiting()
   Position { room, wasted, unused_worth, .. } = @position
   empty = Position {
     room: @empty_truck,
@@ -373,8 +399,8 @@ inline fn Search.load(edit self, before: Position, alternative: Alternative) {
       and @dock.is_linked(before.kind)
       and @dock.passed(before.kind).size == 0
       and @dock.offered(before.kind) == place.node.passed
-      and before.room == @empty_truck
       and before.passes == 0
+      and counts_new_truck(@position, before, @prices)
   } else {
     is_choice(@position) and identical(before, @position)
   }
@@ -402,6 +428,7 @@ inline fn Search.load(edit self, before: Position, alternative: Alternative) {
   @position.kind = @dock.remove(@position.kind)
   @position.passes = 0
   @position.place = proof_only(after_load(before, alternative, @dock))
+  proof load_is_counted(old @position, before, @position, @prices, alternative)
   prove @position.place.node.room == @position.room.exact() by { cases alternative }
   prove @position.place.node.offered == @dock.offered(@position.kind) by { cases alternative }
 }
@@ -411,6 +438,7 @@ inline fn Search.pass(edit self) {
   claim @choices() == old @choices() + [Choice.pass] and identical(@frames, old @frames)
 
   proof passes_the_same(@position, @cargo)
+  proof tree.choice_is_valid(@position.place.node, :pass)
   @position.kind = @dock.after(@position.kind)
   @position.passes += 1
   @position.place = proof_only(after_pass(@position.place))
@@ -426,6 +454,7 @@ inline fn Search.skip_misfits(edit self) {
   spec skipped = @dock.between(@position.kind, kind).size
   proof {
     skips_between(@position, @cargo, kind)
+    tree.skip_is_valid(@position.place.node, skipped)
     tree.skips_misfits(@position.place.node, skipped)
     dock.starts_with_its_kind(@dock, kind)
   }
@@ -437,6 +466,22 @@ inline fn Search.skip_misfits(edit self) {
 
 // Fewer trucks leave only so much room unused, so this truck has to be filled far enough.
 inline fn Search.may_beat_best(self) -> Bool {
+  spec node = @position.place.node
+
+  // Whatever it drops has no plan with fewer trucks.
+  claim result or not node.can_beat(@aim)
+  claim if result and node.waiting().size == 0 { node.trucks < @aim }
+
+  proof dock.starts_with_its_kind(@dock, @position.kind)
+  prove node.shortfall(:weight, @aim)
+    == @position.room.weight + @position.wasted.weight - @allowed_waste.weight
+  prove node.shortfall(:bays, @aim)
+    == @position.room.bays + @position.wasted.bays - @allowed_waste.bays
+  proof if node.can_beat(@aim) {
+    tree.needs_supply(node, @aim, :weight)
+    tree.needs_supply(node, @aim, :bays)
+  }
+
   Position { room, wasted, kind, .. } = @position
   spare_weight = @allowed_waste.weight - wasted.weight
   spare_bays = @allowed_waste.bays - wasted.bays
@@ -449,7 +494,12 @@ inline fn Search.may_beat_best(self) -> Bool {
 
 // At best, the rest of this truck is filled with pallets that are worth as much as its room.
 inline fn Search.may_be_worth_enough(self) -> Bool {
+  spec node = @position.place.node
+  claim result or not node.can_beat(@aim)
+
   prices = @prices else return true
+  proof dock.starts_with_its_kind(@dock, @position.kind)
+  proof if node.can_beat(@aim) { needs_worth(prices, node, @aim) }
   room = if @position.kind == @dock.end() { 0 } else { @position.room.weight }
   @position.unused_worth - prices.worth[room] <= @allowed_worth
 }

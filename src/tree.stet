@@ -2,7 +2,7 @@
 //
 // It has no bounds and no prices, and keeps the pallets in plain lists. The search is proved to
 // follow it, and `has_every_plan` says that it has a plan as good as any.
-part proofs/tree_plans, proofs/tree_routes
+part proofs/tree_bounds, proofs/tree_plans, proofs/tree_routes
 
 import ./branch { Branch, Choice }
 import ./cargo { Cargo, Load, Measure, comes_before }
