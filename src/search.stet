@@ -157,10 +157,36 @@ pub fn Search.aim_below(edit self, trucks: Size) {
 
 // Makes up to `steps` choices. Returns false once the branch is finished.
 pub fn Search.run(edit self, steps: Size) -> Bool {
+  // It never drops a plan that's better than the best it knows, or takes on more than it had.
+  claim tree.keeps_better_plans(
+    @cargo,
+    @aim,
+    (old self).subtrees(),
+    if result { @subtrees() } else { [] },
+  )
+
+  // It only aims lower when it has found a plan with that many trucks.
+  claim @has_aimed_fairly(old self)
+
   for _ in 0..steps {
+    invariant are_in_step(@dock, @frames, @position, @cargo)
+      and are_counted(@frames, @position, @prices)
+    invariant tree.keeps_better_plans(@cargo, @aim, (old self).subtrees(), @subtrees())
+    invariant @has_aimed_fairly(old self)
+
+    spec was = self
     @steps_taken += 1
     match @descend() {
-      :loaded => continue
+      :loaded => {
+        proof tree.splitting_keeps(
+          @cargo,
+          @aim,
+          (old self).subtrees(),
+          was.unexplored(),
+          was.choices(),
+        )
+        continue
+      }
       :dead_end => {}
       :complete => {
         trucks = @trucks()
@@ -169,10 +195,23 @@ pub fn Search.run(edit self, steps: Size) -> Bool {
       }
     }
 
+    proof tree.dropping_keeps(
+      @position.place.node,
+      was.aim,
+      @aim,
+      (old self).subtrees(),
+      was.unexplored(),
+      was.choices(),
+    )
     if not @backtrack() { return false }
   }
 
   true
+}
+
+spec fn Search.has_aimed_fairly(self, earlier: Search) -> Bool {
+  (@aim == earlier.aim and @found == earlier.found)
+    or (@aim < earlier.aim and @found is some(trucks) and trucks.size == @aim)
 }
 
 // Returns the best plan that's been found since the last call, if any.
@@ -338,7 +377,25 @@ fn Search.reach_choice(edit self) -> Bool {
 
 // Goes on to the next choice, and loads the pallet there.
 inline fn Search.descend(edit self) -> Step {
+  spec choices = (old self).choices()
+  spec unexplored = (old self).unexplored()
+  claim @aim == old @aim and @found == old @found
+  claim if result is :loaded {
+    tree.root(@cargo).follow(choices).offered.size > 0
+      and @choices() == choices + [Choice.load]
+      and @unexplored() == unexplored + [choices + [Choice.pass]]
+  } else {
+    @choices() == choices and @unexplored() == unexplored
+  }
+
+  claim if result is :dead_end { not @position.place.node.can_beat(@aim) }
+  claim if result is :complete {
+    @position.place.node.waiting().size == 0 and @position.place.node.trucks < @aim
+  }
+
   loop {
+    invariant @choices() == choices and @unexplored() == unexplored
+
     @skip_misfits()
     if not @may_beat_best() { return :dead_end }
     if @position.kind != @dock.end() {
@@ -354,10 +411,14 @@ inline fn Search.descend(edit self) -> Step {
 
 // Goes back to the deepest unexplored choice, and takes it. Returns false if there's none.
 inline fn Search.backtrack(edit self) -> Bool {
+  claim (old self).unexplored() == if result { @subtrees() } else { [] }
+  claim @aim == old @aim and @found == old @found
+
   spec var at = @position
   while @frames.pop() is some(frame) {
     invariant identical(@dock, at.place.dock) and is_chain(@frames, at, @cargo)
     invariant gives_from_the_top(@frames) and are_counted(@frames, @position, @prices)
+    invariant unexplored_in(@frames) == (old self).unexplored()
 
     @dock.put_back(frame.before.kind, proof_only(frame.before.place.dock))
     spec at = frame.before
@@ -529,9 +590,13 @@ fn Search.could_be_fuller(self) -> Bool {
 }
 
 fn Search.trucks(self) -> Trucks {
+  claim result.size == @position.place.node.trucks
+
   pallets = @dock.pick_pallets(@frames.map(frame => frame.before.kind))
   var trucks = Trucks()
   for i, frame in @frames {
+    invariant trucks.size == position_at(@frames, i, @position).place.node.trucks
+
     if frame.alternative is :starts_truck { trucks.push([]) }
     trucks[trucks.size - 1].push(pallets[i])
   }

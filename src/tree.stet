@@ -4,7 +4,7 @@
 // follow it, and `has_every_plan` says that it has a plan as good as any.
 part proofs/tree_bounds, proofs/tree_plans, proofs/tree_routes
 
-import ./branch { Branch, Choice }
+import ./branch { Branch, Choice, times_in }
 import ./cargo { Cargo, Load, Measure, comes_before }
 import ./plan { Plan }
 
@@ -160,10 +160,34 @@ pub spec fn Node.can_beat(self, aim: Int) -> Bool {
   any trail: Trail { @beats(trail.choices, aim) }
 }
 
+// Whether `after` is a part of `before` that has each of its plans with fewer than `aim` trucks.
+// Each is a list of subtrees.
+pub spec fn keeps_better_plans(
+  cargo: Cargo,
+  aim: Int,
+  before: [List<Choice>],
+  after: [List<Choice>],
+) -> Bool {
+  opaque
+
+  every trail: Trail {
+    (was, now) = (times_in(before, trail.choices), times_in(after, trail.choices))
+    if root(cargo).beats(trail.choices, aim) { now == was } else { now <= was }
+  }
+}
+
 // The tree leaves out most ways to load the trucks, but never so that more trucks are needed.
 pub proof fn has_every_plan(plan: Plan) {
   claim root(plan.cargo).can_beat(plan.trucks.size + 1)
 
   plan_completes_root(plan)
   follow_loading(root(plan.cargo), [], loads_in(plan))
+}
+
+// If nothing is left of the whole tree, and no better plan was dropped, then there is none.
+pub proof fn nothing_left_is_optimal(plan: Plan, aim: Int) {
+  require keeps_better_plans(plan.cargo, aim, branch.whole_tree().subtrees(), [])
+  claim plan.trucks.size >= aim
+
+  has_every_plan(plan)
 }

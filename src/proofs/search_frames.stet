@@ -41,6 +41,7 @@ spec fn leads_to(frame: Frame, next: Position, cargo: Cargo) -> Bool {
   before = frame.before
   passes = repeated(:pass, next.passes)
   next.place.dock.is_without(before.place.dock, before.kind)
+    and next.place.node.trucks == before.place.node.trucks + Int(frame.alternative is :starts_truck)
     and if frame.alternative is :starts_truck {
       next.place.added.size == 0
         and before.passes == 0
@@ -57,6 +58,7 @@ spec fn leads_to(frame: Frame, next: Position, cargo: Cargo) -> Bool {
 spec fn is_chain(frames: [Frame], end: Position, cargo: Cargo) -> Bool {
   first = position_at(frames, 0, end)
   first.place.added.size == 0
+    and first.place.node.trucks == 0
     and first.place.choices == repeated(:pass, first.passes)
     and first.place.dock.waiting() == tree.root(cargo).passed
     and every depth, frame in frames { leads_to(frame, position_at(frames, depth + 1, end), cargo) }

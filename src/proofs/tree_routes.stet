@@ -55,3 +55,50 @@ pub proof fn ends_there(node: Node, choices: [Choice], longer: [Choice]) {
 
   prove longer[..choices.size] == choices
 }
+
+// Below a choice, every plan comes after either a pass or a load.
+pub proof fn splitting_keeps(
+  cargo: Cargo,
+  aim: Int,
+  start: [List<Choice>],
+  others: [List<Choice>],
+  route: [Choice],
+) {
+  require keeps_better_plans(cargo, aim, start, others + [route]),
+    root(cargo).follow(route).offered.size > 0
+
+  spec (passed, loaded) = (route + [Choice.pass], route + [Choice.load])
+  claim keeps_better_plans(cargo, aim, start, others + [passed] + [loaded])
+
+  prove every trail: Trail {
+    times_in(others + [passed] + [loaded], trail.choices) + Int(trail.choices == route)
+      == times_in(others + [route], trail.choices)
+  } by {
+    prove Int(passed.is_prefix_of(trail.choices))
+        + Int(loaded.is_prefix_of(trail.choices))
+        + Int(trail.choices == route)
+      == Int(route.is_prefix_of(trail.choices))
+  }
+}
+
+pub proof fn dropping_keeps(
+  node: Node,
+  aim: Int,
+  lower_aim: Int,
+  start: [List<Choice>],
+  others: [List<Choice>],
+  route: [Choice],
+) {
+  require keeps_better_plans(node.cargo, aim, start, others + [route]), lower_aim <= aim
+  require node.is_reached_by(route), not node.can_beat(lower_aim)
+  claim keeps_better_plans(node.cargo, lower_aim, start, others)
+
+  prove every trail: Trail {
+    if route.is_prefix_of(trail.choices) { not root(node.cargo).beats(trail.choices, lower_aim) }
+  } by {
+    rest = Trail { choices: trail.choices[route.size..] }
+    prove trail.choices == route + rest.choices and not node.beats(rest.choices, lower_aim)
+    follows_on(root(node.cargo), route, rest.choices)
+    follows_on(node, [], rest.choices)
+  }
+}
