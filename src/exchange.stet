@@ -38,6 +38,15 @@ pub port type Exchange {
   tally: Tally = Tally {},
 }
   claim every method { @best.size <= old @best.size }
+  claim every method except [check_in] { @best == old @best }
+
+  // Nothing else adds, removes or changes a branch that's waiting for a thread.
+  claim every method except [take_work, give, hand_back] {
+    every branch: Branch { @waiting(branch) == (old self).waiting(branch) }
+  }
+
+  // Nothing else changes which threads have a branch of their own.
+  claim every method except [take_work, finish, hand_back] { @busy() == (old self).busy() }
 
 const bells = tasks.Notify.new()
 
@@ -56,7 +65,9 @@ pub fn Exchange.new(
   lower_bound: Int,
   max_steps: Size? = none,
 ) -> Exchange {
-  claim result.unfinished() == (old start).open.size
+  claim result.unfinished() == (old start).open.size and result.best == (old start).best
+  claim every branch: Branch { result.waiting(branch) == (old start).open.count_of(branch) }
+  claim not result.busy().has(true)
 
   Exchange {
     seats: List.filled(threads, :idle),
@@ -72,6 +83,14 @@ pub fn Exchange.new(
 fn Exchange.unfinished(self) -> Int {
   @open.size + @seats.count(seat => seat is :busy | :served(_))
 }
+
+// How many times this branch is waiting for a thread to take it.
+spec fn Exchange.waiting(self, branch: Branch) -> Int {
+  @open.count_of(branch) + @seats.count(seat => seat is :served(handoff) and handoff.is_for(branch))
+}
+
+// For each thread, whether it has a branch.
+spec fn Exchange.busy(self) -> [Bool] { @seats.map(seat => seat is :busy) }
 
 pub fn Exchange.is_over(self) -> Bool {
   @is_stopped or @best.size <= @lower_bound or @unfinished() == 0
@@ -89,6 +108,10 @@ pub fn Exchange.take_work(edit self, thread: Size) -> Branch? {
   require @seats[thread] is not :busy
   claim @unfinished() == old @unfinished()
   claim (result is not none) == (@seats[thread] is :busy)
+  claim @busy() == (old self).busy().with_item_at(thread, result is not none)
+  claim every branch: Branch {
+    @waiting(branch) == (old self).waiting(branch) - Int(result == branch)
+  }
 
   work = if @seats[thread] is :served(handoff) { handoff.branch() } else { try @open.pop() }
   @seats[thread] = :busy
@@ -120,6 +143,7 @@ pub fn Exchange.check_in(edit self, thread: Size, steps: Size, take found: Truck
   claim @unfinished() == old @unfinished()
   claim result.best_trucks == @best.size
   claim if old found is some(trucks) { @best.size <= trucks.size }
+  claim @best == old @best or old found == @best
 
   @tally.steps += steps
   if @max_steps is some(limit) and @tally.steps >= limit { @is_stopped = true }
@@ -135,6 +159,9 @@ pub fn Exchange.check_in(edit self, thread: Size, steps: Size, take found: Truck
 // Returns false if nobody wants work from this donor any more, and the donor then keeps the choice.
 pub fn Exchange.give(edit self, donor: Size, handoff: Handoff) -> Bool {
   claim @unfinished() == old @unfinished() + Int(result)
+  claim every branch: Branch {
+    @waiting(branch) == (old self).waiting(branch) + Int(result and handoff.is_for(branch))
+  }
 
   thread = @next_request(donor) else return false
   @tally.handoffs += 1
@@ -166,6 +193,7 @@ pub fn Exchange.refuse(edit self, donor: Size) {
 pub fn Exchange.finish(edit self, thread: Size) {
   require @seats[thread] is :busy
   claim @unfinished() == old @unfinished() - 1
+  claim @busy() == (old self).busy().with_item_at(thread, false)
 
   @seats[thread] = :idle
   @refuse(thread)
@@ -176,6 +204,10 @@ pub fn Exchange.finish(edit self, thread: Size) {
 pub fn Exchange.hand_back(edit self, thread: Size, take remaining: Branch) {
   require @seats[thread] is :busy
   claim @unfinished() == old @unfinished()
+  claim @busy() == (old self).busy().with_item_at(thread, false)
+  claim every branch: Branch {
+    @waiting(branch) == (old self).waiting(branch) + Int(old remaining == branch)
+  }
 
   @seats[thread] = :idle
   @open.push(remaining)
@@ -185,6 +217,7 @@ pub fn Exchange.hand_back(edit self, thread: Size, take remaining: Branch) {
 pub fn Exchange.progress(self) -> Progress {
   require not @seats.any(seat => seat is :busy)
   claim result.open.size == @unfinished() and result.best == @best
+  claim every branch: Branch { result.open.count_of(branch) == @waiting(branch) }
 
   var open = copy @open
   for seat in @seats {

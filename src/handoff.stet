@@ -53,8 +53,12 @@ pub fn pack(route: Route) -> Handoff? {
 }
 
 // The donor keeps every other choice along the route.
+pub spec fn Handoff.is_for(self, branch: Branch) -> Bool {
+  branch.route == @packed and branch.open_loads == 0
+}
+
 pub fn Handoff.branch(self) -> Branch {
-  claim result.route == @packed and result.open_loads == 0
+  claim @is_for(result)
 
   Branch { route: @route(), open_loads: 0 }
 }
