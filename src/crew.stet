@@ -3,7 +3,7 @@
 import cores
 import tasks
 import ./bound
-import ./branch { Branch }
+import ./branch { Branch, Choice }
 import ./cargo { Cargo }
 import ./exchange { Exchange, Progress, Tally }
 import ./handoff
@@ -13,6 +13,7 @@ import ./prices { Prices, are_for }
 import ./pricing
 import ./repack
 import ./search { Search }
+import ./tree as model { has_branch, is_route, keeps_better_plans, keeping_goes_on }
 import ./verdict
 
 // How many requests an idle thread makes before it sleeps on its lifelines.
@@ -122,14 +123,30 @@ fn work(thread: Size, cargo: Cargo, prices: Prices?, settings: Settings) {
   proved require are_for(prices, cargo)
 
   var tree = Search.new(cargo, prices)
-  while find_work(thread) is some(found) {
-    if not tree.replay(found) { panic("every thread has the same tree") }
-    explore(thread, edit tree, settings)
+  while take_turn(thread, edit tree, settings) {}
+}
+
+// Explores one branch. Returns false when the search is over.
+fn take_turn(thread: Size, edit tree: Search, settings: Settings) -> Bool {
+  // It explores just the branch that it took.
+  claim before explore(_, _, explored, _) {
+    last find_work returned some(found) and found == explored
   }
+
+  claim find_work.calls.size == 1 and explore.calls.size <= 1
+  claim find_work returned none or explore called
+
+  found = find_work(thread) else return false
+  explore(thread, edit tree, found, settings)
+  true
 }
 
 // Returns none when the search is over.
 fn find_work(thread: Size) -> Branch? {
+  // It drops no branch that it has taken.
+  claim Board.take_work.calls.filter_map(call => call.result else none)
+    == if result is some(found) { [found] } else { [] }
+
   var requests = 0
   while not Board.is_over() {
     if Board.take_work(thread) is some(found) { return found }
@@ -146,22 +163,107 @@ fn find_work(thread: Size) -> Branch? {
   none
 }
 
-fn explore(thread: Size, edit tree: Search, settings: Settings) {
+// The subtrees that have gone to other threads so far.
+spec fn given() -> [List<Choice>] {
+  Board.give.calls.flat_map(call => if call.result == true {
+    [call.args.handoff.packed.choices()]
+  } else {
+    []
+  })
+}
+
+// Whether the thread has neither told the exchange nor heard from it of a plan with fewer trucks.
+spec fn is_unbeaten(aim: Int) -> Bool {
+  every Board.check_in(_, _, told) returned news {
+    aim <= news.best_trucks and not (told is some(trucks) and trucks.size < aim)
+  }
+}
+
+fn explore(thread: Size, edit tree: Search, found: Branch, settings: Settings) {
+  spec cargo = (old tree).cargo
+
+  // Any plan in the branch that beats the exchange's best is in one part that was given away or
+  // handed back, and those parts have nothing else but what was in the branch.
+  claim before Board.finish(finisher) {
+    finisher == thread and every aim: Int {
+      if is_unbeaten(aim) { keeps_better_plans(cargo, aim, found.subtrees(), given()) }
+    }
+  }
+
+  claim before Board.hand_back(giver, remaining) {
+    giver == thread and has_branch(cargo, remaining) and every aim: Int {
+      if is_unbeaten(aim) {
+        keeps_better_plans(cargo, aim, found.subtrees(), given() + remaining.subtrees())
+      }
+    }
+  }
+
+  claim Board.finish.calls.size + Board.hand_back.calls.size == 1
+  claim tree.cargo == cargo
+
+  if not tree.replay(found) { panic("every thread has the same tree") }
   batch_steps = min(settings.batch_steps, settings.max_steps else settings.batch_steps)
   var has_more = true
   loop {
+    invariant tree.cargo == cargo and Board.finish.calls.size + Board.hand_back.calls.size == 0
+    invariant every aim: Int {
+      if is_unbeaten(aim) and not (tree.found is some(trucks) and trucks.size < aim) {
+        keeps_better_plans(
+          cargo,
+          aim,
+          found.subtrees(),
+          given() + if has_more { tree.subtrees() } else { [] },
+        )
+      }
+    }
+
+    spec parts = given() + if has_more { tree.subtrees() } else { [] }
     news = Board.check_in(thread, tree.take_steps(), tree.take_plan())
+    prove every aim: Int {
+      if is_unbeaten(aim) { keeps_better_plans(cargo, aim, found.subtrees(), parts) }
+    }
+
     if not has_more { return Board.finish(thread) }
     if news.is_over { return Board.hand_back(thread, tree.remaining()) }
     if news.is_wanted { share(thread, edit tree) }
     tree.aim_below(news.best_trucks)
+    spec before = tree.subtrees()
+    prove given() + before == parts
+    prove every aim: Int {
+      if is_unbeaten(aim) {
+        keeps_better_plans(cargo, aim, found.subtrees(), given() + before)
+      }
+    }
+
     has_more = tree.run(batch_steps)
+    spec after = if has_more { tree.subtrees() } else { [] }
+    prove every aim: Int {
+      if is_unbeaten(aim) and aim <= tree.aim {
+        keeps_better_plans(cargo, aim, found.subtrees(), given() + after)
+      }
+    } by {
+      keeping_goes_on(cargo, aim, tree.aim, found.subtrees(), given(), before, after)
+    }
+
     if not tasks.yield_now() { Board.stop() }
   }
 }
 
 // Gives a choice to each thread that wants one, for as long as there's one that fits in a handoff.
 fn share(thread: Size, edit tree: Search) {
-  while tree.donate(route => handoff.pack(route) is some(packed) and Board.give(thread, packed)) {}
+  // What's given is its shallowest choices, in order, and it keeps all the rest.
+  claim (old tree).unexplored() == given() + tree.unexplored()
+  claim tree.choices() == (old tree).choices()
+    and tree.cargo == (old tree).cargo
+    and tree.found == (old tree).found
+  claim before Board.give(_, packed) { is_route((old tree).cargo, packed.packed.choices()) }
+
+  while tree.donate(route => handoff.pack(route) is some(packed) and Board.give(thread, packed)) {
+    invariant (old tree).unexplored() == given() + tree.unexplored()
+    invariant tree.choices() == (old tree).choices()
+      and tree.cargo == (old tree).cargo
+      and tree.found == (old tree).found
+  }
+
   Board.refuse(thread)
 }

@@ -141,7 +141,7 @@ pub fn first_plan(cargo: Cargo) -> Trucks {
 
 // From now on, drops any branch that can't lead to fewer trucks than this.
 pub fn Search.aim_below(edit self, trucks: Size) {
-  claim @aim == trucks and @found == old @found
+  claim @aim == trucks and @found == old @found and @subtrees() == (old self).subtrees()
   claim identical(@frames, old @frames) and identical(@position, old @position)
 
   @aim = proof_only(trucks)
@@ -215,7 +215,11 @@ spec fn Search.has_aimed_fairly(self, earlier: Search) -> Bool {
 }
 
 // Returns the best plan that's been found since the last call, if any.
-pub fn Search.take_plan(edit self) -> Trucks? { @found.take() }
+pub fn Search.take_plan(edit self) -> Trucks? {
+  claim result == old @found and @found is none and @subtrees() == (old self).subtrees()
+
+  @found.take()
+}
 
 // Returns how many steps it has taken since the last call.
 pub fn Search.take_steps(edit self) -> Size { replace(edit @steps_taken, 0) }
@@ -315,7 +319,7 @@ pub fn Search.donate(edit self, accept: fn(Route) -> Bool) -> Bool {
   claim offer.calls.size == min(unexplored.size, 1) and result == (offer returned true)
 
   // It keeps all the rest.
-  claim @choices() == old @choices()
+  claim @choices() == old @choices() and @found == old @found
   claim if result {
     unexplored.size > 0 and @unexplored() == unexplored[1..]
   } else {

@@ -102,3 +102,18 @@ pub proof fn dropping_keeps(
     follows_on(node, [], rest.choices)
   }
 }
+
+// Searching on in the last of these subtrees keeps the better plans of them all.
+pub proof fn keeping_goes_on(
+  cargo: Cargo,
+  aim: Int,
+  higher_aim: Int,
+  start: [List<Choice>],
+  others: [List<Choice>],
+  before: [List<Choice>],
+  after: [List<Choice>],
+) {
+  require keeps_better_plans(cargo, aim, start, others + before)
+  require keeps_better_plans(cargo, higher_aim, before, after), aim <= higher_aim
+  claim keeps_better_plans(cargo, aim, start, others + after)
+}
