@@ -122,6 +122,17 @@ fn save_file(options: Options, cargo: Cargo) -> SaveFile {
 
 // Any other file that's there is refused, so that it won't be overwritten.
 fn read_saved(file: SaveFile, cargo: Cargo) -> Progress? {
+  // It returns what's in the file, and only starts afresh if there's none to read.
+  claim if succeeds {
+    if result is some(progress) {
+      any io.read(path, _) returned contents {
+        path == file.path and save.decode(cargo, contents) == progress
+      }
+    } else {
+      io.read failed io.Error { reason: :missing, .. }
+    }
+  }
+
   contents = io.read(file.path) catch e {
     if e.reason is :missing { return none }
     fail Failure.bad_input("{e}")
@@ -134,6 +145,12 @@ fn read_saved(file: SaveFile, cargo: Cargo) -> Progress? {
 
 // This works after a signal too.
 fn write_saved(file: SaveFile, cargo: Cargo, progress: Progress) {
+  claim if succeeds {
+    any io.save(path, contents, is_durable) returned _ {
+      path == file.path and contents == save.encode(cargo, progress) and is_durable
+    }
+  }
+
   as_cleanup(() => io.save(file.path, save.encode(cargo, progress))) catch e {
     fail Failure.write_failed("can't save the search: {e}")
   }

@@ -6,6 +6,7 @@ import ./cargo { Cargo }
 import ./exchange { Progress }
 import ./plan { Plan }
 import ./search { Search }
+import ./tree as model { has_branch }
 
 const heading = "truckload search\n"
 const checksum_size = 32
@@ -36,7 +37,23 @@ pub fn encode(cargo: Cargo, progress: Progress) -> List<u8> {
   concat([heading, sha256.sha256(contents), contents])
 }
 
+// Whether the plan keeps the rules, and each branch is one that a thread can replay.
+spec fn is_sound(cargo: Cargo, progress: Progress) -> Bool {
+  plan.places_each_once(cargo, progress.best)
+    and (every truck in progress.best { plan.is_within_limits(cargo, truck) })
+    and (every open in progress.open { has_branch(cargo, open) })
+}
+
 pub fn decode(cargo: Cargo, file: [u8]) -> Progress fails Problem {
+  claim if succeeds { is_sound(cargo, result) }
+
+  // A later run gets back the plan and every open branch that were saved.
+  claim every progress: Progress {
+    if is_sound(cargo, progress) and file == encode(cargo, progress) {
+      succeeds and result == progress
+    }
+  }
+
   body = file.strip_prefix(heading) else fail Problem.not_a_save
 
   // Nothing but the checksum could tell that a branch has gone missing.
