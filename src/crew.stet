@@ -34,6 +34,9 @@ pub data Settings {
 locked port Board = Exchange
 
 pub fn first_progress(cargo: Cargo) -> Progress {
+  // The one open branch is all of the tree.
+  claim result.open is [open] and open.route.choices().size == 0
+
   Progress { best: search.first_plan(cargo), open: [branch.whole_tree()] }
 }
 
@@ -113,6 +116,10 @@ pub fn solve(
 ) -> (Progress, Tally) {
   proved require are_for(prices, cargo)
 
+  // The threads begin with all that's open, and it returns all that they leave.
+  claim before Exchange.new(_, begun, _, _) { begun == start }
+  claim any Exchange.progress(_) returned reached { result.0 == reached }
+
   with Board = Exchange.new(settings.threads, start, bound.lower_bound(cargo), settings.max_steps) {
     cores.each(settings.threads, thread => work(thread, cargo, prices, settings))
     (Board.progress(), Board.statistics())
@@ -121,6 +128,7 @@ pub fn solve(
 
 fn work(thread: Size, cargo: Cargo, prices: Prices?, settings: Settings) {
   proved require are_for(prices, cargo)
+  claim before explore(_, searching, _, _) { searching.cargo == cargo }
 
   var tree = Search.new(cargo, prices)
   while take_turn(thread, edit tree, settings) {}

@@ -63,10 +63,39 @@ fn run(options: Options) -> u8 {
   // A saved search is only removed once its plan has been printed and called optimal.
   claim before io.remove(_, _) { last print_plan returned judged and judged.is_optimal() }
 
+  // It begins with all that was saved, or else with the whole tree.
+  claim before crew.prepare(day, begun) {
+    last read_saved(_, read_for) returned earlier
+      and read_for == day
+      and begun == (earlier else crew.first_progress(day))
+  }
+
+  // The search carries on from there.
+  claim before crew.solve(day, begun, _, _) {
+    last crew.prepare(prepared_for, _) returned prepared
+      and prepared_for == day
+      and begun == prepared.progress
+  }
+
+  // It prints the day that it read, as the search left it, or as the help did if there's no search.
+  claim before print_plan(day, listed, printed) {
+    last read_manifest returned input
+      and input.cargo == day
+      and input.names.added == listed.added
+      and last crew.prepare(prepared_for, _) returned prepared
+      and prepared_for == day
+      and if crew.solve called {
+        last crew.solve returned reached and printed == reached.0
+      } else {
+        printed == prepared.progress
+      }
+  }
+
   // It only says that the search is saved if the latest save worked, and had what was printed.
   claim before say(_, _) {
-    last write_saved(_, _, saved) returned _
-      and last print_plan(_, _, printed) returned _
+    last write_saved(_, saved_for, saved) returned _
+      and last print_plan(day, _, printed) returned _
+      and saved_for == day
       and saved == printed
   }
 

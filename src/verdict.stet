@@ -11,6 +11,10 @@ pub fn Verdict.is_optimal(self) -> Bool { self is :meets_bound | :nothing_left }
 pub fn judge(best: Plan, open: [Branch]) -> Verdict {
   claim result.is_optimal() == (best.trucks.size == bound.lower_bound(best.cargo) or open.size == 0)
 
+  // The reason that it gives is the true one.
+  claim (result is :meets_bound) == (best.trucks.size == bound.lower_bound(best.cargo))
+  claim if result is :best_so_far(shown) { shown == bound.lower_bound(best.cargo) }
+
   // While any branch is open, a plan is only called optimal if there really is none better.
   claim every other: Plan {
     if result.is_optimal() and open.size > 0 and other.cargo == best.cargo {
