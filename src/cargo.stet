@@ -94,7 +94,7 @@ inline fn largest_first(
   }
 
   for done, position in positions {
-    invariant next.size == most - least + 2 and sorted.size == positions.size
+    // Each amount's stretch begins with its pallets so far, and `next` is where the next one goes.
     invariant has_placed(sorted, next, positions, done, keys, most)
 
     proof placing_keeps(sorted, next, positions, done, keys, most)

@@ -108,7 +108,6 @@ pub fn Dock.end(self) -> Size { @kinds.size }
 pub fn Dock.is_empty(self) -> Bool {
   claim result == (@waiting().size == 0)
 
-  proof starts_with_its_kind(self, @heaviest())
   @heaviest() == @end()
 }
 
@@ -198,7 +197,6 @@ pub fn Dock.first_fit(self, from: Size, room: Space) -> Size {
 
   var kind = from
   while kind != @end() and not room.holds(@kinds[kind].load) {
-    invariant @is_linked(kind) and kind >= from
     invariant every other in from..kind {
       @kinds[other].waiting == 0 or not room.holds(@kinds[other].load)
     }

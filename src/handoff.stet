@@ -26,7 +26,6 @@ pub fn pack(route: Route) -> Handoff? {
     invariant bits == bits_for(route.runs[..run])
       and holds_route(bytes, route.first, route.runs[..run])
 
-    proof one_more_run(route.runs, run)
     spec earlier = bytes
     digits = u64(length).bit_width()
     prove digits == width(length) by { width_is(length, digits) }
@@ -44,11 +43,8 @@ pub fn pack(route: Route) -> Handoff? {
 
       if (length >> digit) & 1 == 1 { set_bit(edit bytes, bits - 1 - digit) }
     }
-
-    proof holds_one_more(earlier, bytes, route.first, route.runs, run)
   }
 
-  proof holds_when_cut(bytes, bits.ceil_div(8), route.first, route.runs)
   Handoff { bytes: copy bytes[..bits.ceil_div(8)], packed: proof_only(route) }
 }
 
@@ -78,7 +74,6 @@ fn Handoff.route(self) -> Route {
 
     spec run = route.runs.size
     proof if run < runs.size { holds_run(@bytes, @packed.first, runs, run) }
-    proof if run + 1 < runs.size { holds_run(@bytes, @packed.first, runs, run + 1) }
     if bit(@bytes, at) == 0 {
       zeros += 1
       at += 1

@@ -140,15 +140,10 @@ proof fn trail_needs_worth(prices: Prices, node: Node, choices: [Choice], aim: I
   claim has_worth_for(prices, node, aim)
 
   if node.offered.size == 0 {
-    if node.passed.size > 0 {
-      trail_needs_worth(prices, node.start_truck(), choices, aim)
-      splits_off(prices, node.passed[0], node.cargo.limits.weight)
-    }
+    if node.passed.size > 0 { trail_needs_worth(prices, node.start_truck(), choices, aim) }
   } else if not node.is_choice() {
-    tree.skip_is_valid(node, 1)
     trail_needs_worth(prices, node.skip(1), choices, aim)
   } else if choices.size > 0 {
-    tree.choice_is_valid(node, choices[0])
     trail_needs_worth(prices, node.choose(choices[0]), choices[1..], aim)
     splits_off(prices, node.offered[0], node.room.weight)
   }

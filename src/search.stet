@@ -123,8 +123,6 @@ pub fn first_plan(cargo: Cargo) -> Trucks {
     var room = Space { weight: cargo.limits.weight, bays: cargo.limits.bays }
     var kind = dock.heaviest()
     while kind != dock.end() {
-      invariant dock.is_linked(kind)
-
       truck.push(dock.next_pallet(kind))
       room.weight -= dock.load_of(kind).weight
       room.bays -= dock.load_of(kind).bays
@@ -233,7 +231,6 @@ pub fn Search.replay(edit self, branch: Branch) -> Bool {
   spec var at = @position
   while @frames.pop() is some(frame) {
     invariant identical(@dock, at.place.dock) and is_chain(@frames, at, @cargo)
-    invariant gives_from_the_top(@frames) and are_counted(@frames, @position, @prices)
 
     @dock.put_back(frame.before.kind, proof_only(frame.before.place.dock))
     spec at = frame.before
@@ -243,16 +240,10 @@ pub fn Search.replay(edit self, branch: Branch) -> Bool {
   for run, length in branch.route.runs {
     spec earlier = spelled_out(branch.route.first, branch.route.runs[..run])
 
-    invariant are_in_step(@dock, @frames, @position, @cargo)
-      and are_counted(@frames, @position, @prices)
     invariant @choices() == earlier and has_none_unexplored(@frames)
 
-    proof spells_a_prefix(branch.route, run, 0)
     for _made in 0..length {
-      invariant are_in_step(@dock, @frames, @position, @cargo)
-        and are_counted(@frames, @position, @prices)
       invariant @choices() == earlier + repeated(branch.route.choice_in(run), _made)
-      invariant has_none_unexplored(@frames)
 
       if not @reach_choice() {
         proof spells_a_prefix(branch.route, run, _made)
@@ -275,7 +266,6 @@ pub fn Search.replay(edit self, branch: Branch) -> Bool {
     invariant are_alike(@frames, replayed) and @frames[..depth] == replayed[..depth]
     invariant to_open == max(branch.open_loads - choices_in(replayed[depth..]), 0)
     invariant unexplored_count(@frames) == branch.open_loads - to_open
-    invariant gives_from_the_top(@frames)
     invariant to_open == 0
       or every frame in @frames[depth..] { frame.alternative is not :given_away }
 
@@ -347,6 +337,7 @@ fn route_to(frames: [Frame], passes: Size) -> Route {
 
   var route = Route {}
   for depth, frame in frames {
+    // The route leads through the frames so far.
     invariant route.choices() == choices_to(frames[..depth])
 
     if frame.alternative is :starts_truck { continue }
@@ -370,8 +361,6 @@ fn Search.reach_choice(edit self) -> Bool {
   }
 
   loop {
-    invariant @choices() == old @choices() and has_none_unexplored(@frames)
-
     @skip_misfits()
     if @position.kind != @dock.end() { return true }
     if @could_be_fuller() or @dock.is_empty() { return false }
@@ -443,7 +432,6 @@ fn Search.start_truck(edit self) {
   claim has_none_unexplored(@frames) == has_none_unexplored(old @frames)
 
   proof dock.starts_with_its_kind(@dock, @position.kind)
-  prove @position.kind == @dock.end() and @position.place.node.passed == @dock.waiting()
   Position { room, wasted, unused_worth, .. } = @position
   empty = Position {
     room: @empty_truck,

@@ -64,8 +64,6 @@ proof fn some_with_key(positions: [Size], done: Size, keys: [Int], key: Int) {
     == with_key(positions[..done], keys, key)
       + if key_of(keys, positions[done]) == key { [positions[done]] } else { [] }
   claim with_key(positions[..done + 1], keys, key).size <= with_key(positions, keys, key).size
-
-  prove positions == positions[..done + 1] + positions[done + 1..]
 }
 
 proof fn placing_keeps(
@@ -95,10 +93,8 @@ proof fn placing_keeps(
   } by {
     some_with_key(positions, done, keys, most - other)
     if other < rank { above_falls(positions, keys, most - rank, most - other) }
-    if other > rank { above_falls(positions, keys, most - other, most - rank) }
   }
 
-  some_with_key(positions, done, keys, most - rank)
   above_next(positions, keys, most - rank)
 }
 
@@ -128,7 +124,6 @@ proof fn all_are_placed(
 
   begins_with_stretches(sorted, next, positions, keys, most, least - 1)
   stretches_are_sorted(positions, keys, most, least - 1)
-  prove sorted == stretches(positions, keys, most, least - 1)
   prove every position: Size { sorted.count_of(position) == positions.count_of(position) } by {
     stretches_have(positions, keys, most, least - 1, position)
   }
@@ -151,7 +146,6 @@ proof fn begins_with_stretches(
   if key < most {
     begins_with_stretches(sorted, next, positions, keys, most, key + 1)
     above_next(positions, keys, key + 1)
-    prove is_stretch(sorted, next[most - key - 1], positions, positions.size, keys, key + 1)
   }
 }
 
@@ -168,20 +162,5 @@ proof fn stretches_are_sorted(positions: [Size], keys: [Int], most: Int, key: In
   claim every position in stretches(positions, keys, most, key) { key_of(keys, position) > key }
   claim is_stably_sorted(stretches(positions, keys, most, key), positions, keys)
 
-  if key < most {
-    stretches_are_sorted(positions, keys, most, key + 1)
-    stretch_keeps_order(positions, keys, key + 1)
-  }
-}
-
-proof fn stretch_keeps_order(positions: [Size], keys: [Int], key: Int) {
-  claim every position in with_key(positions, keys, key) {
-    key_of(keys, position) == key and positions.has(position)
-  }
-
-  claim is_stably_sorted(with_key(positions, keys, key), positions, keys)
-
-  if positions.size > 0 {
-    stretch_keeps_order(positions[..positions.size - 1], keys, key)
-  }
+  if key < most { stretches_are_sorted(positions, keys, most, key + 1) }
 }

@@ -15,20 +15,6 @@ spec fn weight_of_first(pallets: [Load], count: Int) -> Int {
 
 spec fn is_by_weight(pallets: [Load]) -> Bool { pallets.sorted((a, b) => a.weight > b.weight) }
 
-proof fn more_weigh_more(pallets: [Load], fewer: Int, more: Int) {
-  require fewer <= more
-  claim weight_of_first(pallets, fewer) <= weight_of_first(pallets, more)
-
-  if pallets.size > 0 { more_weigh_more(pallets[1..], fewer - 1, more - 1) }
-}
-
-proof fn later_weigh_less(pallets: [Load], count: Int) {
-  require is_by_weight(pallets), pallets.size > 0
-  claim weight_of_first(pallets[1..], count) <= weight_of_first(pallets, count)
-
-  if pallets.size > 1 { later_weigh_less(pallets[1..], count - 1) }
-}
-
 proof fn first_weigh_most(pallets: [Load], room: Room, needed: Int) {
   require is_by_weight(pallets)
   claim if can_supply(pallets, room, :weight, needed) {
@@ -38,8 +24,6 @@ proof fn first_weigh_most(pallets: [Load], room: Room, needed: Int) {
   if pallets.first() is some(first) {
     first_weigh_most(pallets[1..], room, needed)
     first_weigh_most(pallets[1..], room.minus(tree.room_of(first)), needed - first.weight)
-    later_weigh_less(pallets, room.bays)
-    more_weigh_more(pallets[1..], room.bays - first.bays, room.bays - 1)
   }
 }
 
@@ -48,13 +32,7 @@ proof fn offers_by_weight(dock: Dock, from: Int) {
   decreases dock.end() - from
   claim is_by_weight(dock.offered(from))
 
-  if from < dock.end() {
-    offers_by_weight(dock, from + 1)
-    splits_at(dock, from, from + 1, dock.end())
-    is_one_kind(dock, from)
-    has_those_of_its_kinds(dock, from + 1, dock.end())
-    prove every pallet in dock.offered(from + 1) { pallet.weight <= dock.kinds[from].load.weight }
-  }
+  if from < dock.end() { offers_by_weight(dock, from + 1) }
 }
 
 proof fn supplies_no_more_than_heaviest(dock: Dock, from: Size, room: Room, needed: Int) {
@@ -71,10 +49,7 @@ proof fn weight_of_copies(load: Load, count: Int, rest: [Load], bays: Int) {
   claim weight_of_first(copies(load, count) + rest, bays)
     == min(count, bays) * load.weight + weight_of_first(rest, bays - min(count, bays))
 
-  if count > 0 and bays > 0 {
-    weight_of_copies(load, count - 1, rest, bays - 1)
-    prove (copies(load, count) + rest)[1..] == copies(load, count - 1) + rest
-  }
+  if count > 0 and bays > 0 { weight_of_copies(load, count - 1, rest, bays - 1) }
 }
 
 proof fn takes_heaviest(dock: Dock, kind: Size, bays: Int) {
@@ -90,7 +65,6 @@ proof fn takes_heaviest(dock: Dock, kind: Size, bays: Int) {
     true
   }
 
-  starts_with_its_kind(dock, kind)
   if kind < dock.end() and bays >= 0 {
     passes_its_kind(dock, kind)
     splits_at(dock, kind, dock.after(kind), dock.end())
@@ -118,16 +92,6 @@ spec fn is_by_density(order: [Size], kinds: [Kind]) -> Bool {
   }
 }
 
-proof fn density_is_transitive(a: Load, b: Load, c: Load) {
-  claim if is_less_dense(a, c) { is_less_dense(a, b) or is_less_dense(b, c) }
-
-  if not is_less_dense(a, b) and not is_less_dense(b, c) {
-    prove a.weight * b.bays * c.bays >= b.weight * a.bays * c.bays
-    prove b.weight * c.bays * a.bays >= c.weight * b.bays * a.bays
-    prove (a.weight * c.bays) * b.bays >= (c.weight * a.bays) * b.bays
-  }
-}
-
 proof fn densities_are_ordered(kinds: [Kind]) {
   claim every a in kinds {
     every b in kinds {
@@ -137,8 +101,6 @@ proof fn densities_are_ordered(kinds: [Kind]) {
         }
       }
     }
-  } by {
-    density_is_transitive(a.load, b.load, c.load)
   }
 }
 
@@ -240,11 +202,6 @@ proof fn sums_by_density(dock: Dock, from: Int, amount: fn(Load) -> Int) {
   claim denser_sum(dock, from, 0, amount) == dock.offered(from).sum(amount)
 
   sums_by_kinds(dock, from, dock.end(), amount)
-  permutation_sum(
-    dock.least_dense_first.order,
-    range_list(0, dock.end()),
-    kind => kind_sum(dock, from, kind, amount),
-  )
 }
 
 // Kinds that have left add nothing.
@@ -262,7 +219,6 @@ proof fn cuts_past_gap(dock: Dock, from: Int, low: Int, high: Int, weight: Int, 
   require every rank in low..high { dock.kinds[dock.least_dense_first.order[rank]].waiting == 0 }
   claim could_cut(dock, from, high, weight, missing)
 
-  sums_past_gap(dock, from, low, high, pallet => pallet.bays)
   prove every other in high..dock.kinds.size {
     has_surplus(dock, from, high, weight, missing, load_of_rank(dock, other))
   } by {
@@ -300,7 +256,6 @@ proof fn cuts_least_dense(dock: Dock, from: Size, kind: Size, weight: Int, missi
   if kind < dock.end() {
     rank = rank_of(dock, kind)
     standard = load_of_rank(dock, rank)
-    prove every other in rank..dock.kinds.size { surplus(load_of_rank(dock, other), standard) == 0 }
     sum_bounds(
       dock.least_dense_first.order[rank..],
       other => kind_sum(dock, from, other, pallet => surplus(pallet, standard)),

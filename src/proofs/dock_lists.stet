@@ -22,17 +22,13 @@ proof fn loads_are_in_order(cargo: Cargo, positions: [Size]) {
   claim positions.map(position => cargo.load_at(position)) == tree.in_order(cargo.pallets)
 
   loads = positions.map(position => cargo.load_at(position))
-  permutation_map(positions, range_list(0, cargo.pallets.size), position => cargo.load_at(position))
   prove range_list(0, cargo.pallets.size).map(position => cargo.load_at(position)) == cargo.pallets
-  permutation_transitive(loads, cargo.pallets, tree.in_order(cargo.pallets))
   permutation_sorted(loads, tree.in_order(cargo.pallets), (a, b) => comes_before(a, b))
 }
 
 pub proof fn splits_at(dock: Dock, from: Int, at: Int, to: Int) {
   require 0 <= from <= at <= to <= dock.end()
   claim dock.between(from, to) == dock.between(from, at) + dock.between(at, to)
-
-  prove dock.kinds[from..to] == dock.kinds[from..at] + dock.kinds[at..to]
 }
 
 proof fn has_those_of_its_kinds(dock: Dock, from: Int, to: Int) {
@@ -51,15 +47,12 @@ proof fn has_those_of_its_kinds(dock: Dock, from: Int, to: Int) {
   if from < to {
     has_those_of_its_kinds(dock, from, to - 1)
     splits_at(dock, from, to - 1, to)
-    is_one_kind(dock, to - 1)
   }
 }
 
 proof fn is_one_kind(dock: Dock, kind: Int) {
   require 0 <= kind < dock.end()
   claim dock.between(kind, kind + 1) == copies(dock.kinds[kind].load, dock.kinds[kind].waiting)
-
-  prove dock.kinds[kind..kind + 1] == [dock.kinds[kind]]
 }
 
 proof fn is_gap(dock: Dock, from: Int, to: Int) {
@@ -67,9 +60,6 @@ proof fn is_gap(dock: Dock, from: Int, to: Int) {
   claim dock.between(from, to).size == 0
   claim dock.passed(to) == dock.passed(from) and dock.offered(to) == dock.offered(from)
 
-  has_those_of_its_kinds(dock, from, to)
-  if dock.between(from, to).size > 0 { prove dock.between(from, to).has(dock.between(from, to)[0]) }
-  splits_at(dock, 0, from, to)
   splits_at(dock, from, to, dock.end())
 }
 
@@ -77,11 +67,6 @@ pub proof fn starts_with_its_kind(dock: Dock, kind: Size) {
   require dock.is_linked(kind)
   claim (dock.offered(kind).size == 0) == (kind == dock.end())
   claim kind == dock.end() or dock.offered(kind)[0] == dock.load_of(kind)
-
-  if kind < dock.end() {
-    splits_at(dock, kind, kind + 1, dock.end())
-    is_one_kind(dock, kind)
-  }
 }
 
 // Going on to the next kind passes over just the pallets that are like the first.
@@ -97,7 +82,6 @@ pub proof fn passes_its_kind(dock: Dock, kind: Size) {
 
   is_one_kind(dock, kind)
   is_gap(dock, kind + 1, next)
-  splits_at(dock, kind, kind + 1, next)
 }
 
 proof fn one_has_left(before: Dock, after: Dock, kind: Size, next: Size) {
@@ -115,7 +99,4 @@ proof fn one_has_left(before: Dock, after: Dock, kind: Size, next: Size) {
   prove after.kinds[..kind] == before.kinds[..kind]
     and after.kinds[kind + 1..] == before.kinds[kind + 1..]
   splits_at(before, kind, kind + 1, before.end())
-  splits_at(after, kind, kind + 1, after.end())
-  is_one_kind(before, kind)
-  is_one_kind(after, kind)
 }

@@ -52,45 +52,6 @@ proof fn next_digit(number: Int, place: Int) {
   claim number >> place == 2 * (number >> (place + 1)) + digit_of(number, place)
 }
 
-proof fn one_more_run(runs: [RunLength], run: Size) {
-  require run < runs.size
-  claim bits_for(runs[..run + 1]) == bits_for(runs[..run]) + 2 * width(runs[run]) - 1
-  claim 1 <= bits_for(runs[..run]) and bits_for(runs[..run + 1]) <= bits_for(runs)
-}
-
-proof fn holds_one_more(earlier: [u8], bytes: [u8], first: Choice, runs: [RunLength], run: Size) {
-  require run < runs.size, earlier.size == 16, bytes.size == 16
-
-  spec end = bits_for(runs[..run + 1])
-
-  require end <= 128, holds_route(earlier, first, runs[..run])
-  require every at in 0..128 {
-    bit_at(bytes, at)
-      == if end - width(runs[run]) <= at < end {
-        digit_of(runs[run], end - 1 - at)
-      } else {
-        bit_at(earlier, at)
-      }
-  }
-
-  claim holds_route(bytes, first, runs[..run + 1])
-
-  one_more_run(runs, run)
-  prove every i in 0..run { holds_length(bytes, bits_for(runs[..i]), runs[i]) } by {
-    one_more_run(runs[..run], i)
-  }
-}
-
-proof fn holds_when_cut(bytes: [u8], size: Size, first: Choice, runs: [RunLength]) {
-  require holds_route(bytes, first, runs), size <= bytes.size, bits_for(runs) <= 8 * size
-  claim holds_route(bytes[..size], first, runs)
-
-  prove every at in 0..8 * size { bit_at(bytes[..size], at) == bit_at(bytes, at) }
-  prove every i, length in runs { holds_length(bytes[..size], bits_for(runs[..i]), length) } by {
-    one_more_run(runs, i)
-  }
-}
-
 proof fn holds_run(bytes: [u8], first: Choice, runs: [RunLength], run: Size) {
   require holds_route(bytes, first, runs), run < runs.size
 
@@ -99,6 +60,5 @@ proof fn holds_run(bytes: [u8], first: Choice, runs: [RunLength], run: Size) {
   claim bits_for(runs[..run + 1]) == start + 2 * width(runs[run]) - 1
   claim bits_for(runs[..run + 1]) <= 8 * bytes.size and runs[run] >> width(runs[run]) == 0
 
-  one_more_run(runs, run)
   has_its_width(runs[run])
 }

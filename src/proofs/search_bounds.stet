@@ -27,7 +27,6 @@ proof fn root_is_counted(position: Position, cargo: Cargo, prices: Prices?) {
   claim is_counted(position, prices)
 
   waiting = position.place.node.waiting()
-  prove waiting == tree.in_order(cargo.pallets)
   permutation_sum(waiting, cargo.pallets, pallet => pallet.weight)
   permutation_sum(waiting, cargo.pallets, pallet => pallet.bays)
   if prices is some(given) {

@@ -76,9 +76,6 @@ proof fn root_is_valid(position: Position, cargo: Cargo) {
   require position.room == no_space, position.kind == place.dock.end(), position.passes == 0
 
   claim is_valid(position, cargo) and is_chain([], position, cargo)
-
-  dock.starts_with_its_kind(place.dock, position.kind)
-  permutation_has_same_items(tree.in_order(cargo.pallets), cargo.pallets)
 }
 
 // Going on to a later kind skips the pallets of those between.
@@ -93,7 +90,6 @@ proof fn skips_between(position: Position, cargo: Cargo, next: Size) {
   claim place.node.skip(skipped.size).passed == place.dock.passed(next)
   claim place.node.skip(skipped.size).offered == place.dock.offered(next)
 
-  dock.splits_at(place.dock, 0, position.kind, next)
   dock.splits_at(place.dock, position.kind, next, place.dock.end())
 }
 
@@ -112,7 +108,6 @@ proof fn passes_the_same(position: Position, cargo: Cargo) {
   dock.passes_its_kind(place.dock, position.kind)
   dock.starts_with_its_kind(place.dock, next)
   skips_between(position, cargo, next)
-  prove node == place.node.skip(place.dock.between(position.kind, next).size)
   tree.reaches_next(place.node, place.choices, :pass)
 }
 

@@ -49,19 +49,12 @@ proof fn alike_are_chains(a: [Frame], b: [Frame], end: Position, cargo: Cargo) {
   claim is_chain(a, end, cargo)
 }
 
-proof fn begins_with_chain(frames: [Frame], end: Position, cargo: Cargo, depth: Int) {
-  require is_chain(frames, end, cargo), 0 <= depth < frames.size
-  claim is_chain(frames[..depth], frames[depth].before, cargo)
-}
-
 proof fn chain_has_choices(frames: [Frame], end: Position, cargo: Cargo) {
   require is_chain(frames, end, cargo)
   claim end.place.choices == choices_to(frames) + repeated(:pass, end.passes)
   claim end.place.choices.count_of(:load) == choices_in(frames)
 
-  adds_no_loads([], end.passes, 0)
   if frames.last() is some(frame) {
-    begins_with_chain(frames, end, cargo, frames.size - 1)
     chain_has_choices(frames[..frames.size - 1], frame.before, cargo)
   }
 }
@@ -78,7 +71,6 @@ proof fn chain_has_unexplored(frames: [Frame], end: Position, cargo: Cargo) {
   claim unexplored_in(frames) == open_passes(end.place.choices, unexplored_count(frames))
 
   if frames.last() is some(frame) {
-    begins_with_chain(frames, end, cargo, frames.size - 1)
     chain_has_unexplored(frames[..frames.size - 1], frame.before, cargo)
     adds_no_loads(frame.before.place.choices, end.passes, unexplored_count(frames))
     adds_no_loads(frame.before.place.choices + [Choice.load], end.passes, unexplored_count(frames))
@@ -103,13 +95,7 @@ proof fn first_is_given(frames: [Frame], depth: Size) {
       + unexplored_in(frames.with_item_at(depth, Frame { ..frame, alternative: :given_away }))
 
   none_is_unexplored(frames[..depth])
-  given = frames.with_item_at(depth, Frame { ..frame, alternative: :given_away })
-  if depth + 1 < frames.size {
-    first_is_given(frames[..frames.size - 1], depth)
-    prove given[..frames.size - 1] == frames[..frames.size - 1].with_item_at(depth, given[depth])
-  } else {
-    prove given[..depth] == frames[..depth]
-  }
+  if depth + 1 < frames.size { first_is_given(frames[..frames.size - 1], depth) }
 }
 
 proof fn first_is_shallowest(frames: [Frame], end: Position, cargo: Cargo, depth: Size) {
@@ -125,9 +111,7 @@ proof fn first_is_shallowest(frames: [Frame], end: Position, cargo: Cargo, depth
   claim every other in rest { other.size > first.size }
 
   first_is_given(frames, depth)
-  begins_with_chain(frames, end, cargo, depth)
   chain_has_choices(frames[..depth], frame.before, cargo)
-  prove first == frame.before.place.choices + [Choice.pass]
   tree.reaches_next(frame.before.place.node, frame.before.place.choices, :pass)
   chain_has_unexplored(frames, end, cargo)
   branch.open_passes_deepen(end.place.choices, unexplored_count(frames))

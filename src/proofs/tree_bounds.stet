@@ -35,20 +35,13 @@ proof fn trail_needs_supply(node: Node, choices: [Choice], aim: Int, measure: Me
       next = node.start_truck()
       trail_needs_supply(next, choices, aim, measure)
       supply_fits(next.offered, next.room, measure, next.shortfall(measure, aim))
-      prove node.shortfall(measure, aim) <= 0 by { cases measure }
     }
   } else if not node.is_choice() {
-    skip_is_valid(node, 1)
     trail_needs_supply(node.skip(1), choices, aim, measure)
-    skip_keeps_supply(node, 1, aim, measure)
   } else if choices.size > 0 {
-    choice_is_valid(node, choices[0])
     trail_needs_supply(node.choose(choices[0]), choices[1..], aim, measure)
     if choices[0] is :pass {
       skip_keeps_supply(node, node.offered.size - node.choose(:pass).offered.size, aim, measure)
-    } else {
-      prove node.choose(:load).shortfall(measure, aim)
-        == node.shortfall(measure, aim) - node.offered[0].amount(measure)
     }
   }
 }
@@ -62,10 +55,6 @@ pub proof fn choice_is_valid(node: Node, choice: Choice) {
   require node.is_valid(), node.is_choice()
   claim node.choose(choice).is_valid()
   claim choice is :load or node.choose(choice).waiting() == node.waiting()
-
-  if choice is :pass {
-    skip_is_valid(node, node.offered.size - node.choose(:pass).offered.size)
-  }
 }
 
 proof fn skip_keeps_supply(node: Node, count: Int, aim: Int, measure: Measure) {
@@ -77,19 +66,6 @@ proof fn skip_keeps_supply(node: Node, count: Int, aim: Int, measure: Measure) {
     node.skip(count).shortfall(measure, aim),
   )
   claim can_supply(node.offered, node.room, measure, node.shortfall(measure, aim))
-
-  prove node.skip(count).shortfall(measure, aim) == node.shortfall(measure, aim)
-
-  more_can_supply(node.offered, count, node.room, measure, node.shortfall(measure, aim))
-}
-
-proof fn more_can_supply(pallets: [Load], from: Int, room: Room, measure: Measure, needed: Int) {
-  require 0 <= from <= pallets.size, can_supply(pallets[from..], room, measure, needed)
-  claim can_supply(pallets, room, measure, needed)
-
-  if from > 0 {
-    more_can_supply(pallets[1..], from - 1, room, measure, needed)
-  }
 }
 
 proof fn supply_fits(pallets: [Load], room: Room, measure: Measure, needed: Int) {

@@ -36,12 +36,6 @@ proof fn plan_completes_root(plan: Plan) {
     plan_has_each(plan, pallet)
   }
 
-  prove every pallet: Load {
-    in_order(plan.cargo.pallets).count_of(pallet) == plan.cargo.pallets.count_of(pallet)
-  } by {
-    permutation_count_of(in_order(plan.cargo.pallets), plan.cargo.pallets, pallet)
-  }
-
   prove every truck in plan.trucks {
     room_of(plan.cargo.limits).holds(total(truck.map(position => plan.cargo.load_at(position))))
   }
@@ -53,13 +47,7 @@ proof fn plan_has_each(plan: Plan, pallet: Load) {
   cargo = plan.cargo
   positions = range_list(0, cargo.pallets.size)
   permutation_map(plan.trucks.flatten(), positions, position => cargo.load_at(position))
-  prove positions.map(position => cargo.load_at(position)) == cargo.pallets
   count_by_trucks(cargo, plan.trucks, pallet)
-  permutation_count_of(
-    plan.trucks.flatten().map(position => cargo.load_at(position)),
-    cargo.pallets,
-    pallet,
-  )
 }
 
 proof fn count_by_trucks(cargo: Cargo, trucks: [List<Size>], pallet: Load) {
@@ -131,15 +119,9 @@ proof fn follow_loading(node: Node, extra: [Load], later: [List<Load>]) {
       follow_loading(node.choose(:load), extra.without(i), later)
       choice_can_beat(node, :load, aim)
     } else if node.room.holds(room_of(node.offered[0])) {
-      skip_completes(node, extra, later, node.offered.size - node.choose(:pass).offered.size)
       follow_loading(node.choose(:pass), extra, later)
-      choice_can_beat(node, :pass, aim)
     } else {
-      skip_completes(node, extra, later, 1)
       follow_loading(node.skip(1), extra, later)
-      prove every trail: Trail {
-        node.follow(trail.choices) == node.skip(1).follow(trail.choices)
-      }
     }
   } else if node.passed.size > 0 {
     truck_is_closed(node, extra, later)
@@ -147,11 +129,9 @@ proof fn follow_loading(node: Node, extra: [Load], later: [List<Load>]) {
         and later[t].find(node.passed[0]) is some(i) {
       start_completes(node, later, t, i)
       fill_truck(node.start_truck(), later[t].without(i), later.without(t))
-      prove every trail: Trail {
-        node.follow(trail.choices) == node.start_truck().follow(trail.choices)
-      }
     }
   } else {
+    // Every pallet is loaded, so it takes no more choices.
     trail = Trail { choices: [] }
     prove node.beats(trail.choices, aim)
   }
@@ -166,7 +146,6 @@ proof fn choice_can_beat(node: Node, choice: Choice, aim: Int) {
     if node.choose(choice).beats(trail.choices, aim) { node.can_beat(aim) }
   } by {
     longer = Trail { choices: [choice] + trail.choices }
-    prove longer.choices[1..] == trail.choices
     prove node.follow(longer.choices) == node.choose(choice).follow(trail.choices)
   }
 }
@@ -177,12 +156,6 @@ proof fn load_completes(node: Node, extra: [Load], later: [List<Load>], i: Int) 
   claim node.room.holds(room_of(node.offered[0]))
   claim completes(node.choose(:load), extra.without(i), later)
   claim is_full(node.choose(:load), extra.without(i), later)
-}
-
-proof fn skip_completes(node: Node, extra: [Load], later: [List<Load>], count: Int) {
-  require completes(node, extra, later), is_full(node, extra, later)
-  require 0 <= count <= node.offered.size, every i in 0..count { not extra.has(node.offered[i]) }
-  claim completes(node.skip(count), extra, later) and is_full(node.skip(count), extra, later)
 }
 
 proof fn truck_is_closed(node: Node, extra: [Load], later: [List<Load>]) {

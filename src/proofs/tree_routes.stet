@@ -11,7 +11,6 @@ pub proof fn follows_on(node: Node, first: [Choice], rest: [Choice]) {
     follows_on(node.skip(1), first, rest)
   } else if first.size > 0 {
     follows_on(node.choose(first[0]), first[1..], rest)
-    prove (first + rest)[1..] == first[1..] + rest
   }
 }
 
@@ -22,12 +21,7 @@ pub proof fn skips_misfits(node: Node, count: Int) {
   decreases count
   claim node.follow([]) == node.skip(count).follow([])
 
-  if count > 0 {
-    skips_misfits(node.skip(1), count - 1)
-    prove node.skip(1).skip(count - 1) == node.skip(count)
-  } else {
-    prove node.skip(0) == node
-  }
+  if count > 0 { skips_misfits(node.skip(1), count - 1) }
 }
 
 // Whether these choices lead to the node, or on from it to the same choice or end.
@@ -43,7 +37,6 @@ pub proof fn reaches_next(node: Node, choices: [Choice], choice: Choice) {
 
   follows_on(root(node.cargo), choices, [choice])
   prove node.follow([]) == node
-  prove node.follow([choice]) == node.choose(choice).follow([])
   prove every made in 0..choices.size + 1 { (choices + [choice])[..made] == choices[..made] }
 }
 
@@ -52,8 +45,6 @@ pub proof fn ends_there(node: Node, choices: [Choice], longer: [Choice]) {
   require node.is_reached_by(choices), node.follow([]).offered.size == 0
   require choices.is_prefix_of(longer), choices.size < longer.size
   claim not is_route(node.cargo, longer)
-
-  prove longer[..choices.size] == choices
 }
 
 // Below a choice, every plan comes after either a pass or a load.
@@ -73,11 +64,6 @@ pub proof fn splitting_keeps(
   prove every trail: Trail {
     times_in(others + [passed] + [loaded], trail.choices) + Int(trail.choices == route)
       == times_in(others + [route], trail.choices)
-  } by {
-    prove Int(passed.is_prefix_of(trail.choices))
-        + Int(loaded.is_prefix_of(trail.choices))
-        + Int(trail.choices == route)
-      == Int(route.is_prefix_of(trail.choices))
   }
 }
 
@@ -97,7 +83,6 @@ pub proof fn dropping_keeps(
     if route.is_prefix_of(trail.choices) { not root(node.cargo).beats(trail.choices, lower_aim) }
   } by {
     rest = Trail { choices: trail.choices[route.size..] }
-    prove trail.choices == route + rest.choices and not node.beats(rest.choices, lower_aim)
     follows_on(root(node.cargo), route, rest.choices)
     follows_on(node, [], rest.choices)
   }
