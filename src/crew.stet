@@ -130,6 +130,12 @@ fn work(thread: Size, cargo: Cargo, prices: Prices?, settings: Settings) {
   proved require are_for(prices, cargo)
   claim before explore(_, searching, _, _) { searching.cargo == cargo }
 
+  // A branch only changes hands in the functions whose claims say how.
+  claim never uses Board.take_work except [find_work]
+  claim never uses Board.give except [share]
+  claim never uses Board.finish except [explore]
+  claim never uses Board.hand_back except [explore]
+
   var tree = Search.new(cargo, prices)
   while take_turn(thread, edit tree, settings) {}
 }

@@ -49,6 +49,9 @@ type Failure = bad_input(Text) | write_failed(Text)
 type SaveFile { path: Path, name: Text }
 
 fn main() -> u8 {
+  // Unless it only answers the command line, as for --help, 0 is the code that `run` gave.
+  claim if result == 0 { cli.report called or run returned 0 }
+
   options = cli.read<Options>("truckload") catch e { return cli.report(e) }
   run(options) catch failure {
     match failure {
@@ -89,6 +92,11 @@ fn run(options: Options) -> u8 {
       } else {
         printed == prepared.progress
       }
+  }
+
+  // It saves where the same command will look.
+  claim before write_saved(saved_in, _, _) {
+    last read_saved(read_from, _) returned _ and saved_in.path == read_from.path
   }
 
   // It only says that the search is saved if the latest save worked, and had what was printed.
