@@ -64,28 +64,69 @@ still open after 200 million steps. A thread takes 30 to 40 million steps a seco
 can be far slower on thousands of pallets that differ widely in bays.
 
 ## How sure it is
-**Checked on every run.** Each pallet is on exactly one truck, and no truck is over either limit. A
-plan that fails this check is never printed. The check is proved to accept just the plans that keep
-both rules.
+The claims stand beside the code. src/tree.stet is the plain model of the search tree that they
+speak of, and src/proofs/ has the longer reasons.
 
-**Proved**
-- No plan can use fewer trucks than the lower bound.
-- Nor can any use fewer than the prices ask for. Finding good prices is only tested.
+**Checked on every run**
+- Each pallet is on exactly one truck, and no truck is over either limit. A plan that fails this
+  check is never printed. The check is proved to accept just the plans that keep both rules.
+- Prices are only used if no truckload is worth more than a truck.
+- A saved search is only resumed if its checksum matches, its plan passes the check, and the tree
+  has each of its branches.
+- A thread has one branch at a time, and the open branches are only collected once no thread has
+  one.
+
+**Proved, of calling a plan optimal**
+- No plan can use fewer trucks than the lower bound, or than the prices ask for.
+- The search tree has a plan as good as any, though it leaves out most ways to load the trucks.
+- A search never drops a branch that has a better plan than the best it knows, whether by weight, by
+  bays or by prices. Its prices are always those of its own pallets and trucks.
 - The help before the search only rules the open branches out if no plan has fewer trucks than its
-  own. Otherwise it leaves them as they are.
-- A plan is judged optimal exactly when it meets that bound or the search reports no open branch.
-- The exchange between the threads keeps a true count of the branches. Only a donation adds one,
-  only a thread that says it has finished removes one, and as many as are left are reported as open.
-  It never trades its best plan for a worse one.
-- No handoff is longer than 16 bytes.
-- A saved search is only removed after a plan has been printed and judged optimal.
+  own. Otherwise it leaves them as they are. It never makes a plan worse, and it asks for a search
+  just when the plan can't be called optimal yet.
+- A plan is judged optimal exactly when it meets the lower bound or the search reports no open
+  branch, and the reason that's printed is the true one. Apart from `--help`, the exit code is only
+  0 after such a plan has been printed.
+
+**Proved, of sharing the work**
+- A donor only ever gives away its shallowest unexplored choice, and keeps all the rest.
+- No handoff is longer than 16 bytes, and a route is only refused if it needs more. A handoff
+  unpacks to the route that was packed, and the thread that replays it takes over just that choice.
+- When a thread finishes its branch or hands the rest back, each plan in it that beats the
+  exchange's best is in exactly one of the parts that the thread gave away or handed back. Those
+  parts don't overlap, and have nothing from outside the branch.
+- The exchange between the threads holds just the branches that it began with or was given, less
+  those that were taken, and reports just those as open. It never trades its best plan for a worse
+  one.
+
+**Proved, of saving and printing**
+- A run begins with the whole tree, or with what's in the saved file. What it prints is the plan
+  that the search ended with, or the help's if there was no search.
+- If the file is as it was written, a saved search reads back with the same plan and open branches,
+  so long as the plan keeps the rules and the branches are in the tree.
+- It only says that the search is saved if the latest save worked, and had the plan that it printed
+  and all the open branches. It only removes the file after a plan has been printed and judged
+  optimal.
+- The printed text is the checked plan, to the byte: each pallet once, under its truck, with its
+  name, weight and bays. No two pallets have the same name.
+
+**Where the proofs stop**
+- Each thread's turn and each call to the exchange is proved by itself. No one proof adds them up
+  over all the threads and runs. That's tested: however a search is shared, interrupted and resumed,
+  it has to take the steps that one thread would, both in simulated orders and with real threads and
+  signals.
+- They don't say that a run ends, that it never panics, or that a thread which asks for work gets
+  any.
+- They're about one version of the program. That an older file's routes still lead to the same
+  places is tested, on two files from the first version and on every route of three small days. If
+  that has to change, raise `tree_version` in src/save.stet.
 
 **Only tested**
-- That the search never drops a branch that it needs. It's compared with a solver that tries every
-  placement, on up to 11 pallets, and has to find the same plan with prices as without, on up to 21.
-- That the swaps and the jigsaw find plans, and that the lower bound is as high as trying each of
-  its formulas makes it.
-- That a donor gives its shallowest unexplored choice, and that a handoff leads to just that choice.
-- That no branch is lost or repeated. However a search is shared, interrupted and resumed, it has to
-  take the steps that one thread would, both in simulated orders and with real threads and signals.
-- Reading the CSV, printing the plan, and the saved file, also under kills and power losses.
+- That the plans which the search, the swaps and the jigsaw propose pass the check. The number of
+  trucks is compared with a solver that tries every placement, on up to 11 pallets, with one that
+  tries every truckload, on 21 to 30 pallets of a few kinds, and with days that were cut from full
+  trucks.
+- That the swaps and the jigsaw find plans, that the prices are good ones, and that the lower bound
+  is as high as trying each of its formulas makes it.
+- Reading the CSV, including that each name stays with its own row's weight and bays.
+- That a damaged file or another day's is refused, and that a save survives kills and power losses.

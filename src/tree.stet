@@ -2,6 +2,9 @@
 //
 // It has no bounds and no prices, and keeps the pallets in plain lists. The search is proved to
 // follow it, and `has_every_plan` says that it has a plan as good as any.
+//
+// Saved files hold routes in this tree, so a change to where they lead needs a new `tree_version`
+// in save.stet.
 part proofs/tree_bounds, proofs/tree_plans, proofs/tree_routes
 
 import ./branch { Branch, Choice, times_in }
