@@ -1,6 +1,7 @@
 // These tests run the real main on a simulated machine.
 import server/scenarios {
-  CommandResult, read_file, read_file_bytes, run_command, set_disk_fault, start_command, write_file,
+  CommandResult, read_file, read_file_bytes, run_command, set_disk_fault, start_command, wait,
+  write_file,
 }
 import ./samples
 
@@ -179,6 +180,18 @@ test "after a kill, a power loss or a failing disk, the search can still be fini
     }
 
     expect last_line(run_command(command)) == five_trucks
+  })
+}
+
+test "Ctrl-C saves the search on a slow disk too" with scenarios {
+  with_tool(() => {
+    set_disk_fault(:slow(6s))
+    process = start_command("puzzle -w 100 -b 26 --save s --max-steps 10")
+    wait(1s)
+    process.signal(:int)
+    expect process.wait_for_exit(1m) == 130
+    expect process.stderr()
+      == "truckload: the search is saved in s. Run the same command to carry on\n"
   })
 }
 
