@@ -3,6 +3,7 @@ import server/scenarios {
   CommandResult, read_file, read_file_bytes, run_command, set_disk_fault, start_command, wait,
   write_file,
 }
+import unix { SignalKind }
 import ./samples
 
 const day =
@@ -192,6 +193,35 @@ test "Ctrl-C saves the search on a slow disk too" with scenarios {
     expect process.wait_for_exit(1m) == 130
     expect process.stderr()
       == "truckload: the search is saved in s. Run the same command to carry on\n"
+  })
+}
+
+type SyncSeconds = Int where 1 <= it <= 120
+type Percent = Int where 1 <= it <= 99
+
+fn steps_in(stats: Str) -> Int? { stats.lines().first()?.strip_prefix("steps: ")?.to_int() }
+
+// A run syncs four times, so the signal comes during its first save or its last.
+test "whenever a signal comes, and however long stopping takes, the run's steps are kept" (
+  sync: SyncSeconds,
+  moment: Percent,
+) with scenarios {
+  with_tool(() => {
+    write_file("tight", csv_of(samples.tight_cargo()))
+    command = "tight -w 100 -b 26 --stats -j 1"
+    all_steps = steps_in(run_command(command).stderr) else panic("it has --stats")
+
+    set_disk_fault(:slow(1s * sync))
+    process = start_command("{command} --max-steps 10")
+    wait(4s * sync * moment / 100)
+    (signal, exit_code) = each((SignalKind.int, 130), (:term, 143), (:hup, 129))
+    process.signal(signal)
+    expect process.wait_for_exit(10m) == exit_code
+    expect process.stdout().ends_with("Best so far: the lower bound is 5.\n")
+    expect steps_in(process.stderr()) == 10
+
+    set_disk_fault(:ok)
+    expect steps_in(run_command(command).stderr) == all_steps - 10
   })
 }
 
