@@ -33,6 +33,7 @@
 - The file is removed once an optimal plan has been printed. Those of abandoned searches stay.
 - A file that's damaged, is for other pallets or isn't a saved search is refused, and left as it is.
 - If the last save fails, the plan is still printed, and the exit code is 1.
+- After a signal, the program waits for the threads and the save, however long they take.
 - Nothing is saved while the search runs, so SIGKILL, a second Ctrl-C or a power loss loses that
   run's work. The file from its start is still good.
 - Two runs may use one file at once. Each saves a whole search, and the later save wins.

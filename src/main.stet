@@ -19,9 +19,6 @@ import ./report
 import ./save
 import ./verdict { Verdict }
 
-// How long the threads have to stop and save after a signal, before it ends the program anyway.
-const time_to_stop = 1m
-
 // Fits pallets into as few trucks as possible.
 data Options {
   pallets: cli.FileOrDash,     // CSV with the columns pallet, weight and optionally bays
@@ -180,7 +177,7 @@ fn read_saved(file: SaveFile, cargo: Cargo) -> Progress? {
   }
 }
 
-// This works after a signal too.
+// This works after a signal too, however long ago that was.
 fn write_saved(file: SaveFile, cargo: Cargo, progress: Progress) {
   claim if succeeds {
     any io.save(path, contents, is_durable) returned _ {
@@ -188,7 +185,7 @@ fn write_saved(file: SaveFile, cargo: Cargo, progress: Progress) {
     }
   }
 
-  as_cleanup(() => io.save(file.path, save.encode(cargo, progress))) catch e {
+  tasks.uncanceled(forever, () => io.save(file.path, save.encode(cargo, progress))) catch e {
     fail Failure.write_failed("can't save the search: {e}")
   }
 }
@@ -202,12 +199,15 @@ fn search_and_save(
 ) -> (Progress, Failure?) {
   proved require prices.are_for(start.prices, cargo)
 
+  // Stopping has no deadline, since missing one would lose the run's work. A second Ctrl-C still
+  // ends the program at once.
   var save_failure: Failure? = none
-  (progress, signal) = sockets.until_signal([:int, :term, :hup], time_to_stop, () => {
+  (progress, signal) = sockets.until_signal([:int, :term, :hup], forever, () => {
     // Saving now shows whether that's going to work, before there's a long search to lose.
     write_saved(file, cargo, start.progress)
-    reached = search(cargo, start, options)
+    (reached, tally) = search(cargo, start, options)
     write_saved(file, cargo, reached) catch e { save_failure = e }
+    print_stats(tally, options)
     reached
   })
 
@@ -216,16 +216,13 @@ fn search_and_save(
   (progress, save_failure)
 }
 
-fn search(cargo: Cargo, start: crew.Start, options: Options) -> Progress {
+fn search(cargo: Cargo, start: crew.Start, options: Options) -> (Progress, Tally) {
   proved require prices.are_for(start.prices, cargo)
 
   threads = options.threads else cores.count()
   settings = crew.Settings { threads, max_steps: options.max_steps }
   time_limit = options.time_limit else forever
-  (progress, tally) =
-    tasks.limit_waits(time_limit, () => crew.solve(cargo, start.progress, settings, start.prices))
-  print_stats(tally, options)
-  progress
+  tasks.limit_waits(time_limit, () => crew.solve(cargo, start.progress, settings, start.prices))
 }
 
 fn print_stats(tally: Tally, options: Options) {

@@ -225,6 +225,19 @@ test "whenever a signal comes, and however long stopping takes, the run's steps 
   })
 }
 
+test "a second Ctrl-C doesn't wait for the save" with scenarios {
+  with_tool(() => {
+    set_disk_fault(:slow(1m))
+    process = start_command("puzzle -w 100 -b 26")
+    for _ in 0..2 {
+      wait(1s)
+      process.signal(:int)
+    }
+
+    expect process.wait_for_exit(1s) == 130 and process.stdout() == ""
+  })
+}
+
 test "a day that's settled before the search needs no file" with scenarios {
   with_tool(() => {
     write_file("hard", csv_of(samples.hard_cargo()))
