@@ -16,6 +16,11 @@ test "columns are found by name, whatever their order, case or spacing" {
   expect manifest.cargo.pallets == [Load { weight: 1000, bays: 4 }, Load { weight: 7, bays: 1 }]
 }
 
+test "a no-break space after the heading doesn't hide the bays" {
+  expect parse("pallet,weight,bays\u{a0}\na,5,3", truck).cargo.pallets
+    == [Load { weight: 5, bays: 3 }]
+}
+
 test "a pallet takes one bay if there's no column for bays" {
   expect parse("pallet,weight\na,5", truck).cargo.pallets == [Load { weight: 5, bays: 1 }]
 }
