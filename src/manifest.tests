@@ -21,6 +21,19 @@ test "a no-break space after the heading doesn't hide the bays" {
     == [Load { weight: 5, bays: 3 }]
 }
 
+test "headings that look like the usual ones are read as those" {
+  ranges = unicode.property_ranges(each("White_Space", "Default_Ignorable_Code_Point"))
+    else panic("Unicode has these")
+
+  for range in ranges.chunks(2) {
+    for code in range[0]..=range[1] {
+      blank = Char.of(u32(code)) else panic("it's a character")
+      headings = "\"{blank}Pallet\",\"weight{blank}\",\"{blank}ba{blank}ys {blank}\""
+      expect parse("{headings}\na,5,3", truck).cargo.pallets == [Load { weight: 5, bays: 3 }]
+    }
+  }
+}
+
 test "a pallet takes one bay if there's no column for bays" {
   expect parse("pallet,weight\na,5", truck).cargo.pallets == [Load { weight: 5, bays: 1 }]
 }
