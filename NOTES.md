@@ -21,7 +21,7 @@
 
 ## Other rules that a user would notice
 - Weights, bays and limits are whole numbers from 1 to 1,000,000,000.
-- Column names ignore case and spaces, and other columns are ignored.
+- Column names ignore case, spaces of any kind and invisible characters, and other columns are ignored.
 - The whole list is refused if a pallet doesn't fit in an empty truck, or if a name is blank, repeated
   or has a control character. Names are compared exactly, apart from the spaces around them.
 - With several threads, which of the equally good plans is printed can differ from run to run.

@@ -30,9 +30,7 @@ fn read_rows(text: Str, limits: Load, take seen: Set<Text>?) -> Manifest {
   claim if succeeds and old seen is not none { result.names.added.all_distinct(name => name) }
 
   var reader = csv.named_reader(text, ',')
-
-  // A heading such as " Bays" mustn't be ignored, or trucks would be overfilled.
-  reader.rename_columns(heading => heading.trim().lower_ascii())
+  reader.rename_columns(column_name)
   (some(name_column), some(weight_column)) = (
     reader.names.find("pallet"),
     reader.names.find("weight"),
@@ -70,6 +68,16 @@ fn read_rows(text: Str, limits: Load, take seen: Set<Text>?) -> Manifest {
   }
 
   Manifest { names, cargo: Cargo { limits, pallets } }
+}
+
+// A heading that looks like "bays" mustn't be ignored, or trucks would be overfilled.
+fn column_name(heading: Str) -> Text {
+  var name = ""
+  for c in heading.chars {
+    if not c.is_space() and not unicode.is_default_ignorable(c) { name.push_char(c.lower_ascii()) }
+  }
+
+  name
 }
 
 fn read_name(reader: csv.Reader, column: Size) -> Str {
