@@ -34,6 +34,10 @@ test "headings that look like the usual ones are read as those" {
   }
 }
 
+test "two other columns may have the same name" {
+  expect complaint("pallet,note,weight,Note\na,x,5,y") == "accepted"
+}
+
 test "a pallet takes one bay if there's no column for bays" {
   expect parse("pallet,weight\na,5", truck).cargo.pallets == [Load { weight: 5, bays: 1 }]
 }
