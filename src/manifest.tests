@@ -38,6 +38,24 @@ test "two other columns may have the same name" {
   expect complaint("pallet,note,weight,Note\na,x,5,y") == "accepted"
 }
 
+test "other columns change nothing, whatever they're called or hold, and wherever they are" (
+  seed: u64,
+) {
+  others = ["note", "Note", "", " ", "x,y", "weight 2", "7"]
+  var rng = random.new(seed)
+  var rows: List<List<Text>> = [["pallet", "weight", "bays"], ["a", "5", "3"], ["b", "6", "2"]]
+  for _ in 0..rng.below(8) {
+    column = rng.below(rows[0].size + 1)
+    for edit row in rows { row.insert(column, others[rng.below(others.size)]) }
+  }
+
+  var writer = csv.Writer.for_programs(',')
+  for row in rows { writer.write_row(row) }
+  manifest = parse(writer.take_text(), truck)
+  expect listed(manifest.names) == ["a", "b"]
+  expect manifest.cargo.pallets == [Load { weight: 5, bays: 3 }, Load { weight: 6, bays: 2 }]
+}
+
 test "a pallet takes one bay if there's no column for bays" {
   expect parse("pallet,weight\na,5", truck).cargo.pallets == [Load { weight: 5, bays: 1 }]
 }
