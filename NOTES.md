@@ -21,7 +21,8 @@
 
 ## Other rules that a user would notice
 - Weights, bays and limits are whole numbers from 1 to 1,000,000,000.
-- Column names ignore case, spaces of any kind and invisible characters, and other columns are ignored.
+- Column names ignore case, spaces of any kind and invisible characters, and other columns
+  are ignored. Only `pallet`, `weight` and `bays` can't be repeated.
 - The whole list is refused if a pallet doesn't fit in an empty truck, or if a name is blank, repeated
   or has a control character. Names are compared exactly, apart from the spaces around them.
 - With several threads, which of the equally good plans is printed can differ from run to run.

@@ -29,26 +29,21 @@ pub fn parse(text: Str, limits: Load) -> Manifest fails Mistake {
 fn read_rows(text: Str, limits: Load, take seen: Set<Text>?) -> Manifest {
   claim if succeeds and old seen is not none { result.names.added.all_distinct(name => name) }
 
-  var reader = csv.named_reader(text, ',')
-  reader.rename_columns(column_name)
-  (some(name_column), some(weight_column)) = (
-    reader.names.find("pallet"),
-    reader.names.find("weight"),
-  ) else fail Mistake { line: 1, message: "the first row must name the columns pallet and weight" }
-
-  bays_column = reader.names.find("bays")
+  // A named reader would refuse two columns of the same name, even if both are to be ignored.
+  var reader = csv.reader(text, ',')
+  columns = read_columns(edit reader)
 
   // This is only a guess, and a huge file mustn't take memory before its rows have been checked.
   rows = min(text.bytes.count(byte => byte == '\n'), 65_536)
   var names = Names.with_room_for(rows), pallets = List<Load>()
   pallets.reserve(rows)
-  while reader.next() {
+  while next_row(edit reader, columns.count) {
     invariant (seen is none) == (old seen is none)
     invariant if seen is some(earlier) {
       names.added.all_distinct(name => name) and every name in names.added { earlier.has(name) }
     }
 
-    name = read_name(reader, name_column)
+    name = read_name(reader, columns.name)
     if edit seen is some(earlier) and not earlier.add(name) {
       fail mistake(reader, "pallet {name} is listed twice")
     }
@@ -56,8 +51,8 @@ fn read_rows(text: Str, limits: Load, take seen: Set<Text>?) -> Manifest {
     names.add(name)
 
     pallet = Load {
-      weight: read_amount(reader, weight_column),
-      bays: if bays_column is some(column) { read_amount(reader, column) } else { 1 },
+      weight: read_amount(reader, columns.weight, "weight"),
+      bays: if columns.bays is some(column) { read_amount(reader, column, "bays") } else { 1 },
     }
 
     if not pallet.fits_in(limits) {
@@ -68,6 +63,35 @@ fn read_rows(text: Str, limits: Load, take seen: Set<Text>?) -> Manifest {
   }
 
   Manifest { names, cargo: Cargo { limits, pallets } }
+}
+
+// How many columns there are, and which of them matter.
+type Columns { count: Size, name: Size, weight: Size, bays: Size? }
+
+fn read_columns(edit reader: csv.Reader) -> Columns {
+  headings = if reader.next() { reader.row.map(column_name) } else { [] }
+  if ["pallet", "weight", "bays"].any(name => headings.count(heading => heading == name) > 1) {
+    fail csv.ParseError { line: reader.line, kind: :duplicate_column }
+  }
+
+  (some(name), some(weight)) = (headings.find("pallet"), headings.find("weight"))
+    else fail mistake(reader, "the first row must name the columns pallet and weight")
+
+  Columns { count: headings.size, name, weight, bays: headings.find("bays") }
+}
+
+// A row with a cell too many or too few may have its numbers under the wrong headings.
+fn next_row(edit reader: csv.Reader, cells: Size) -> Bool {
+  reader.max_cells = cells
+  has_row = reader.next() catch csv.ParseError { kind: :too_many_cells, line } {
+    fail csv.ParseError { line, kind: :wrong_cell_count }
+  }
+
+  if has_row and reader.row.size != cells {
+    fail csv.ParseError { line: reader.line, kind: :wrong_cell_count }
+  }
+
+  has_row
 }
 
 // A heading that looks like "bays" mustn't be ignored, or trucks would be overfilled.
@@ -90,12 +114,12 @@ fn read_name(reader: csv.Reader, column: Size) -> Str {
   name
 }
 
-fn read_amount(reader: csv.Reader, column: Size) -> Amount {
+fn read_amount(reader: csv.Reader, column: Size, heading: Str) -> Amount {
   if cell(reader, column).to_int() is some(number) and Amount.of(number) is some(amount) {
     return amount
   }
 
-  fail mistake(reader, "{reader.names[column]} must be a whole number from 1 to 1000000000")
+  fail mistake(reader, "{heading} must be a whole number from 1 to 1000000000")
 }
 
 fn cell(reader: csv.Reader, column: Size) -> Str { unicode.trim(reader.row[column]) }

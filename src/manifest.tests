@@ -78,7 +78,10 @@ test complaint {
 
 test "rows that aren't good CSV are refused" {
   expect parse("pallet,weight\na,1\nb,1,200", truck) fails Mistake { line: 3, .. }
+  expect parse("pallet,weight,note\na,1,x\nb,1", truck) fails Mistake { line: 3, .. }
   expect parse("pallet,weight,Weight\na,1,2", truck) fails Mistake { line: 1, .. }
+  expect complaint("pallet,weight,bays,{each("pallet", "bays")}\na,1,2,3")
+    == "1: two columns have the same name"
 }
 
 // The plain reader, which looks each cell up by name and makes a Text of it.
