@@ -8,6 +8,18 @@
   needs more, the donor refuses, since it may not give a deeper choice in its place.
 - **Does it matter which of the equally good plans is printed?** It's taken not to. A day of more
   than 20 pallets may get another plan than the search alone would find, even on one thread.
+- **Should a heading that's nearly `bays` be refused?** `bay` and `Bays needed` are ignored like any
+  other column, so each pallet gets one bay and trucks can be overfilled, with no warning. Refusing
+  them would also refuse a list whose `bay` column says where a pallet stands.
+- **May a run overwrite what was put in its file while it ran?** It's taken to own the file, which
+  it only reads at the start. So it replaces another run's better plan, another day's search or
+  anything else that's there by then, and removes the file if it finishes. Locking the file would
+  prevent that between runs, but two could then no longer use it at once.
+- **How large can a day be?** It's taken to be small enough for the first plan, a replay and a batch
+  of steps to be quick, so none of them can be interrupted. They slow down with thousands of different
+  sizes. For a million pallets in grams, the search begins after 90 s. With 100,000, a resumed run
+  with `--time-limit 1s` spends it all replaying, and never gets further. With 10,000 that differ
+  widely in bays, stopping takes under a second on 4 cores, but a minute if they run 256 threads.
 
 ## Rules that must always hold
 1. Every pallet is on exactly one truck.
@@ -31,7 +43,8 @@
   Renaming pallets doesn't.
 - The file is also written before the search begins, and the search doesn't begin if that fails. None
   is written if the day is settled before the search, and `--stats` then shows no steps.
-- The file is removed once an optimal plan has been printed. Those of abandoned searches stay.
+- The file is removed once an optimal plan has been printed. Those of abandoned searches stay. If
+  `--save` names a link, the search is saved where that leads, but only the link is removed.
 - A file that's damaged, is for other pallets or isn't a saved search is refused, and left as it is.
 - If the last save fails, the plan is still printed, and the exit code is 1.
 - After a signal, the program waits for the threads and the save, however long they take.
@@ -40,5 +53,6 @@
 - Two runs may use one file at once. Each saves a whole search, and the later save wins.
 - `--time-limit` and `--max-steps` are for one run. They don't cover reading the list, making the
   first plan or the help before the search, and each thread finishes its batch of up to 4,096 steps.
-- That help is given again in each resumed run, and takes up to about 0.2 s, or some seconds for a
-  million pallets. A signal before the search begins ends the program with nothing printed.
+- That help is given again in each resumed run, and takes up to about 0.2 s on a usual day, or some
+  seconds for 100,000 pallets or more. A signal before the search begins ends the program with
+  nothing printed.

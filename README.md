@@ -17,8 +17,9 @@ a depth-first branch-and-bound search on all cores. Build it with `stet build -o
 
     6 pallets in 2 trucks. Optimal: it meets the lower bound.
 
-Weights are whole kilograms. Without a `bays` column, each pallet takes one bay. `-` reads standard
-input, and `--help` lists the options.
+Weights are whole kilograms. Without a `bays` column, each pallet takes one bay, and a column that's
+called anything else, even `bay`, is ignored. `-` reads standard input, and `--help` lists the
+options.
 
 Most days are settled in a few milliseconds, even this hard one, whose tree has 160 million steps:
 
@@ -68,8 +69,9 @@ The claims stand beside the code. src/tree.stet is the plain model of the search
 speak of, and src/proofs/ has the longer reasons.
 
 **Checked on every run**
-- Each pallet is on exactly one truck, and no truck is over either limit. A plan that fails this
-  check is never printed. The check is proved to accept just the plans that keep both rules.
+- Each pallet is on exactly one truck, and no truck is over either limit, going by the list as it
+  was read. A plan that fails this check is never printed. The check is proved to accept just the
+  plans that keep both rules.
 - Prices are only used if no truckload is worth more than a truck.
 - A saved search is only resumed if its checksum matches, its plan passes the check, and the tree
   has each of its branches.
@@ -128,5 +130,7 @@ speak of, and src/proofs/ has the longer reasons.
   trucks.
 - That the swaps and the jigsaw find plans, that the prices are good ones, and that the lower bound
   is as high as trying each of its formulas makes it.
-- Reading the CSV, including that each name stays with its own row's weight and bays.
+- Reading the CSV, including that the right columns are found, and that each name stays with its own
+  row's weight and bays.
+- That a signal or a limit stops the search, and that it's then saved, however slow the disk is.
 - That a damaged file or another day's is refused, and that a save survives kills and power losses.
