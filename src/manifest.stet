@@ -69,6 +69,11 @@ fn read_rows(text: Str, limits: Load, take seen: Set<Text>?) -> Manifest {
 type Columns { count: Size, name: Size, weight: Size, bays: Size? }
 
 fn read_columns(edit reader: csv.Reader) -> Columns {
+  // It only does without a column for bays if no heading has "bay" in it.
+  claim if succeeds and result.bays is none {
+    every heading in reader.row { not column_name(heading).contains("bay") }
+  }
+
   headings = if reader.next() { reader.row.map(column_name) } else { [] }
   if ["pallet", "weight", "bays"].any(name => headings.count(heading => heading == name) > 1) {
     fail csv.ParseError { line: reader.line, kind: :duplicate_column }

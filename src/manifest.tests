@@ -56,6 +56,45 @@ test "other columns change nothing, whatever they're called or hold, and whereve
   expect manifest.cargo.pallets == [Load { weight: 5, bays: 3 }, Load { weight: 6, bays: 2 }]
 }
 
+// Makes up a heading, and returns it with just the letters and signs that can be seen, in lower
+// case.
+fn draw_heading(edit rng: random.Rng) -> (Text, Text) {
+  pieces = ["bay", "ba", "ay", "b", "a", "y", "s", "e", "_", "(", ",", "\"", "é"]
+  blanks = [" ", "\t", "\r\n", "\u{a0}", "\u{ad}", "\u{200b}", "\u{202e}", "\u{feff}"]
+  var written = "", seen = ""
+  for _ in 0..rng.below(4) {
+    for c in pieces[rng.below(pieces.size)].chars {
+      if rng.below(4) == 0 { written.add(blanks[rng.below(blanks.size)]) }
+      written.push_char(if rng.below(2) == 0 { unicode.upper_char(c) } else { c })
+      seen.push_char(c)
+    }
+  }
+
+  (written, seen)
+}
+
+test "a pallet only gets one bay by default if no heading has \"bay\" in it" (seed: u64) {
+  var rng = random.new(seed)
+  for _ in 0..50 {
+    var columns: List<(Text, Text)> = [("pallet", "pallet"), ("weight", "weight")]
+    for _ in 0..rng.below(4) { columns.push(draw_heading(edit rng)) }
+    if rng.below(4) == 0 { columns.push(("Bays", "bays")) }
+    rng.shuffle(edit columns)
+
+    var writer = csv.Writer.for_programs(',')
+    writer.write_row(columns.map(column => column.0))
+    writer.write_row(columns.map(_ => "3"))
+    text = writer.take_text()
+    match columns.count(column => column.1 == "bays") {
+      0 if columns.any(column => column.1.contains("bay")) =>
+        expect complaint(text).starts_with("1: no column is called bays, but one is called ")
+      0 => expect parse(text, truck).cargo.pallets == [Load { weight: 3, bays: 1 }]
+      1 => expect parse(text, truck).cargo.pallets == [Load { weight: 3, bays: 3 }]
+      else => expect complaint(text) == "1: two columns have the same name"
+    }
+  }
+}
+
 test "a pallet takes one bay if there's no column for bays" {
   expect parse("pallet,weight\na,5", truck).cargo.pallets == [Load { weight: 5, bays: 1 }]
 }
@@ -87,11 +126,22 @@ test "rows that aren't good CSV are refused" {
 // The plain reader, which looks each cell up by name and makes a Text of it.
 fn plain_rows(text: Str, limits: Load) -> (List<Text>, Cargo) {
   var reader = csv.named_reader(text, ',')
+  written = copy reader.names
 
   // A heading such as " Bays" mustn't be ignored, or trucks would be overfilled.
   reader.rename_columns(heading => heading.trim().lower_ascii())
   if not reader.names.has("pallet") or not reader.names.has("weight") {
     fail Mistake { line: 1, message: "the first row must name the columns pallet and weight" }
+  }
+
+  for column, name in reader.names {
+    if name.replace(" ", "").contains("bay") and not reader.names.has("bays") {
+      fail Mistake {
+        line: 1,
+        message: "no column is called bays, but one is called \"{written[column].trim()}\". "
+          + "Rename it to bays, or to something without \"bay\" in it",
+      }
+    }
   }
 
   var names = Set<Text>(), pallets = List<Load>()
@@ -138,10 +188,16 @@ fn plain_cell(reader: csv.Reader, column: Str) -> Text {
 
 test "it gives the plain reader's pallets, or its complaint" (seed: u64) {
   headings = ["pallet,weight,bays", " Weight,BAYS,pallet", "pallet,weight,note", "weight,x,y"]
+  bay_headings = ["pallet,weight, Bay(s) ", "b ay,pallet,weight", "bay,weight,x"]
   odd_cells = ["", " 2 ", "\"3\"", "+4", "0", "1001", "é\u{a0}", "\u{202e}", "a\tb", "\"", "1,1"]
   var rng = random.new(seed)
   for _ in 0..50 {
-    var text: Text = headings[rng.below(4)]
+    var text: Text = if rng.below(5) == 0 {
+      bay_headings[rng.below(3)]
+    } else {
+      headings[rng.below(4)]
+    }
+
     for _ in 0..rng.below(5) {
       for separator in [if rng.below(4) == 0 { "\r\n\n" } else { "\n" }, ",", ","] {
         text.add(separator)
