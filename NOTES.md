@@ -8,9 +8,6 @@
   needs more, the donor refuses, since it may not give a deeper choice in its place.
 - **Does it matter which of the equally good plans is printed?** It's taken not to. A day of more
   than 20 pallets may get another plan than the search alone would find, even on one thread.
-- **Should a heading that's nearly `bays` be refused?** `bay` and `Bays needed` are ignored like any
-  other column, so each pallet gets one bay and trucks can be overfilled, with no warning. Refusing
-  them would also refuse a list whose `bay` column says where a pallet stands.
 - **May a run overwrite what was put in its file while it ran?** It's taken to own the file, which
   it only reads at the start. So it replaces another run's better plan, another day's search or
   anything else that's there by then, and removes the file if it finishes. Locking the file would
@@ -30,11 +27,18 @@
 5. A handoff is at most 16 bytes, and leads the thread that replays it to exactly that choice.
 6. No branch is lost or searched twice, however the threads share them.
 7. An interrupted search saves its best plan and all of its open branches, and can carry on from them.
+8. A list with no `bays` column is never planned if any of its headings has `bay` in it.
 
 ## Other rules that a user would notice
 - Weights, bays and limits are whole numbers from 1 to 1,000,000,000.
-- Column names ignore case, spaces of any kind and invisible characters, and other columns
-  are ignored. Only `pallet`, `weight` and `bays` can't be repeated.
+- Column names ignore case, spaces of any kind and invisible characters. Only `pallet`, `weight` and
+  `bays` can't be repeated.
+- A list that's refused by rule 8 prints no plan and touches no file, even if it has no pallets. That
+  complaint comes after those about a list that isn't UTF-8 and about missing or repeated headings,
+  and before any about a row.
+- It gives the headings' line, and the leftmost such heading as it was written, less the spaces
+  around it. Each line break or other control character in it is then shown as a space. CR LF is one
+  line break, and a mark that changes the direction of text is a control character, as in a name.
 - The whole list is refused if a pallet doesn't fit in an empty truck, or if a name is blank, repeated
   or has a control character. Names are compared exactly, apart from the spaces around them.
 - With several threads, which of the equally good plans is printed can differ from run to run.

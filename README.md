@@ -17,9 +17,14 @@ a depth-first branch-and-bound search on all cores. Build it with `stet build -o
 
     6 pallets in 2 trucks. Optimal: it meets the lower bound.
 
-Weights are whole kilograms. Without a `bays` column, each pallet takes one bay, and a column that's
-called anything else, even `bay`, is ignored. `-` reads standard input, and `--help` lists the
-options.
+Weights are whole kilograms. `-` reads standard input, and `--help` lists the options.
+
+If there's a `bays` column, all other columns but `pallet` and `weight` are ignored. If there's none,
+each pallet takes one bay, but the list is refused if any heading has the letters `bay` in a row,
+ignoring case, spaces and invisible characters. So `Bays needed` is refused, and so are `Loading bay`
+and `eBay ref`. Rename the column to `bays`, or to something without `bay` in it. The rule goes no
+further than those letters: a heading such as `positions` is ignored, and each pallet then takes one
+bay, whatever that column says.
 
 Most days are settled in a few milliseconds, even this hard one, whose tree has 160 million steps:
 
@@ -78,6 +83,10 @@ speak of, and src/proofs/ has the longer reasons.
 - A thread has one branch at a time, and the open branches are only collected once no thread has
   one.
 
+**Proved, of reading the headings**
+- They're only accepted with no column chosen for bays if none of them has `bay` in it. Ignoring
+  their case, spaces and invisible characters is only tested, and so is the rest of reading the list.
+
 **Proved, of calling a plan optimal**
 - No plan can use fewer trucks than the lower bound, or than the prices ask for.
 - The search tree has a plan as good as any, though it leaves out most ways to load the trucks.
@@ -131,6 +140,6 @@ speak of, and src/proofs/ has the longer reasons.
 - That the swaps and the jigsaw find plans, that the prices are good ones, and that the lower bound
   is as high as trying each of its formulas makes it.
 - Reading the CSV, including that the right columns are found, and that each name stays with its own
-  row's weight and bays.
+  row's weight and bays. So are the complaints, their order, and that good lists aren't refused.
 - That a signal or a limit stops the search, and that it's then saved, however slow the disk is.
 - That a damaged file or another day's is refused, and that a save survives kills and power losses.

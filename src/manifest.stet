@@ -9,7 +9,7 @@ pub data Manifest { names: Names, cargo: Cargo } where names.size() == cargo.pal
 pub data Mistake { line: Int, message: Text }
 
 // The first row names the columns: `pallet`, `weight` and, unless every pallet takes one bay,
-// `bays`. Other columns are ignored.
+// `bays`. Other columns are ignored, unless there's no `bays` and one has "bay" in its heading.
 pub fn parse(text: Str, limits: Load) -> Manifest fails Mistake {
   // No two pallets have the same name.
   claim if succeeds { result.names.added.all_distinct(name => name) }
@@ -82,7 +82,17 @@ fn read_columns(edit reader: csv.Reader) -> Columns {
   (some(name), some(weight)) = (headings.find("pallet"), headings.find("weight"))
     else fail mistake(reader, "the first row must name the columns pallet and weight")
 
-  Columns { count: headings.size, name, weight, bays: headings.find("bays") }
+  // If that column holds the bays, giving each pallet one would overfill the trucks.
+  bays = headings.find("bays")
+  if bays is none and headings.find_where(heading => heading.contains("bay")) is some(column) {
+    fail mistake(
+      reader,
+      "no column is called bays, but one is called \"{on_one_line(cell(reader, column))}\". "
+        + "Rename it to bays, or to something without \"bay\" in it",
+    )
+  }
+
+  Columns { count: headings.size, name, weight, bays }
 }
 
 // A row with a cell too many or too few may have its numbers under the wrong headings.
@@ -107,6 +117,16 @@ fn column_name(heading: Str) -> Text {
   }
 
   name
+}
+
+// Puts a space for each line break or other control character. CR LF is one line break.
+fn on_one_line(text: Str) -> Text {
+  var line = ""
+  for c in text.replace("\r\n", "\n").chars {
+    line.push_char(if c.is_unsafe_to_print() { ' ' } else { c })
+  }
+
+  line
 }
 
 fn read_name(reader: csv.Reader, column: Size) -> Str {
