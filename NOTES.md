@@ -1,22 +1,7 @@
 # Notes
 
 ## Open questions about the spec
-- **What is a bay?** It's taken to be a floor position in a truck. A pallet takes one, or more if its
-  row says so. No bay has a weight limit of its own, and axle loads aren't considered.
-- **Are the trucks alike?** They're taken to be, with as many to hand as the plan needs.
-- **How many bytes is "a few"?** It's taken as at most 16. If the path to a donor's shallowest choice
-  needs more, the donor refuses, since it may not give a deeper choice in its place.
-- **Does it matter which of the equally good plans is printed?** It's taken not to. A day of more
-  than 20 pallets may get another plan than the search alone would find, even on one thread.
-- **May a run overwrite what was put in its file while it ran?** It's taken to own the file, which
-  it only reads at the start. So it replaces another run's better plan, another day's search or
-  anything else that's there by then, and removes the file if it finishes. Locking the file would
-  prevent that between runs, but two could then no longer use it at once.
-- **How large can a day be?** It's taken to be small enough for the first plan, a replay and a batch
-  of steps to be quick, so none of them can be interrupted. They slow down with thousands of different
-  sizes. For a million pallets in grams, the search begins after 90 s. With 100,000, a resumed run
-  with `--time-limit 1s` spends it all replaying, and never gets further. With 10,000 that differ
-  widely in bays, stopping takes under a second on 4 cores, but a minute if they run 256 threads.
+None.
 
 ## Rules that must always hold
 1. Every pallet is on exactly one truck.
@@ -30,6 +15,9 @@
 8. A list with no `bays` column is never planned if any of its headings has `bay` in it.
 
 ## Other rules that a user would notice
+- A bay is a floor position in a truck. No bay has a weight limit of its own, and axle loads aren't
+  considered.
+- The trucks of one run are alike, and there are as many as the plan needs.
 - Weights, bays and limits are whole numbers from 1 to 1,000,000,000.
 - Column names ignore case, spaces of any kind and invisible characters. Only `pallet`, `weight` and
   `bays` can't be repeated.
@@ -41,7 +29,9 @@
   line break, and a mark that changes the direction of text is a control character, as in a name.
 - The whole list is refused if a pallet doesn't fit in an empty truck, or if a name is blank, repeated
   or has a control character. Names are compared exactly, apart from the spaces around them.
-- With several threads, which of the equally good plans is printed can differ from run to run.
+- A list that was cut in the middle of its last number is read as it stands.
+- Any of the equally good plans may be printed. With several threads, it can differ from run to run.
+- A donor refuses if the path to its shallowest choice needs more than 16 bytes.
 - A search is saved in the working folder as truckload-ID.save, unless `--save` names a file. The ID
   depends on the limits and on the pallets' sizes and order, so changing those starts a new search.
   Renaming pallets doesn't.
@@ -54,9 +44,12 @@
 - After a signal, the program waits for the threads and the save, however long they take.
 - Nothing is saved while the search runs, so SIGKILL, a second Ctrl-C or a power loss loses that
   run's work. The file from its start is still good.
-- Two runs may use one file at once. Each saves a whole search, and the later save wins.
+- A run owns its file while it runs, and only reads it at the start. It replaces or removes whatever
+  is put there after that. There's no lock, so two runs may use one file at once. Each saves a whole
+  search, and the later save wins.
 - `--time-limit` and `--max-steps` are for one run. They don't cover reading the list, making the
-  first plan or the help before the search, and each thread finishes its batch of up to 4,096 steps.
+  first plan or the help before the search, and each thread finishes its replay and its batch of up
+  to 4,096 steps.
 - That help is given again in each resumed run, and takes up to about 0.2 s on a usual day, or some
   seconds for 100,000 pallets or more. A signal before the search begins ends the program with
   nothing printed.

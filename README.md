@@ -39,6 +39,10 @@ hard day is too large to price (see below), and takes a few runs:
     $ sed '2,$s/$/000/' hard.csv > harder.csv
     $ ./truckload harder.csv --weight 1000000 --bays 26 --time-limit 300ms --stats
 
+A time limit doesn't cut the first plan short, and a thread finishes its replay or its batch of steps
+before it stops. So on tens of thousands of pallets of different sizes, stopping can be slow, and a
+short time limit may get no further than the run before it.
+
 The exit code is 0 for an optimal plan, 3 for the best so far, 2 for bad input, and 1 if something
 couldn't be written. After a signal, the program ends by that signal.
 
