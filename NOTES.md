@@ -7,20 +7,23 @@ None.
 1. Every pallet is on exactly one truck.
 2. No truck is over its weight limit or its bay limit.
 3. A plan is called optimal only if it meets the lower bound, or every branch has been finished or
-   ruled out. No plan can use fewer trucks than the lower bound.
+   ruled out. No plan can use fewer trucks than the lower bound. With `--together`, this speaks of the
+   plans that keep rule 9.
 4. A donor always gives away its shallowest unexplored choice.
 5. A handoff is at most 16 bytes, and leads the thread that replays it to exactly that choice.
 6. No branch is lost or searched twice, however the threads share them.
 7. An interrupted search saves its best plan and all of its open branches, and can carry on from them.
 8. A list with no `bays` column is never planned if any of its headings has `bay` in it.
+9. With `--together`, no printed plan, optimal or best so far, splits an order that fits in one truck,
+   or a part of one that doesn't.
 
 ## Other rules that a user would notice
 - A bay is a floor position in a truck. No bay has a weight limit of its own, and axle loads aren't
   considered.
 - The trucks of one run are alike, and there are as many as the plan needs.
 - Weights, bays and limits are whole numbers from 1 to 1,000,000,000.
-- Column names ignore case, spaces of any kind and invisible characters. Only `pallet`, `weight` and
-  `bays` can't be repeated.
+- Column names ignore case, spaces of any kind and invisible characters. Only `pallet`, `weight`,
+  `bays` and the column that `--together` names can't be repeated.
 - A list that's refused by rule 8 prints no plan and touches no file, even if it has no pallets. That
   complaint comes after those about a list that isn't UTF-8 and about missing or repeated headings,
   and before any about a row.
@@ -29,12 +32,27 @@ None.
   line break, and a mark that changes the direction of text is a control character, as in a name.
 - The whole list is refused if a pallet doesn't fit in an empty truck, or if a name is blank, repeated
   or has a control character. Names are compared exactly, apart from the spaces around them.
+- `--together` can't be blank or name `pallet`, `weight` or `bays`. That's refused before the list is
+  opened, and a name with only spaces and invisible characters is blank.
+- A list is refused if no heading matches `--together`, or several do, even if it has no pallets.
+  That comes after the other complaints about headings. So rule 8 refuses `--together "Loading bay"`
+  if there's no `bays` column.
+- Orders' names are compared as pallets' are, and a blank one is no order. One with a control
+  character is refused, after its row's other complaints.
+- An order that doesn't fit in an empty truck is cut in the list's order. A part takes pallets until
+  the next would break either limit, and that one begins the next part.
+- With `--together`, trucks are numbered by their earliest rows. A truck's orders and parts come by
+  their own earliest rows, and then "No order". Pallets are in the list's order under each heading,
+  and a heading's numbers have no commas, like a truck's.
 - A list that was cut in the middle of its last number is read as it stands.
 - Any of the equally good plans may be printed. With several threads, it can differ from run to run.
 - A donor refuses if the path to its shallowest choice needs more than 16 bytes.
 - A search is saved in the working folder as truckload-ID.save, unless `--save` names a file. The ID
   depends on the limits and on the pallets' sizes and order, so changing those starts a new search.
   Renaming pallets doesn't.
+- With `--together`, each order, part and other pallet counts as one pallet for that ID, in the
+  sequence of their earliest rows. Renaming an order keeps the search. Any list that comes to the same
+  sizes in the same sequence shares it, with or without the option.
 - The file is also written before the search begins, and the search doesn't begin if that fails. None
   is written if the day is settled before the search, and `--stats` then shows no steps.
 - The file is removed once an optimal plan has been printed. Those of abandoned searches stay. If
