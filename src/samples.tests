@@ -1,6 +1,7 @@
 // Cargo for the tests, and a plain solver that shares nothing with the search.
 import random
 import ./cargo { Amount, Cargo, Load }
+import ./names { Names }
 
 // Small enough for `fewest_trucks`. The limits vary, so that weight, bays or both may be what
 // counts, and small limits give ties and exact fits.
@@ -188,4 +189,59 @@ pub fn cut_cargo(seed: u64, trucks: Size) -> Cargo {
 
   rng.shuffle(edit pallets)
   Cargo { limits: Load { weight: 1000, bays: 7 }, pallets }
+}
+
+// An order for each pallet, or "" for none. Some days have a few large orders, and some many small.
+pub fn drawn_orders(seed: u64, cargo: Cargo) -> List<Text> {
+  var rng = random.new(~seed), orders = List<Text>()
+  customers = 1 + rng.below(1 + cargo.pallets.size / 2)
+  for _ in cargo.pallets {
+    orders.push(if rng.below(4) == 0 { "" } else { "№{rng.below(customers)}" })
+  }
+
+  orders
+}
+
+// An order, a part of one, or a pallet that's in no order.
+pub data PlainLot { order: Text, part: Int, parts: Int, pallets: List<Size> }
+
+// Takes one order at a time, and cuts it if it's too large. The result is by earliest rows.
+pub fn plain_lots(cargo: Cargo, orders: [Text]) -> List<PlainLot> {
+  var lots = List<PlainLot>()
+  for order, pallets in List<Size>.filled_by(orders.size, i => i).group_by(i => orders[i]) {
+    var parts = List<List<Size>>(), rest = pallets[..]
+    while not rest.is_empty() {
+      var size = if order == "" { 1 } else { rest.size }
+      while not fits(cargo, rest[..size]) { size -= 1 }
+      parts.push(copy rest[..size])
+      rest = rest[size..]
+    }
+
+    for index, part in parts {
+      lots.push(PlainLot { order, part: index + 1, parts: parts.size, pallets: part })
+    }
+  }
+
+  lots.sorted_by(lot => lot.pallets[0])
+}
+
+pub fn fits(cargo: Cargo, pallets: [Size]) -> Bool {
+  pallets.sum(i => cargo.pallets[i].weight) <= cargo.limits.weight
+    and pallets.sum(i => cargo.pallets[i].bays) <= cargo.limits.bays
+}
+
+// The day with each lot entered as one pallet.
+pub fn plain_merged(cargo: Cargo, orders: [Text]) -> Cargo {
+  pallets = plain_lots(cargo, orders).map(lot => Load {
+    weight: lot.pallets.sum(i => cargo.pallets[i].weight),
+    bays: lot.pallets.sum(i => cargo.pallets[i].bays),
+  })
+
+  Cargo { limits: cargo.limits, pallets }
+}
+
+pub fn names_of(texts: [Text]) -> Names {
+  var names = Names.with_room_for(0)
+  for text in texts { names.add(text) }
+  names
 }
