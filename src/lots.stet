@@ -2,6 +2,7 @@
 // order that's too large for a truck, or a pallet that's in no order.
 import ./cargo { Cargo, Load }
 import ./names { Names }
+import ./plan { Plan, Trucks }
 
 // An order that fits in a truck is part 1 of 1.
 pub data Part { number: Size = 1, count: Size = 1 }
@@ -54,4 +55,23 @@ fn number_parts(lots_by_order: Map<Text, List<Size>>, lots: Size) -> List<Part> 
   }
 
   parts
+}
+
+// Turns a plan for the lots into one for their pallets, in the order in which it's printed.
+pub fn Lots.unpack(self, chosen: Plan) -> Plan {
+  var truck_of = List<Size>.filled(@merged.pallets.size, 0)
+  for index, truck in chosen.trucks {
+    for lot in truck { truck_of[lot] = index }
+  }
+
+  var trucks: Trucks = List.filled(chosen.trucks.size, [])
+  for pallet, lot in @lot_of { trucks[truck_of[lot]].push(pallet) }
+  trucks.sort_by_int(truck => truck.first() else Int.max_value())
+  for edit truck in trucks { truck.sort_by_int(pallet => @section_of(pallet)) }
+  Plan.checked(@cargo, trucks) else panic("a lot is as large as its pallets")
+}
+
+// A truck's pallets are listed in sections: one for each order or part, and last one for the rest.
+pub fn Lots.section_of(self, pallet: Size) -> Int {
+  if @orders.of(pallet).is_empty() { @merged.pallets.size } else { @lot_of[pallet] }
 }

@@ -1,5 +1,6 @@
 import ./cargo { Amount }
 import ./samples
+import ./search
 
 // For trucks of 100 kg and 7 bays.
 fn lots_of(weights: [Amount], bays: [Amount], orders: [Text]) -> Lots {
@@ -33,4 +34,20 @@ test "it gives the lots that cutting one order at a time does" (seed: u64) {
     expect lot.pallets.all(pallet => lots.lot_of[pallet] == index)
     expect lot.order == "" or lots.parts[index] == Part { number: lot.part, count: lot.parts }
   }
+}
+
+test "trucks and their orders come by their earliest rows, and pallets in no order come last" {
+  lots = lots_of([1, 1, 1, 1, 1, 1, 1], [1, 1, 1, 1, 1, 1, 1], ["", "b", "c", "a", "", "a", "c"])
+  chosen = Plan.checked(lots.merged, [[1], [4, 3, 0, 2]]) else panic("it fits")
+  expect lots.unpack(chosen).trucks == [[2, 6, 3, 5, 0, 4], [1]]
+}
+
+test "each truck gets just the pallets of its lots" (seed: u64) {
+  cargo = each(samples.small_cargo(seed), samples.few_kinds_cargo(seed))
+  orders = samples.drawn_orders(seed, cargo)
+  lots = Lots(cargo, samples.names_of(orders))
+  plain = samples.plain_lots(cargo, orders)
+  chosen = Plan.checked(lots.merged, search.first_plan(lots.merged)) else panic("it fits")
+  expected = chosen.trucks.map(truck => truck.flat_map(lot => copy plain[lot].pallets).sorted())
+  expect lots.unpack(chosen).trucks.map(truck => truck.sorted()) == expected.sorted()
 }
