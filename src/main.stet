@@ -107,7 +107,7 @@ fn run(options: Options) -> u8 {
   // It only ends with 0 after it has printed a plan and called it optimal.
   claim if succeeds and result == 0 { last print_plan returned judged and judged.is_optimal() }
 
-  Manifest { names, cargo } = read_manifest(options)
+  Manifest { names, cargo, .. } = read_manifest(options)
   file = save_file(options, cargo)
   saved = read_saved(file, cargo)
   is_resumed = saved is not none

@@ -2,40 +2,51 @@
 import csv
 import unicode
 import ./cargo { Amount, Cargo, Load }
+import ./lots { Lots }
 import ./names { Names }
 
-pub data Manifest { names: Names, cargo: Cargo } where names.size() == cargo.pallets.size
+// There are only lots if orders are to be kept together.
+pub data Manifest { names: Names, cargo: Cargo, lots: Lots? }
+  where names.size() == cargo.pallets.size
 
 pub data Mistake { line: Int, message: Text }
 
+const pallet_columns = ["pallet", "weight", "bays"]
+
 // The first row names the columns: `pallet`, `weight` and, unless every pallet takes one bay,
 // `bays`. Other columns are ignored, unless there's no `bays` and one has "bay" in its heading.
-pub fn parse(text: Str, limits: Load) -> Manifest fails Mistake {
+// `together` names one more, which says whose order each pallet is in.
+pub fn parse(text: Str, limits: Load, together: Str? = none) -> Manifest fails Mistake {
   // No two pallets have the same name.
   claim if succeeds { result.names.added.all_distinct(name => name) }
 
   _ = {
-    manifest = read_rows(text, limits, none)
+    manifest = read_rows(text, limits, together, none)
     if not manifest.names.may_have_repeats() { return manifest }
   } catch _ {}
 
   // Something seems wrong. Looking each name up as it comes finds whichever mistake is the first.
-  read_rows(text, limits, Set<Text>()) catch csv.ParseError(error) {
+  read_rows(text, limits, together, Set<Text>()) catch csv.ParseError(error) {
     fail Mistake { line: error.line, message: "{error.kind.message()}" }
   }
 }
 
+pub fn can_hold_orders(column: Str) -> Bool {
+  name = column_name(column)
+  not name.is_empty() and not pallet_columns.has(name)
+}
+
 // Repeated names are only refused if there's a set to keep them in.
-fn read_rows(text: Str, limits: Load, take seen: Set<Text>?) -> Manifest {
+fn read_rows(text: Str, limits: Load, together: Str?, take seen: Set<Text>?) -> Manifest {
   claim if succeeds and old seen is not none { result.names.added.all_distinct(name => name) }
 
   // A named reader would refuse two columns of the same name, even if both are to be ignored.
   var reader = csv.reader(text, ',')
-  columns = read_columns(edit reader)
+  columns = read_columns(edit reader, together)
 
   // This is only a guess, and a huge file mustn't take memory before its rows have been checked.
   rows = min(text.bytes.count(byte => byte == '\n'), 65_536)
-  var names = Names.with_room_for(rows), pallets = List<Load>()
+  var names = Names.with_room_for(rows), pallets = List<Load>(), orders = Names.with_room_for(0)
   pallets.reserve(rows)
   while next_row(edit reader, columns.count) {
     invariant (seen is none) == (old seen is none)
@@ -60,22 +71,25 @@ fn read_rows(text: Str, limits: Load, take seen: Set<Text>?) -> Manifest {
     }
 
     pallets.push(pallet)
+    if columns.order is some(column) { orders.add(read_order(reader, column)) }
   }
 
-  Manifest { names, cargo: Cargo { limits, pallets } }
+  cargo = Cargo { limits, pallets }
+  lots = if columns.order is none { none } else { Lots(cargo, orders) }
+  Manifest { names, cargo, lots }
 }
 
 // How many columns there are, and which of them matter.
-type Columns { count: Size, name: Size, weight: Size, bays: Size? }
+type Columns { count: Size, name: Size, weight: Size, bays: Size?, order: Size? }
 
-fn read_columns(edit reader: csv.Reader) -> Columns {
+fn read_columns(edit reader: csv.Reader, together: Str?) -> Columns {
   // It only does without a column for bays if no heading has "bay" in it.
   claim if succeeds and result.bays is none {
     every heading in reader.row { not column_name(heading).contains("bay") }
   }
 
   headings = if reader.next() { reader.row.map(column_name) } else { [] }
-  if ["pallet", "weight", "bays"].any(name => headings.count(heading => heading == name) > 1) {
+  if pallet_columns.any(name => headings.count(heading => heading == name) > 1) {
     fail csv.ParseError { line: reader.line, kind: :duplicate_column }
   }
 
@@ -92,7 +106,17 @@ fn read_columns(edit reader: csv.Reader) -> Columns {
     )
   }
 
-  Columns { count: headings.size, name, weight, bays }
+  order = together.map(column => find_column(reader, headings, column))
+  Columns { count: headings.size, name, weight, bays, order }
+}
+
+fn find_column(reader: csv.Reader, headings: [Text], column: Str) -> Size {
+  name = column_name(column)
+  if headings.count(heading => heading == name) > 1 {
+    fail csv.ParseError { line: reader.line, kind: :duplicate_column }
+  }
+
+  headings.find(name) else fail mistake(reader, "no column is called \"{column}\"")
 }
 
 // A row with a cell too many or too few may have its numbers under the wrong headings.
@@ -132,11 +156,24 @@ fn on_one_line(text: Str) -> Text {
 fn read_name(reader: csv.Reader, column: Size) -> Str {
   name = cell(reader, column)
   if name.is_empty() { fail mistake(reader, "the pallet has no name") }
-  if name.chars.any(c => c.is_unsafe_to_print() or c is '\n' | '\t') {
+  if has_control(name) {
     fail mistake(reader, "the pallet's name has a control character")
   }
 
   name
+}
+
+fn read_order(reader: csv.Reader, column: Size) -> Str {
+  name = cell(reader, column)
+  if has_control(name) {
+    fail mistake(reader, "the order's name has a control character")
+  }
+
+  name
+}
+
+fn has_control(name: Str) -> Bool {
+  name.chars.any(c => c.is_unsafe_to_print() or c is '\n' | '\t')
 }
 
 fn read_amount(reader: csv.Reader, column: Size, heading: Str) -> Amount {

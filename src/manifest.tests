@@ -123,8 +123,55 @@ test "rows that aren't good CSV are refused" {
     == "1: two columns have the same name"
 }
 
+fn orders_in(manifest: Manifest) -> List<Text> {
+  if manifest.lots is some(lots) { listed(lots.orders) } else { [] }
+}
+
+test "the orders' column is found as the others are, and its cells are read as names are" {
+  text = "pallet,\u{200b}Order\u{a0}NO,weight\na, x ,1\nb,X,1\nc,\t\u{a0},1\nd,\"x\",1\ne,x y,1"
+  column = each("orderno", "Order No", " order\u{ad}no\t")
+  expect orders_in(parse(text, truck, column)) == ["x", "X", "", "x", "x y"]
+  expect parse(text, truck).lots is none
+}
+
+test can_hold_orders {
+  "customer"     => true
+  "pallets"      => true
+  "Loading bay"  => true
+  ""             => false
+  " \t\u{200b}"  => false
+  "pallet"       => false
+  "Weight"       => false
+  " BA\u{ad}YS " => false
+}
+
+fn order_complaint(text: Str) -> Text {
+  _ = parse(text, truck, " Who") catch e { return "{e.line}: {e.message}" }
+  "accepted"
+}
+
+test order_complaint {
+  "pallet,weight,who,x,x\n"                 => "accepted"
+  "\n\npallet,weight,whom\n"                => "3: no column is called \" Who\""
+  "pallet,weight\n\"a"                      => "1: no column is called \" Who\""
+  "\npallet,who,weight,W HO\n"              => "2: two columns have the same name"
+  "pallet,who,who\n"                        => "1: the first row must name the columns pallet and weight"
+  "pallet,weight,weight\n"                  => "1: two columns have the same name"
+  "pallet,weight,who\na,5,\"x\ny\""         => "2: the order's name has a control character"
+  "pallet,weight,who\na,5,x\u{202e}\na,5,x" => "2: the order's name has a control character"
+  "who,pallet,weight\nx,a,5\nx\ty,a,5"      => "3: pallet a is listed twice"
+  "who,pallet,weight\nx\ty,a\tb,5"          => "2: the pallet's name has a control character"
+  "who,pallet,weight\nx\ty,a,1001"          => "2: pallet a doesn't fit in an empty truck"
+}
+
+test "a misnamed bays column is reported first, even if it's the one for orders" {
+  text = "pallet,weight,Loading bay,x,x\n"
+  expect parse(text, truck, each("who", "x", "Loading bay")) fails found
+    and found.message.starts_with("no column is called bays, but ")
+}
+
 // The plain reader, which looks each cell up by name and makes a Text of it.
-fn plain_rows(text: Str, limits: Load) -> (List<Text>, Cargo) {
+fn plain_rows(text: Str, limits: Load, together: Str?) -> (List<Text>, Cargo, List<Text>) {
   var reader = csv.named_reader(text, ',')
   written = copy reader.names
 
@@ -144,7 +191,11 @@ fn plain_rows(text: Str, limits: Load) -> (List<Text>, Cargo) {
     }
   }
 
-  var names = Set<Text>(), pallets = List<Load>()
+  if together is some(column) and not reader.names.has(column) {
+    fail Mistake { line: 1, message: "no column is called \"{column}\"" }
+  }
+
+  var names = Set<Text>(), pallets = List<Load>(), orders = List<Text>()
   while reader.next() {
     name = plain_name(reader)
     if not names.add(name) { fail mistake(reader, "pallet {name} is listed twice") }
@@ -159,9 +210,10 @@ fn plain_rows(text: Str, limits: Load) -> (List<Text>, Cargo) {
     }
 
     pallets.push(pallet)
+    if together is some(column) { orders.push(plain_order(reader, column)) }
   }
 
-  (names.keys(), Cargo { limits, pallets })
+  (names.keys(), Cargo { limits, pallets }, orders)
 }
 
 fn plain_name(reader: csv.Reader) -> Text {
@@ -169,6 +221,15 @@ fn plain_name(reader: csv.Reader) -> Text {
   if name.is_empty() { fail mistake(reader, "the pallet has no name") }
   if name.char_list().any(c => c.is_unsafe_to_print() or c is '\n' | '\t') {
     fail mistake(reader, "the pallet's name has a control character")
+  }
+
+  name
+}
+
+fn plain_order(reader: csv.Reader, column: Str) -> Text {
+  name = plain_cell(reader, column)
+  if name.char_list().any(c => c.is_unsafe_to_print() or c is '\n' | '\t') {
+    fail mistake(reader, "the order's name has a control character")
   }
 
   name
@@ -190,6 +251,7 @@ test "it gives the plain reader's pallets, or its complaint" (seed: u64) {
   headings = ["pallet,weight,bays", " Weight,BAYS,pallet", "pallet,weight,note", "weight,x,y"]
   bay_headings = ["pallet,weight, Bay(s) ", "b ay,pallet,weight", "bay,weight,x"]
   odd_cells = ["", " 2 ", "\"3\"", "+4", "0", "1001", "é\u{a0}", "\u{202e}", "a\tb", "\"", "1,1"]
+  together: Str? = each(none, "note")
   var rng = random.new(seed)
   for _ in 0..50 {
     var text: Text = if rng.below(5) == 0 {
@@ -205,7 +267,7 @@ test "it gives the plain reader's pallets, or its complaint" (seed: u64) {
       }
     }
 
-    expected = "{plain_rows(text, truck)}" catch e {
+    expected = "{plain_rows(text, truck, together)}" catch e {
       match e {
         Mistake(found) => "{found}"
         csv.ParseError(found) => "{Mistake { line: found.line, message: "{found.kind.message()}" }}"
@@ -213,8 +275,8 @@ test "it gives the plain reader's pallets, or its complaint" (seed: u64) {
     }
 
     actual = {
-      Manifest { names, cargo } = parse(text, truck)
-      "{(listed(names), cargo)}"
+      manifest = parse(text, truck, together)
+      "{(listed(manifest.names), manifest.cargo, orders_in(manifest))}"
     } catch found {
       "{found}"
     }
