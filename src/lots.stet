@@ -72,6 +72,13 @@ pub fn Lots.unpack(self, chosen: Plan) -> Plan {
 }
 
 // A truck's pallets are listed in sections: one for each order or part, and last one for the rest.
+pub spec fn Lots.section_at(self, pallet: Size) -> Int {
+  (some(order), some(lot)) = (@orders.added.get(pallet), @lot_of.get(pallet)) else return -1
+  if order == "" { @merged.pallets.size } else { lot }
+}
+
 pub fn Lots.section_of(self, pallet: Size) -> Int {
+  claim result == @section_at(pallet)
+
   if @orders.of(pallet).is_empty() { @merged.pallets.size } else { @lot_of[pallet] }
 }

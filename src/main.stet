@@ -234,12 +234,12 @@ fn print_plan(cargo: Cargo, names: Names, progress: Progress) -> Verdict {
   claim if succeeds {
     Plan.checked(cargo, progress.best) is some(best)
       and result == verdict.judge(best, progress.open)
-      and io.printed() == report.listing(best, names.added, result)
+      and io.printed() == report.listing(best, names.added, none, result)
   }
 
   best = best_plan(cargo, progress)
   judged = verdict.judge(best, progress.open)
-  report.print(best, names, judged) catch e {
+  report.print(best, names, none, judged) catch e {
     fail Failure.write_failed("the plan wasn't all printed: {e}")
   }
 

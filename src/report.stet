@@ -2,6 +2,7 @@
 import io
 import ./cargo { Amount, Cargo }
 import ./exchange { Tally }
+import ./lots { Lots }
 import ./names { Names }
 import ./plan { Plan }
 import ./verdict { Verdict }
@@ -10,10 +11,10 @@ import ./verdict { Verdict }
 const piece_size = 32_000
 
 // All that's printed: each truck's pallets, and then a line that says how good the plan is.
-pub spec fn listing(chosen: Plan, names: [Text], judged: Verdict) -> [u8] {
+pub spec fn listing(chosen: Plan, names: [Text], lots: Lots?, judged: Verdict) -> [u8] {
   pallets = counted(names.size, "pallet")
   trucks = counted(chosen.trucks.size, "truck")
-  truck_listings(chosen, names, chosen.trucks.size)
+  truck_listings(chosen, names, lots, chosen.trucks.size)
     + pallets
     + " in "
     + trucks
@@ -31,13 +32,51 @@ spec fn counted(count: Int, noun: [u8]) -> [u8] {
 }
 
 // Those of the first so many trucks.
-spec fn truck_listings(chosen: Plan, names: [Text], count: Int) -> [u8] {
+spec fn truck_listings(chosen: Plan, names: [Text], lots: Lots?, count: Int) -> [u8] {
   truck = chosen.trucks.get(count - 1) else return []
-  truck_listings(chosen, names, count - 1) + truck_listing(count, truck, chosen.cargo, names)
+  truck_listings(chosen, names, lots, count - 1)
+    + truck_listing(count, truck, chosen.cargo, names, lots)
 }
 
-spec fn truck_listing(number: Int, truck: [Size], cargo: Cargo, names: [Text]) -> [u8] {
-  heading(number, truck, cargo) + truck.flat_map(pallet => pallet_line(pallet, cargo, names)) + "\n"
+spec fn truck_listing(
+  number: Int,
+  truck: [Size],
+  cargo: Cargo,
+  names: [Text],
+  lots: Lots?,
+) -> [u8] {
+  heading(number, truck, cargo) + contents(truck, cargo, names, lots) + "\n"
+}
+
+spec fn contents(truck: [Size], cargo: Cargo, names: [Text], lots: Lots?) -> [u8] {
+  grouped = lots else return pallet_lines(truck, "  ", cargo, names)
+  truck
+    .chunks_by(pallet => grouped.section_at(pallet))
+    .flat_map(section => section_listing(section, cargo, names, grouped))
+}
+
+spec fn section_listing(section: [Size], cargo: Cargo, names: [Text], lots: Lots) -> [u8] {
+  section_heading(section, cargo, lots) + pallet_lines(section, "    ", cargo, names)
+}
+
+spec fn section_heading(section: [Size], cargo: Cargo, lots: Lots) -> [u8] {
+  weight = section.sum(pallet => cargo.pallets.get(pallet)?.weight else 0)
+  bays = section.sum(pallet => cargo.pallets.get(pallet)?.bays else 0)
+  title(section.first() else 0, lots)
+    + ": "
+    + signed_decimal(weight)
+    + " kg, "
+    + signed_decimal(bays)
+    + if bays == 1 { " bay\n" } else { " bays\n" }
+}
+
+// Of the section that this pallet is in.
+spec fn title(pallet: Size, lots: Lots) -> [u8] {
+  (some(order), some(lot)) = (lots.orders.added.get(pallet), lots.lot_of.get(pallet)) else return []
+  part = lots.parts.get(lot) else return []
+  name = if order == "" { "  No order".bytes } else { "  Order ".bytes + order }
+  if part.count <= 1 { return name }
+  name + " (part " + signed_decimal(part.number) + " of " + signed_decimal(part.count) + ")"
 }
 
 spec fn heading(number: Int, truck: [Size], cargo: Cargo) -> [u8] {
@@ -56,10 +95,14 @@ spec fn heading(number: Int, truck: [Size], cargo: Cargo) -> [u8] {
     + " bays\n"
 }
 
-spec fn pallet_line(pallet: Size, cargo: Cargo, names: [Text]) -> [u8] {
+spec fn pallet_lines(pallets: [Size], indent: [u8], cargo: Cargo, names: [Text]) -> [u8] {
+  pallets.flat_map(pallet => pallet_line(pallet, indent, cargo, names))
+}
+
+spec fn pallet_line(pallet: Size, indent: [u8], cargo: Cargo, names: [Text]) -> [u8] {
   (some(load), some(name)) = (cargo.pallets.get(pallet), names.get(pallet)) else return []
   unit = if load.bays == 1 { " bay   " } else { " bays  " }
-  "  ".bytes
+  indent
     + aligned(load.weight, place_of(cargo.limits.weight))
     + " kg  "
     + aligned(load.bays, place_of(cargo.limits.bays))
@@ -80,14 +123,15 @@ spec fn padding(amount: Int, place: Int) -> [u8] {
   if 0 < amount < place { [' '] + padding(10 * amount, place) } else { [] }
 }
 
-pub fn print(chosen: Plan, names: Names, judged: Verdict) {
-  claim if succeeds { io.printed() == listing(chosen, names.added, judged) }
+pub fn print(chosen: Plan, names: Names, lots: Lots?, judged: Verdict) {
+  claim if succeeds { io.printed() == listing(chosen, names.added, lots, judged) }
 
   var text = ""
   for index, truck in chosen.trucks {
-    invariant io.printed() is some(out) and out + text == truck_listings(chosen, names.added, index)
+    invariant io.printed() is some(out)
+      and out + text == truck_listings(chosen, names.added, lots, index)
 
-    describe_truck(index + 1, truck, chosen.cargo, names, edit text)
+    describe_truck(index + 1, truck, chosen.cargo, names, lots, edit text)
     if text.size >= piece_size {
       io.write_stdout(text)
       text.clear()
@@ -105,22 +149,61 @@ pub fn print(chosen: Plan, names: Names, judged: Verdict) {
   io.write_stdout(text)
 }
 
-fn describe_truck(number: Int, truck: [Size], cargo: Cargo, names: Names, edit text: Text) {
-  claim text == old text + truck_listing(number, truck, cargo, names.added)
+fn describe_truck(
+  number: Int,
+  truck: [Size],
+  cargo: Cargo,
+  names: Names,
+  lots: Lots?,
+  edit text: Text,
+) {
+  claim text == old text + truck_listing(number, truck, cargo, names.added, lots)
 
   weight = truck.sum(pallet => cargo.pallets[pallet].weight)
   bays = truck.sum(pallet => cargo.pallets[pallet].bays)
   limits = cargo.limits
   text.add("Truck {number}: {weight} of {limits.weight} kg, {bays} of {limits.bays} bays\n")
+  if lots is some(grouped) {
+    for section in truck.chunks_by(pallet => grouped.section_of(pallet)) {
+      add_section_heading(section, cargo, grouped, edit text)
+      describe_pallets(section, "    ", cargo, names, edit text)
+    }
+  } else {
+    describe_pallets(truck, "  ", cargo, names, edit text)
+  }
+
+  text.push('\n')
+}
+
+fn add_section_heading(section: [Size], cargo: Cargo, lots: Lots, edit text: Text) {
+  claim text == old text + section_heading(section, cargo, lots)
+
+  order = lots.orders.of(section[0])
+  part = lots.parts[lots.lot_of[section[0]]]
+  if order.is_empty() { text.add("  No order") } else { text.add("  Order {order}") }
+  if part.count > 1 { text.add(" (part {part.number} of {part.count})") }
+  weight = section.sum(pallet => cargo.pallets[pallet].weight)
+  bays = section.sum(pallet => cargo.pallets[pallet].bays)
+  text.add(": {weight} kg, {bays}")
+  if bays == 1 { text.add(" bay\n") } else { text.add(" bays\n") }
+}
+
+inline fn describe_pallets(
+  pallets: [Size],
+  indent: Str,
+  cargo: Cargo,
+  names: Names,
+  edit text: Text,
+) {
+  claim text == old text + pallet_lines(pallets, indent, cargo, names.added)
+
+  limits = cargo.limits
   (weight_place, bays_place) = (highest_place(limits.weight), highest_place(limits.bays))
-  for done, pallet in truck {
-    invariant text
-      == old text
-        + heading(number, truck, cargo)
-        + truck[..done].flat_map(earlier => pallet_line(earlier, cargo, names.added))
+  for done, pallet in pallets {
+    invariant text == old text + pallet_lines(pallets[..done], indent, cargo, names.added)
 
     load = cargo.pallets[pallet]
-    text.add("  ")
+    text.add(indent)
     add_aligned(load.weight, weight_place, edit text)
     text.add(" kg  ")
     add_aligned(load.bays, bays_place, edit text)
@@ -128,8 +211,6 @@ fn describe_truck(number: Int, truck: [Size], cargo: Cargo, names: Names, edit t
     text.add(names.of(pallet))
     text.push('\n')
   }
-
-  text.push('\n')
 }
 
 // What the first digit counts, such as 100 for 365.
