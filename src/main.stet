@@ -12,7 +12,6 @@ import ./cargo { Amount, Cargo, Load }
 import ./crew
 import ./exchange { Progress, Tally }
 import ./manifest { Manifest }
-import ./names { Names }
 import ./plan { Plan }
 import ./prices
 import ./report
@@ -24,6 +23,7 @@ data Options {
   pallets: cli.FileOrDash,     // CSV with the columns pallet, weight and optionally bays
   weight: Amount,              // the most that a truck can carry
   bays: Amount,                // how many bays a truck has
+  together: Text?,             // keep each order on one truck, going by this column
   threads: crew.ThreadCount?,  // how many threads search, if not one for each core
   time_limit: Duration?,       // stop searching after this long, such as 30s or 5m
   max_steps: Size?,            // stop searching after about N steps
@@ -35,6 +35,7 @@ Options is cli.Cli {
   pallets as "PALLETS"
   weight as "-w --weight KG"
   bays as "-b --bays"
+  together as "--together COLUMN"
   threads as "-j --threads"
   time_limit as "-t --time-limit"
 }
@@ -78,12 +79,11 @@ fn run(options: Options) -> u8 {
   }
 
   // It prints the day that it read, as the search left it, or as the help did if there's no search.
-  claim before print_plan(day, listed, printed) {
+  claim before print_plan(listed, printed) {
     last read_manifest returned input
-      and input.cargo == day
-      and input.names.added == listed.added
+      and identical(input, listed)
       and last crew.prepare(prepared_for, _) returned prepared
-      and prepared_for == day
+      and prepared_for == listed.to_search()
       and if crew.solve called {
         last crew.solve returned reached and printed == reached.0
       } else {
@@ -99,15 +99,16 @@ fn run(options: Options) -> u8 {
   // It only says that the search is saved if the latest save worked, and had what was printed.
   claim before say(_, _) {
     last write_saved(_, saved_for, saved) returned _
-      and last print_plan(day, _, printed) returned _
-      and saved_for == day
+      and last print_plan(listed, printed) returned _
+      and saved_for == listed.to_search()
       and saved == printed
   }
 
   // It only ends with 0 after it has printed a plan and called it optimal.
   claim if succeeds and result == 0 { last print_plan returned judged and judged.is_optimal() }
 
-  Manifest { names, cargo, .. } = read_manifest(options)
+  today = read_manifest(options)
+  cargo = today.to_search()
   file = save_file(options, cargo)
   saved = read_saved(file, cargo)
   is_resumed = saved is not none
@@ -123,7 +124,7 @@ fn run(options: Options) -> u8 {
   }
 
   // The plan is of use even if the search couldn't be saved.
-  judged = print_plan(cargo, names, progress)
+  judged = print_plan(today, progress)
   if save_failure is some(failure) { fail failure }
   if not judged.is_optimal() {
     return say(3, "the search is saved in {file.name}. Run the same command to carry on")
@@ -137,12 +138,17 @@ fn run(options: Options) -> u8 {
 }
 
 fn read_manifest(options: Options) -> Manifest {
+  if options.together is some(column) and not manifest.can_hold_orders(column) {
+    fail Failure.bad_input("--together must name a column other than pallet, weight and bays")
+  }
+
   contents = io.reader_or_stdin(options.pallets.path()).read_all() catch e {
     fail Failure.bad_input("{e}")
   }
 
   text = contents.utf8() else fail Failure.bad_input("the list of pallets isn't UTF-8")
-  manifest.parse(text, Load { weight: options.weight, bays: options.bays }) catch e {
+  limits = Load { weight: options.weight, bays: options.bays }
+  manifest.parse(text, limits, options.together) catch e {
     fail Failure.bad_input("line {e.line}: {e.message}")
   }
 }
@@ -229,17 +235,17 @@ fn print_stats(tally: Tally, options: Options) {
   if options.stats { io.print_error(report.describe_tally(tally)) }
 }
 
-fn print_plan(cargo: Cargo, names: Names, progress: Progress) -> Verdict {
+fn print_plan(day: Manifest, progress: Progress) -> Verdict {
   // It prints the search's best plan, once that has passed the check, and the verdict on it.
   claim if succeeds {
-    Plan.checked(cargo, progress.best) is some(best)
+    Plan.checked(day.to_search(), progress.best) is some(best)
       and result == verdict.judge(best, progress.open)
-      and io.printed() == report.listing(best, names.added, none, result)
+      and io.printed() == report.listing(day.unpack(best), day.names.added, day.lots, result)
   }
 
-  best = best_plan(cargo, progress)
+  best = best_plan(day.to_search(), progress)
   judged = verdict.judge(best, progress.open)
-  report.print(best, names, none, judged) catch e {
+  report.print(day.unpack(best), day.names, day.lots, judged) catch e {
     fail Failure.write_failed("the plan wasn't all printed: {e}")
   }
 

@@ -4,10 +4,21 @@ import unicode
 import ./cargo { Amount, Cargo, Load }
 import ./lots { Lots }
 import ./names { Names }
+import ./plan { Plan }
 
 // There are only lots if orders are to be kept together.
 pub data Manifest { names: Names, cargo: Cargo, lots: Lots? }
   where names.size() == cargo.pallets.size
+
+// What the search takes for its pallets.
+pub fn Manifest.to_search(self) -> read Cargo {
+  if @lots is some(lots) { lots.merged } else { @cargo }
+}
+
+// Turns the search's plan into one for the pallets that were listed.
+pub fn Manifest.unpack(self, take found: Plan) -> Plan {
+  if @lots is some(lots) { lots.unpack(found) } else { found }
+}
 
 pub data Mistake { line: Int, message: Text }
 
