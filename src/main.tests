@@ -561,3 +561,107 @@ test "a list whose orders can't be read is refused" with scenarios {
     expect run_command("- -w 1000 -b 4 --together {column}", input: input) == refusal(message)
   })
 }
+
+fn csv_with_orders(cargo: Cargo, orders: [Text]) -> Text {
+  var text = "pallet,weight,bays,customer\n"
+  for i, pallet in cargo.pallets { text.add("p{i},{pallet.weight},{pallet.bays},{orders[i]}\n") }
+  text
+}
+
+// Reads the trucks back from what was printed, and returns how many there are.
+fn expect_whole_orders(result: CommandResult, cargo: Cargo, orders: [Text]) -> Int {
+  var trucks = List<List<Size>>()
+  for line in result.stdout.lines() {
+    if line.starts_with("Truck ") { trucks.push([]) }
+    if line.starts_with("    ") {
+      trucks[trucks.size - 1].push(Size(line.cut('p').1?.to_int() else panic("it's a pallet")))
+    }
+  }
+
+  expect trucks.flatten().sorted() == List<Size>.filled_by(orders.size, i => i)
+  expect trucks.all(truck => samples.fits(cargo, truck))
+  for lot in samples.plain_lots(cargo, orders) {
+    expect trucks.any(truck => lot.pallets.all(pallet => truck.has(pallet)))
+  }
+
+  trucks.size
+}
+
+test "every plan keeps the orders whole, and the last has as few trucks as can be" (seed: u64)
+    with scenarios {
+  with_tool(() => {
+    cargo = samples.small_cargo(seed)
+    orders = samples.drawn_orders(seed, cargo)
+    write_file("day.csv", csv_with_orders(cargo, orders))
+    command = "day.csv -w {cargo.limits.weight} -b {cargo.limits.bays} --together customer -j 3"
+    _ = expect_whole_orders(run_command("{command} --max-steps 0"), cargo, orders)
+    result = run_command(command)
+    expect result.exit_code == 0
+    expect expect_whole_orders(result, cargo, orders)
+      == samples.fewest_trucks(samples.plain_merged(cargo, orders))
+  })
+}
+
+// Makes each pallet an order of two, whose second rows come after all the first ones.
+fn in_halves(cargo: Cargo, customer: Str) -> (Cargo, List<Text>) {
+  firsts = cargo.pallets.map(load => Load { weight: load.weight / 2, bays: 1 })
+  seconds = cargo.pallets.map(load => Load { weight: load.weight - load.weight / 2, bays: 1 })
+  orders = List.filled_by(cargo.pallets.size, i => "{customer} {i}")
+  (Cargo { limits: cargo.limits, pallets: firsts + seconds.reversed() }, orders + orders.reversed())
+}
+
+test "orders are planned in just the steps that they'd take as pallets" with scenarios {
+  with_tool(() => {
+    (cargo, orders) = in_halves(each(samples.tight_cargo(), samples.hard_cargo()), "Crown")
+    write_file("orders", csv_with_orders(cargo, orders))
+    write_file("merged", csv_of(samples.plain_merged(cargo, orders)))
+    options = "-w {cargo.limits.weight} -b 26 -j 1 --stats {each("", "--max-steps 10")}"
+    together = run_command("orders {options} --together customer --save a")
+    merged = run_command("merged {options} --save b")
+    expect together.exit_code == merged.exit_code
+    expect steps_in(together.stderr) == steps_in(merged.stderr)
+    expect last_line(together).cut(' ').1 == last_line(merged).cut(' ').1
+    expect read_file_bytes("a") == read_file_bytes("b")
+  })
+}
+
+test "a search of orders carries on though they're renamed" with scenarios {
+  with_tool(() => {
+    var runs = 0
+    loop {
+      runs += 1
+      (cargo, orders) = in_halves(samples.puzzle_cargo(), "Name {runs}")
+      write_file("day.csv", csv_with_orders(cargo, orders))
+      result =
+        run_command("day.csv -w 100 -b 26 --together customer --max-steps 10 -j {1 + runs % 3}")
+      trucks = expect_whole_orders(result, cargo, orders)
+      if result.exit_code == 0 {
+        expect runs > 1 and trucks == 5
+        break
+      }
+
+      expect result.exit_code == 3 and runs < 100
+    }
+  })
+}
+
+test "a search of orders isn't taken for one of other lots, and a refusal leaves it"
+    with scenarios {
+  with_tool(() => {
+    (cargo, orders) = in_halves(samples.puzzle_cargo(), "Crown")
+    list = csv_with_orders(cargo, orders)
+    command = "- -w 100 -b 26 --save s --max-steps 1"
+    expect run_command("{command} --together customer", input: list).exit_code == 3
+    saved = read_file_bytes("s") else panic("it was saved")
+
+    other = "s was saved for other pallets or trucks, or by another version. Remove it, or name another with --save"
+    (option, input, message) = each(
+      ("", list, other),
+      ("--together customer", list.replace("Crown 13", ""), other),
+      ("--together client", list, "line 1: no column is called \"client\""),
+    )
+
+    expect run_command("{command} {option}", input: input) == refusal(message)
+    expect read_file_bytes("s") == saved
+  })
+}

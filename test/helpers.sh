@@ -39,7 +39,7 @@ check_plan() {
     function bad(why) { print why; failed = 1; exit 1 }
     NR == FNR { if (FNR > 1) { split($0, cell, ","); kg[cell[1]] = cell[2]; size[cell[1]] = cell[3] }; next }
     /^Truck / { weight = 0; bays = 0 }
-    /^  / {
+    /^ +[0-9]/ {
       if (!($NF in kg) || placed[$NF]++) bad($NF " is unknown or placed twice")
       weight += kg[$NF]
       bays += size[$NF]
