@@ -1,6 +1,6 @@
 // Sorts the pallets into lots, each of which rides on one truck. A lot is an order, a part of an
 // order that's too large for a truck, or a pallet that's in no order.
-import ./cargo { Cargo, Load }
+import ./cargo { Cargo, Load, Measure }
 import ./names { Names }
 import ./plan { Plan, Trucks }
 
@@ -15,12 +15,72 @@ pub type Lots {
   pub readonly merged: Cargo,       // each lot as one pallet, which is what the search is given
   pub readonly parts: List<Part>,   // for each lot
 }
+  claim @orders.added.size == @cargo.pallets.size and @lot_of.size == @cargo.pallets.size
+  claim follows_cut(@lot_of, @cargo, @orders.added)
+  claim @merged.limits == @cargo.limits and are_totals(@merged.pallets, @lot_of, @cargo)
+
+// Whether each of the cargo's first pallets is in the lot that the rule gives it.
+pub spec fn follows_cut(lot_of: [Size], cargo: Cargo, orders: [Text]) -> Bool {
+  lot = lot_of.last() else return true
+  earlier = lot_of[..lot_of.size - 1]
+  follows_cut(earlier, cargo, orders) and lot == next_lot(earlier, cargo, orders)
+}
+
+// A pallet joins its order's latest part, unless it would break either limit.
+spec fn next_lot(earlier: [Size], cargo: Cargo, orders: [Text]) -> Int {
+  order = orders.get(earlier.size) else return -1
+  load = cargo.load_at(earlier.size)
+  if order != ""
+      and latest_lot(order, earlier, orders) is some(lot)
+      and total(lot, :weight, earlier, cargo) + load.weight <= cargo.limits.weight
+      and total(lot, :bays, earlier, cargo) + load.bays <= cargo.limits.bays {
+    lot
+  } else {
+    lot_count(earlier)
+  }
+}
+
+spec fn latest_lot(order: Str, lot_of: [Size], orders: [Text]) -> Size? {
+  lot = lot_of.last() else return none
+  if orders.get(lot_of.size - 1) == order { return lot }
+  latest_lot(order, lot_of[..lot_of.size - 1], orders)
+}
+
+spec fn lot_count(lot_of: [Size]) -> Int {
+  claim result >= 0 and every lot in lot_of { lot < result }
+
+  lot = lot_of.last() else return 0
+  max(lot_count(lot_of[..lot_of.size - 1]), lot + 1)
+}
+
+spec fn total(lot: Int, measure: Measure, lot_of: [Size], cargo: Cargo) -> Int {
+  claim result >= 0 and (result > 0) == any other in lot_of { other == lot }
+
+  last = lot_of.last() else return 0
+  total(lot, measure, lot_of[..lot_of.size - 1], cargo)
+    + if last == lot { cargo.load_at(lot_of.size - 1).amount(measure) } else { 0 }
+}
+
+// Whether there's a load for each lot, which is just as large as its pallets together.
+pub spec fn are_totals(loads: [Load], lot_of: [Size], cargo: Cargo) -> Bool {
+  loads.size == lot_count(lot_of) and every lot, load in loads {
+    load.weight == total(lot, :weight, lot_of, cargo)
+      and load.bays == total(lot, :bays, lot_of, cargo)
+  }
+}
 
 pub fn Lots.new(take cargo: Cargo, take orders: Names) -> Lots {
   require orders.size() == cargo.pallets.size
+  claim result.cargo == old cargo and result.orders.added == (old orders).added
 
   var lot_of = List<Size>(), loads = List<Load>(), lots_by_order = Map<Text, List<Size>>()
   for pallet, load in cargo.pallets {
+    invariant lot_of.size == pallet and follows_cut(lot_of, cargo, orders.added)
+    invariant are_totals(loads, lot_of, cargo)
+    invariant every name: Text {
+      name == "" or lots_by_order.get(name)?.last() == latest_lot(name, lot_of, orders.added)
+    }
+
     order = orders.of(pallet)
     if not order.is_empty() {
       edit own = lots_by_order.get_or_insert(order, [])
@@ -72,13 +132,6 @@ pub fn Lots.unpack(self, chosen: Plan) -> Plan {
 }
 
 // A truck's pallets are listed in sections: one for each order or part, and last one for the rest.
-pub spec fn Lots.section_at(self, pallet: Size) -> Int {
-  (some(order), some(lot)) = (@orders.added.get(pallet), @lot_of.get(pallet)) else return -1
-  if order == "" { @merged.pallets.size } else { lot }
-}
-
 pub fn Lots.section_of(self, pallet: Size) -> Int {
-  claim result == @section_at(pallet)
-
   if @orders.of(pallet).is_empty() { @merged.pallets.size } else { @lot_of[pallet] }
 }

@@ -51,7 +51,7 @@ spec fn truck_listing(
 spec fn contents(truck: [Size], cargo: Cargo, names: [Text], lots: Lots?) -> [u8] {
   grouped = lots else return pallet_lines(truck, "  ", cargo, names)
   truck
-    .chunks_by(pallet => grouped.section_at(pallet))
+    .chunks_by(pallet => grouped.section_of(pallet))
     .flat_map(section => section_listing(section, cargo, names, grouped))
 }
 
@@ -164,15 +164,26 @@ fn describe_truck(
   limits = cargo.limits
   text.add("Truck {number}: {weight} of {limits.weight} kg, {bays} of {limits.bays} bays\n")
   if lots is some(grouped) {
-    for section in truck.chunks_by(pallet => grouped.section_of(pallet)) {
-      add_section_heading(section, cargo, grouped, edit text)
-      describe_pallets(section, "    ", cargo, names, edit text)
-    }
+    describe_sections(truck, cargo, names, grouped, edit text)
   } else {
     describe_pallets(truck, "  ", cargo, names, edit text)
   }
 
   text.push('\n')
+}
+
+fn describe_sections(truck: [Size], cargo: Cargo, names: Names, lots: Lots, edit text: Text) {
+  claim text == old text + contents(truck, cargo, names.added, lots)
+
+  sections = truck.chunks_by(pallet => lots.section_of(pallet))
+  for done, section in sections {
+    invariant text
+      == old text
+        + sections[..done].flat_map(earlier => section_listing(earlier, cargo, names.added, lots))
+
+    add_section_heading(section, cargo, lots, edit text)
+    describe_pallets(section, "    ", cargo, names, edit text)
+  }
 }
 
 fn add_section_heading(section: [Size], cargo: Cargo, lots: Lots, edit text: Text) {
