@@ -1,5 +1,7 @@
 // Sorts the pallets into lots, each of which rides on one truck. A lot is an order, a part of an
 // order that's too large for a truck, or a pallet that's in no order.
+part proofs/lots_whole
+
 import ./cargo { Cargo, Load, Measure }
 import ./names { Names }
 import ./plan { Plan, Trucks }
@@ -117,18 +119,83 @@ fn number_parts(lots_by_order: Map<Text, List<Size>>, lots: Size) -> List<Part> 
   parts
 }
 
+// Whether the truck has all of each lot that it has any of.
+pub spec fn Lots.are_whole_in(self, truck: [Size]) -> Bool {
+  every pallet in truck {
+    every other, lot in @lot_of {
+      if @lot_of.get(pallet) == lot { truck.has(other) }
+    }
+  }
+}
+
+// Whether the two are in one order, all of which would fit in one truck.
+pub spec fn Lots.share_small_order(self, a: Int, b: Int) -> Bool {
+  order = @orders.added.get(a) else return false
+  order != ""
+    and @orders.added.get(b) == order
+    and order_total(order, :weight, @orders.added, @cargo) <= @cargo.limits.weight
+    and order_total(order, :bays, @orders.added, @cargo) <= @cargo.limits.bays
+}
+
+spec fn order_total(order: Str, measure: Measure, orders: [Text], cargo: Cargo) -> Int {
+  last = orders.last() else return 0
+  order_total(order, measure, orders[..orders.size - 1], cargo)
+    + if last == order { cargo.load_at(orders.size - 1).amount(measure) } else { 0 }
+}
+
 // Turns a plan for the lots into one for their pallets, in the order in which it's printed.
 pub fn Lots.unpack(self, chosen: Plan) -> Plan {
+  proved require chosen.cargo == @merged
+  claim result.cargo == @cargo and result.trucks.size == chosen.trucks.size
+  claim every truck in result.trucks { @are_whole_in(truck) }
+
+  // However the cut is made, a customer whose order fits in one truck gets just one.
+  claim every truck in result.trucks {
+    every pallet in truck {
+      every other in 0..@cargo.pallets.size {
+        if @share_small_order(pallet, other) { truck.has(other) }
+      }
+    }
+  } by {
+    small_order_is_one_lot(self, pallet, other)
+  }
+
+  var trucks = @pallets_in(chosen.trucks)
+  spec unsorted = trucks
+  trucks.sort_by_int(truck => truck.first() else Int.max_value())
+  proof permutation_all(trucks, unsorted, truck => @are_whole_in(truck))
+  for edit truck in trucks {
+    invariant every other in trucks { @are_whole_in(other) }
+
+    spec before = truck
+    truck.sort_by_int(pallet => @section_of(pallet))
+    proof stays_whole(self, before, truck)
+  }
+
+  Plan.checked(@cargo, trucks) else panic("a lot is as large as its pallets")
+}
+
+// Each truck's pallets are in the list's order.
+fn Lots.pallets_in(self, trucks_of_lots: Trucks) -> Trucks {
+  claim result.size == trucks_of_lots.size and every truck in result { @are_whole_in(truck) }
+
   var truck_of = List<Size>.filled(@merged.pallets.size, 0)
-  for index, truck in chosen.trucks {
+  for index, truck in trucks_of_lots {
     for lot in truck { truck_of[lot] = index }
   }
 
-  var trucks: Trucks = List.filled(chosen.trucks.size, [])
-  for pallet, lot in @lot_of { trucks[truck_of[lot]].push(pallet) }
-  trucks.sort_by_int(truck => truck.first() else Int.max_value())
-  for edit truck in trucks { truck.sort_by_int(pallet => @section_of(pallet)) }
-  Plan.checked(@cargo, trucks) else panic("a lot is as large as its pallets")
+  var trucks: Trucks = List.filled(trucks_of_lots.size, [])
+  for pallet, lot in @lot_of {
+    invariant trucks.size == trucks_of_lots.size and every index, truck in trucks {
+      every other: Size {
+        truck.has(other) == (other < pallet and truck_of[@lot_of[other]] == index)
+      }
+    }
+
+    trucks[truck_of[lot]].push(pallet)
+  }
+
+  trucks
 }
 
 // A truck's pallets are listed in sections: one for each order or part, and last one for the rest.

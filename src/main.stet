@@ -138,6 +138,8 @@ fn run(options: Options) -> u8 {
 }
 
 fn read_manifest(options: Options) -> Manifest {
+  claim if succeeds { (result.lots is none) == (options.together is none) }
+
   if options.together is some(column) and not manifest.can_hold_orders(column) {
     fail Failure.bad_input("--together must name a column other than pallet, weight and bays")
   }

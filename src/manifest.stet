@@ -8,7 +8,7 @@ import ./plan { Plan }
 
 // There are only lots if orders are to be kept together.
 pub data Manifest { names: Names, cargo: Cargo, lots: Lots? }
-  where names.size() == cargo.pallets.size
+  where names.size() == cargo.pallets.size, if lots is some(sorted) { sorted.cargo == cargo }
 
 // What the search takes for its pallets.
 pub fn Manifest.to_search(self) -> read Cargo {
@@ -17,6 +17,9 @@ pub fn Manifest.to_search(self) -> read Cargo {
 
 // Turns the search's plan into one for the pallets that were listed.
 pub fn Manifest.unpack(self, take found: Plan) -> Plan {
+  proved require found.cargo == @to_search()
+  claim result.cargo == @cargo and result.trucks.size == (old found).trucks.size
+
   if @lots is some(lots) { lots.unpack(found) } else { found }
 }
 
@@ -30,6 +33,9 @@ const pallet_columns = ["pallet", "weight", "bays"]
 pub fn parse(text: Str, limits: Load, together: Str? = none) -> Manifest fails Mistake {
   // No two pallets have the same name.
   claim if succeeds { result.names.added.all_distinct(name => name) }
+
+  // Orders are never ignored if they were asked for.
+  claim if succeeds { (result.lots is none) == (together is none) }
 
   _ = {
     manifest = read_rows(text, limits, together, none)
