@@ -84,8 +84,9 @@ proof fn plan_holds(plan: Plan, measure: Measure, parts: Amount) {
     truck_holds(cargo, truck, measure, parts)
   }
 
-  sum_by_pieces(plan.trucks.flatten(), plan.trucks, i => shares_at(cargo, i, measure, parts))
-  permutation_sum(plan.trucks.flatten(), positions, i => shares_at(cargo, i, measure, parts))
+  placed = plan.trucks.flat_map(truck => truck)
+  sum_by_pieces(placed, plan.trucks, i => shares_at(cargo, i, measure, parts))
+  permutation_sum(placed, positions, i => shares_at(cargo, i, measure, parts))
   prove positions.sum(i => shares_at(cargo, i, measure, parts)) <= parts * plan.trucks.size
 }
 

@@ -1,6 +1,6 @@
 // Sorts the pallets into lots, each of which rides on one truck. A lot is an order, a part of an
 // order that's too large for a truck, or a pallet that's in no order.
-part proofs/lots_whole
+part proofs/lots_plans, proofs/lots_whole
 
 import ./cargo { Cargo, Load, Measure }
 import ./names { Names }
@@ -141,6 +141,23 @@ spec fn order_total(order: Str, measure: Measure, orders: [Text], cargo: Cargo) 
   last = orders.last() else return 0
   order_total(order, measure, orders[..orders.size - 1], cargo)
     + if last == order { cargo.load_at(orders.size - 1).amount(measure) } else { 0 }
+}
+
+// The search may speak for every plan that keeps the lots whole, as each is a plan for `merged`
+// too.
+pub proof fn merging_loses_no_plan(lots: Lots, whole: Plan) {
+  require whole.cargo == lots.cargo and every truck in whole.trucks { lots.are_whole_in(truck) }
+
+  spec trucks = whole.trucks.map(truck => lots_in(truck, lots.lot_of))
+  claim trucks.size == whole.trucks.size and plan.places_each_once(lots.merged, trucks)
+  claim every truck in trucks { plan.is_within_limits(lots.merged, truck) }
+
+  each_lot_once(lots, whole.trucks)
+  prove every truck in whole.trucks {
+    plan.is_within_limits(lots.merged, lots_in(truck, lots.lot_of))
+  } by {
+    lots_fit(lots, whole.trucks, truck)
+  }
 }
 
 // Turns a plan for the lots into one for their pallets, in the order in which it's printed.

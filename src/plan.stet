@@ -9,7 +9,7 @@ pub type Plan { pub readonly cargo: Cargo, pub readonly trucks: Trucks }
   claim every truck in @trucks { is_within_limits(@cargo, truck) }
 
 pub spec fn places_each_once(cargo: Cargo, trucks: [List<Size>]) -> Bool {
-  is_permutation(trucks.flatten(), range_list(0, cargo.pallets.size))
+  is_permutation(trucks.flat_map(truck => truck), range_list(0, cargo.pallets.size))
 }
 
 pub spec fn is_within_limits(cargo: Cargo, truck: [Size]) -> Bool {

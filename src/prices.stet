@@ -77,8 +77,9 @@ proof fn plan_holds(prices: Prices, plan: Plan) {
   }
 
   trucks_hold(prices, plan.trucks, prices.of_truck())
-  sum_by_pieces(plan.trucks.flatten(), plan.trucks, i => worth_at(prices, i))
-  permutation_sum(plan.trucks.flatten(), positions, i => worth_at(prices, i))
+  placed = plan.trucks.flat_map(truck => truck)
+  sum_by_pieces(placed, plan.trucks, i => worth_at(prices, i))
+  permutation_sum(placed, positions, i => worth_at(prices, i))
   prove positions.sum(i => worth_at(prices, i)) <= prices.of_truck() * plan.trucks.size
 }
 
