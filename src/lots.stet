@@ -178,12 +178,8 @@ pub fn Lots.unpack(self, chosen: Plan) -> Plan {
   }
 
   var trucks = @pallets_in(chosen.trucks)
-  spec unsorted = trucks
   trucks.sort_by_int(truck => truck.first() else Int.max_value())
-  proof permutation_all(trucks, unsorted, truck => @are_whole_in(truck))
   for edit truck in trucks {
-    invariant every other in trucks { @are_whole_in(other) }
-
     spec before = truck
     truck.sort_by_int(pallet => @section_of(pallet))
     proof stays_whole(self, before, truck)

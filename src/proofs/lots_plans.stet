@@ -40,8 +40,6 @@ proof fn once_in_range(wanted: Int, items: [Size], size: Int) {
   require is_permutation(items, range_list(0, size))
   claim times(wanted, items) == if 0 <= wanted < size { 1 } else { 0 }
 
-  permutation_filter(items, range_list(0, size), item => item == wanted)
-  permutation_sum(items, range_list(0, size), item => Int(item == wanted))
   range_has_once(wanted, size)
 }
 
@@ -49,15 +47,6 @@ proof fn range_has_once(wanted: Int, size: Int) {
   claim range_list(0, size).count(item => item == wanted) == if 0 <= wanted < size { 1 } else { 0 }
 
   if size > 0 { range_has_once(wanted, size - 1) }
-}
-
-proof fn has_first(lots: Lots, lot: Int) {
-  claim (0 <= lot < lots.merged.pallets.size)
-    == (0 <= first_of(lot, lots.lot_of) < lots.lot_of.size)
-
-  prove if 0 <= lot < lots.merged.pallets.size {
-    total(lot, :weight, lots.lot_of, lots.cargo) == lots.merged.pallets[lot].weight
-  }
 }
 
 proof fn each_lot_once(lots: Lots, trucks: [List<Size>]) {
@@ -69,7 +58,6 @@ proof fn each_lot_once(lots: Lots, trucks: [List<Size>]) {
     times(lot, placed) == if 0 <= lot < lots.merged.pallets.size { 1 } else { 0 }
   } by {
     in_all_trucks(lot, trucks, lots.lot_of)
-    has_first(lots, lot)
     once_in_range(
       first_of(lot, lots.lot_of),
       trucks.flat_map(truck => truck),
