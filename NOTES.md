@@ -36,7 +36,8 @@ None.
   opened, and a name with only spaces and invisible characters is blank.
 - A list is refused if no heading matches `--together`, or several do, even if it has no pallets.
   That comes after the other complaints about headings. So rule 8 refuses `--together "Loading bay"`
-  if there's no `bays` column.
+  if there's no `bays` column. The complaint shows the name as it was typed, but with any control
+  character escaped, such as `\x0a`.
 - Orders' names are compared as pallets' are, and a blank one is no order. One with a control
   character is refused, after its row's other complaints.
 - An order that doesn't fit in an empty truck is cut in the list's order. A part takes pallets until

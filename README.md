@@ -19,12 +19,12 @@ a depth-first branch-and-bound search on all cores. Build it with `stet build -o
 
 Weights are whole kilograms. `-` reads standard input, and `--help` lists the options.
 
-If there's a `bays` column, all other columns but `pallet` and `weight` are ignored. If there's none,
-each pallet takes one bay, but the list is refused if any heading has the letters `bay` in a row,
-ignoring case, spaces and invisible characters. So `Bays needed` is refused, and so are `Loading bay`
-and `eBay ref`. Rename the column to `bays`, or to something without `bay` in it. The rule goes no
-further than those letters: a heading such as `positions` is ignored, and each pallet then takes one
-bay, whatever that column says.
+If there's a `bays` column, all other columns but `pallet`, `weight` and any that `--together` names
+are ignored. If there's none, each pallet takes one bay, but the list is refused if any heading has
+the letters `bay` in a row, ignoring case, spaces and invisible characters. So `Bays needed` is
+refused, and so are `Loading bay` and `eBay ref`. Rename the column to `bays`, or to something without
+`bay` in it. The rule goes no further than those letters: a heading such as `positions` is ignored,
+and each pallet then takes one bay, whatever that column says.
 
 Most days are settled in a few milliseconds, even this hard one, whose tree has 160 million steps:
 
@@ -46,6 +46,37 @@ short time limit may get no further than the run before it.
 The exit code is 0 for an optimal plan, 3 for the best so far, 2 for bad input, and 1 if something
 couldn't be written. After a signal, the program ends by that signal.
 
+## Keeping orders together
+`--together COLUMN` names the column that says whose order a pallet is in, and each order then rides
+on one truck, which it may share.
+
+    $ printf 'pallet,weight,bays,customer\nale,500,1,Crown\nsoda,200,1,\nporter,500,2,Crown\ncola,300,1,Crown\ntonic,100,1,Anchor\nstout,400,1,Anchor\n' > orders.csv
+    $ ./truckload orders.csv --weight 1000 --bays 4 --together customer
+    Truck 1: 1000 of 1000 kg, 3 of 4 bays
+      Order Crown (part 1 of 2): 1000 kg, 3 bays
+         500 kg  1 bay   ale
+         500 kg  2 bays  porter
+
+    Truck 2: 1000 of 1000 kg, 4 of 4 bays
+      Order Crown (part 2 of 2): 300 kg, 1 bay
+         300 kg  1 bay   cola
+      Order Anchor: 500 kg, 2 bays
+         100 kg  1 bay   tonic
+         400 kg  1 bay   stout
+      No order: 200 kg, 1 bay
+         200 kg  1 bay   soda
+
+    6 pallets in 2 trucks. Optimal: it meets the lower bound.
+
+COLUMN is matched as the other headings are. Rows with the same text in it are one order, wherever
+they stand. The text is compared exactly, less the spaces around it, so `Crown` and `crown` are two
+orders. A pallet whose cell is blank may go anywhere.
+
+An order that doesn't fit in an empty truck is cut into parts, in the list's order. A part takes
+pallets until the next would break either limit, and each part then rides as an order does. **Another
+cut might save a truck, and moving rows changes the cut.** The lower bound and "Optimal" only speak of
+plans that keep every order and each of these parts whole.
+
 ## How it works
 - **The search** (src/search.stet, src/dock.stet) fills one truck at a time, and each choice loads a
   pallet or passes it over. A branch is dropped if it must waste too much room to beat the best
@@ -55,6 +86,8 @@ couldn't be written. After a signal, the program ends by that signal.
   on places after it.
 - **A handoff** (src/handoff.stet) is the path to the donor's shallowest unexplored choice, packed
   into at most 16 bytes, and 4 or so as a rule. The receiver replays it from the root.
+- **Orders** (src/lots.stet). With `--together`, each order, part and other pallet is a *lot*. The
+  search, its help and the saved file take each lot for one pallet, and the plan is unpacked to print it.
 
 A day of more than 20 pallets gets some help before the search begins (`prepare` in src/crew.stet),
 and that usually leaves nothing to search.
@@ -90,6 +123,12 @@ speak of, and src/proofs/ has the longer reasons.
 **Proved, of reading the headings**
 - They're only accepted with no column chosen for bays if none of them has `bay` in it. Ignoring
   their case, spaces and invisible characters is only tested, and so is the rest of reading the list.
+
+**Proved, of `--together`**, going by each pallet's order as it was read
+- No printed plan splits an order that fits in one truck, or a part of one that doesn't.
+- Orders are cut just as the rule above says, and the search is given each lot's exact weight and bays.
+- Any plan that keeps the orders and parts whole is also a plan for the lots, and the printed plan has
+  as many trucks as the search's. So what's proved below of all plans is then proved of those.
 
 **Proved, of calling a plan optimal**
 - No plan can use fewer trucks than the lower bound, or than the prices ask for.
@@ -144,6 +183,8 @@ speak of, and src/proofs/ has the longer reasons.
 - That the swaps and the jigsaw find plans, that the prices are good ones, and that the lower bound
   is as high as trying each of its formulas makes it.
 - Reading the CSV, including that the right columns are found, and that each name stays with its own
-  row's weight and bays. So are the complaints, their order, and that good lists aren't refused.
+  row's weight, bays and order. So are the complaints, their order, and that good lists aren't refused.
+- With `--together`, that a plan passes the check once it's unpacked, the sequence of the trucks and of
+  what's on them, that each pallet is under its own order's heading, and the parts' numbers.
 - That a signal or a limit stops the search, and that it's then saved, however slow the disk is.
 - That a damaged file or another day's is refused, and that a save survives kills and power losses.
