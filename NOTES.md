@@ -1,7 +1,11 @@
 # Notes
 
 ## Open questions about the spec
-None.
+- **What does `--even` move with `--together`?** Its ticket moves single pallets and allows any other
+  option, but that would split orders, and rule 9 comes first. So each order or part is taken to move
+  whole, as one pallet with its total weight and bays and its earliest row. It may then be chosen over
+  a pallet that's in no order. The other way to keep rule 9 is to leave orders of several pallets
+  where they are, but then nothing could move on a day that has only such orders.
 
 ## Rules that must always hold
 1. Every pallet is on exactly one truck.
@@ -15,7 +19,9 @@ None.
 7. An interrupted search saves its best plan and all of its open branches, and can carry on from them.
 8. A list with no `bays` column is never planned if any of its headings has `bay` in it.
 9. With `--together`, no printed plan, optimal or best so far, splits an order that fits in one truck,
-   or a part of one that doesn't.
+   or a part of one that doesn't. That holds with `--even` too.
+10. `--even` never changes the number of trucks, the last line or the exit code.
+11. `--even` never makes the heaviest truck heavier, or the lightest lighter.
 
 ## Other rules that a user would notice
 - A bay is a floor position in a truck. No bay has a weight limit of its own, and axle loads aren't
@@ -45,6 +51,14 @@ None.
 - With `--together`, trucks are numbered by their earliest rows. A truck's orders and parts come by
   their own earliest rows, and then "No order". Pallets are in the list's order under each heading,
   and a heading's numbers have no commas, like a truck's.
+- `--even` repeats one move on the plan that would have been printed. The lightest truck can take a
+  pallet if it has the bays free, and the pallet weighs less than the difference between the two
+  trucks. The heaviest truck with such a pallet gives the one that leaves the two closest in weight.
+  Ties go to the earliest row, or the truck that has it then. It stops once the lightest can take none.
+- With `--even`, trucks are numbered by the earliest rows that they end up with, and pallets are in the
+  list's order. With `--together` too, they're still listed under their orders.
+- The plan that's saved is never the evened one, so a search resumes with or without `--even`. Evening
+  comes after the search and the save, and no limit or first signal during the search cuts it short.
 - A list that was cut in the middle of its last number is read as it stands.
 - Any of the equally good plans may be printed. With several threads, it can differ from run to run.
 - A donor refuses if the path to its shallowest choice needs more than 16 bytes.
