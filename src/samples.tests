@@ -245,3 +245,32 @@ pub fn names_of(texts: [Text]) -> Names {
   for text in texts { names.add(text) }
   names
 }
+
+pub fn weight_of(cargo: Cargo, pallets: [Size]) -> Int { pallets.sum(i => cargo.pallets[i].weight) }
+
+// The rule for --even, step by step, with everything worked out afresh for each move.
+pub fn plain_even(cargo: Cargo, start: [List<Size>]) -> List<List<Size>> {
+  var trucks = start.map(truck => truck.sorted()).sorted()
+  loop {
+    // The trucks and their pallets are by earliest rows, and the sorts here keep that for ties.
+    weights = trucks.map(truck => weight_of(cargo, truck))
+    positions = List<Size>.filled_by(trucks.size, i => i)
+    lightest = positions.sorted_by(i => weights[i]).first() else return trucks
+    free_bays = cargo.limits.bays - trucks[lightest].sum(i => cargo.pallets[i].bays)
+    offers = positions.map(i => trucks[i].filter(pallet => {
+      load = cargo.pallets[pallet]
+      load.bays <= free_bays and load.weight < weights[i] - weights[lightest]
+    }))
+
+    givers = positions.filter(i => not offers[i].is_empty())
+    heaviest = givers.sorted_by(i => -weights[i]).first() else return trucks
+    moved = offers[heaviest].sorted_by(pallet => {
+      weight = cargo.pallets[pallet].weight
+      ((weights[heaviest] - weight) - (weights[lightest] + weight)).abs()
+    })[0]
+
+    trucks[heaviest].retain(pallet => pallet != moved)
+    trucks[lightest].push(moved)
+    trucks = trucks.map(truck => truck.sorted()).sorted()
+  }
+}
