@@ -10,6 +10,7 @@ import system
 import tasks
 import ./cargo { Amount, Cargo, Load }
 import ./crew
+import ./even
 import ./exchange { Progress, Tally }
 import ./manifest { Manifest }
 import ./plan { Plan }
@@ -24,6 +25,7 @@ data Options {
   weight: Amount,              // the most that a truck can carry
   bays: Amount,                // how many bays a truck has
   together: Text?,             // keep each order on one truck, going by this column
+  even: Bool,                  // move pallets between the trucks to even out their weights
   threads: crew.ThreadCount?,  // how many threads search, if not one for each core
   time_limit: Duration?,       // stop searching after this long, such as 30s or 5m
   max_steps: Size?,            // stop searching after about N steps
@@ -79,8 +81,9 @@ fn run(options: Options) -> u8 {
   }
 
   // It prints the day that it read, as the search left it, or as the help did if there's no search.
-  claim before print_plan(listed, printed) {
-    last read_manifest returned input
+  claim before print_plan(listed, printed, is_evened) {
+    is_evened == options.even
+      and last read_manifest returned input
       and identical(input, listed)
       and last crew.prepare(prepared_for, _) returned prepared
       and prepared_for == listed.to_search()
@@ -99,7 +102,7 @@ fn run(options: Options) -> u8 {
   // It only says that the search is saved if the latest save worked, and had what was printed.
   claim before say(_, _) {
     last write_saved(_, saved_for, saved) returned _
-      and last print_plan(listed, printed) returned _
+      and last print_plan(listed, printed, _) returned _
       and saved_for == listed.to_search()
       and saved == printed
   }
@@ -124,7 +127,7 @@ fn run(options: Options) -> u8 {
   }
 
   // The plan is of use even if the search couldn't be saved.
-  judged = print_plan(today, progress)
+  judged = print_plan(today, progress, options.even)
   if save_failure is some(failure) { fail failure }
   if not judged.is_optimal() {
     return say(3, "the search is saved in {file.name}. Run the same command to carry on")
@@ -237,17 +240,26 @@ fn print_stats(tally: Tally, options: Options) {
   if options.stats { io.print_error(report.describe_tally(tally)) }
 }
 
-fn print_plan(day: Manifest, progress: Progress) -> Verdict {
+fn print_plan(day: Manifest, progress: Progress, is_evened: Bool) -> Verdict {
   // It prints the search's best plan, once that has passed the check, and the verdict on it.
+  // Evening has no say in the verdict.
   claim if succeeds {
     Plan.checked(day.to_search(), progress.best) is some(best)
       and result == verdict.judge(best, progress.open)
-      and io.printed() == report.listing(day.unpack(best), day.names.added, day.lots, result)
+      and io.printed() == report.listing(
+        day.unpack(if is_evened { even.even_out(best) } else { best }),
+        day.names.added,
+        day.lots,
+        result,
+      )
   }
 
   best = best_plan(day.to_search(), progress)
   judged = verdict.judge(best, progress.open)
-  report.print(day.unpack(best), day.names, day.lots, judged) catch e {
+
+  // It's evened before it's unpacked, so that an order or a part only moves whole.
+  chosen = if is_evened { even.even_out(best) } else { best }
+  report.print(day.unpack(chosen), day.names, day.lots, judged) catch e {
     fail Failure.write_failed("the plan wasn't all printed: {e}")
   }
 
