@@ -568,16 +568,22 @@ fn csv_with_orders(cargo: Cargo, orders: [Text]) -> Text {
   text
 }
 
-// Reads the trucks back from what was printed, and returns how many there are.
-fn expect_whole_orders(result: CommandResult, cargo: Cargo, orders: [Text]) -> Int {
+// Reads the trucks back from what was printed, if the pallets are called p0, p1 and so on.
+fn printed_trucks(result: CommandResult) -> List<List<Size>> {
   var trucks = List<List<Size>>()
   for line in result.stdout.lines() {
     if line.starts_with("Truck ") { trucks.push([]) }
-    if line.starts_with("    ") {
-      trucks[trucks.size - 1].push(Size(line.cut('p').1?.to_int() else panic("it's a pallet")))
+    if line.cut_text("  p").1 is some(number) {
+      trucks[trucks.size - 1].push(Size(number.to_int() else panic("it's a pallet")))
     }
   }
 
+  trucks
+}
+
+// Returns how many trucks there are.
+fn expect_whole_orders(result: CommandResult, cargo: Cargo, orders: [Text]) -> Int {
+  trucks = printed_trucks(result)
   expect trucks.flatten().sorted() == List<Size>.filled_by(orders.size, i => i)
   expect trucks.all(truck => samples.fits(cargo, truck))
   for lot in samples.plain_lots(cargo, orders) {
@@ -856,5 +862,88 @@ test "--even moves an order whole, where it would otherwise move ale alone" with
       """
 
     expect_evened(list, "--bays 4 --together customer", expected)
+  })
+}
+
+// Runs the command with and without --even, and returns both results in that order.
+fn with_and_without_even(command: Str, cargo: Cargo) -> (CommandResult, CommandResult) {
+  options = "-w {cargo.limits.weight} -b {cargo.limits.bays} -j 1 --stats"
+  evened = run_command("{command} {options} --save a --even")
+  usual = run_command("{command} {options} --save b")
+  expect evened.exit_code == usual.exit_code and last_line(evened) == last_line(usual)
+  expect steps_in(evened.stderr) == steps_in(usual.stderr)
+  expect read_file_bytes("a") == read_file_bytes("b")
+
+  before = printed_trucks(usual).map(truck => samples.weight_of(cargo, truck)).sorted()
+  after = printed_trucks(evened).map(truck => samples.weight_of(cargo, truck))
+  expect after.size == before.size
+  expect after.all(weight => before[0] <= weight <= before[before.size - 1])
+  (evened, usual)
+}
+
+test "--even begins with the plan that would be printed, and changes nothing else" (seed: u64)
+    with scenarios {
+  with_tool(() => {
+    cargo = each(samples.small_cargo(seed), samples.few_kinds_cargo(seed), samples.puzzle_cargo())
+    write_file("day.csv", csv_of(cargo))
+    for limit in ["--max-steps 0", ""] {
+      (evened, usual) = with_and_without_even("day.csv {limit}", cargo)
+      expect printed_trucks(evened) == samples.plain_even(cargo, printed_trucks(usual))
+    }
+  })
+}
+
+test "with --together, --even moves each order or part as one pallet" (seed: u64) with scenarios {
+  with_tool(() => {
+    cargo = each(
+      samples.small_cargo(seed),
+      samples.drawn(seed, 18, 1, 40, Load { weight: 100, bays: 9 }, most_bays: 2),
+    )
+
+    orders = samples.drawn_orders(seed, cargo)
+    lots = samples.plain_lots(cargo, orders)
+    write_file("day.csv", csv_with_orders(cargo, orders))
+    for limit in ["--max-steps 0", ""] {
+      (evened, usual) = with_and_without_even("day.csv --together customer {limit}", cargo)
+      _ = expect_whole_orders(evened, cargo, orders)
+      start = printed_trucks(usual).map(truck => {
+        truck.filter_map(pallet => Size.of(try lots.find_where(lot => lot.pallets[0] == pallet)))
+      })
+
+      expected = samples.plain_even(samples.plain_merged(cargo, orders), start)
+      expect printed_trucks(evened).map(truck => truck.sorted())
+        == expected.map(truck => truck.flat_map(lot => copy lots[lot].pallets).sorted())
+    }
+  })
+}
+
+test "a search that was saved with --even resumes without it, and the other way round"
+    with scenarios {
+  with_tool(() => {
+    write_file("tight", csv_of(samples.tight_cargo()))
+    command = "tight -w 100 -b 26 --stats -j 1"
+    (first, second) = each(("--even", ""), ("", "--even"))
+    whole = run_command("{command} {second}")
+    all_steps = steps_in(whole.stderr) else panic("it has --stats")
+
+    expect run_command("{command} {first} --max-steps 10").exit_code == 3
+    resumed = run_command("{command} {second}")
+    expect resumed.exit_code == 0 and resumed.stdout == whole.stdout
+    expect steps_in(resumed.stderr) == all_steps - 10
+  })
+}
+
+test "the plan is evened after Ctrl-C too" with scenarios {
+  with_tool(() => {
+    command = "puzzle -w 100 -b 26 -j 1 --max-steps 0"
+    usual = run_command("{command} --save a")
+    evened = run_command("{command} --save b --even")
+    expect printed_trucks(evened) != printed_trucks(usual).map(truck => truck.sorted()).sorted()
+
+    set_disk_fault(:slow(6s))
+    process = start_command("{command} --save c --even")
+    wait(1s)
+    process.signal(:int)
+    expect process.wait_for_exit(1m) == 130 and process.stdout() == evened.stdout
   })
 }
