@@ -53,6 +53,11 @@ compare() {
   check_orders "$1" "$2"
   [ $verdict = 0 ] || cmp as-pallets as-orders
   rm -f as-pallets as-orders
+
+  expect_exit $verdict "$PROGRAM" pallets $options --together customer --even --save evened
+  expect_ending "$ending"
+  check_orders "$1" "$2"
+  rm -f evened
 }
 
 for seed in 1 2 3 4 5 6; do
