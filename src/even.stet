@@ -1,7 +1,7 @@
 // Evens out the trucks' weights, by moving one pallet at a time to the lightest truck.
 import sorted { SortedSet }
-import ./cargo { Cargo }
-import ./plan { Plan }
+import ./cargo { Cargo, Load }
+import ./plan { Plan, weight_of }
 
 // Its pallets are in the list's order.
 type Truck { pallets: List<Size>, weight: Int, bays: Int }
@@ -18,14 +18,29 @@ type Ranking {
   heaviest_first: SortedSet<Rank> = SortedSet.new(),  // less some that have nothing to give
 }
 
+// Whether some truck of the plan weighs no more than this, and some truck no less.
+pub spec fn is_within_range(weight: Int, start: Plan) -> Bool {
+  (any truck in start.trucks { weight_of(start.cargo, truck) <= weight })
+    and any truck in start.trucks { weight <= weight_of(start.cargo, truck) }
+}
+
 // The result's trucks come by their earliest rows, and their pallets are in the list's order.
 pub fn even_out(start: Plan) -> Plan {
+  claim result.cargo == start.cargo and result.trucks.size == start.trucks.size
+
+  // The heaviest truck gets no heavier, and the lightest no lighter.
+  claim every truck in result.trucks { is_within_range(weight_of(start.cargo, truck), start) }
+
   cargo = start.cargo
   var trucks = start.trucks.map(pallets => Truck(pallets, cargo)), ranking = Ranking {}
   for position, truck in trucks { ranking.add(position, truck) }
 
   // This ends, since each move lowers the sum of the squares of the trucks' weights.
   while ranking.next_move(trucks, cargo) is some(move) {
+    invariant trucks.size == start.trucks.size and every truck in trucks {
+      truck.weight == weight_of(cargo, truck.pallets) and is_within_range(truck.weight, start)
+    }
+
     for position in [move.giver, move.taker] { ranking.remove(position, trucks[position]) }
     pallet = trucks[move.giver].unload(move.at, cargo)
     trucks[move.taker].load(pallet, cargo)
@@ -37,6 +52,8 @@ pub fn even_out(start: Plan) -> Plan {
 }
 
 fn Truck.new(pallets: [Size], cargo: Cargo) -> Truck {
+  claim result.weight == weight_of(cargo, pallets) == weight_of(cargo, result.pallets)
+
   Truck {
     pallets: pallets.sorted(),
     weight: pallets.sum(pallet => cargo.pallets[pallet].weight),
@@ -59,14 +76,39 @@ fn Truck.load(edit self, pallet: Size, cargo: Cargo) {
   @bays += cargo.pallets[pallet].bays
 }
 
-// Of the pallets that `taker` can take, finds the first that leaves the two closest in weight.
+spec fn Truck.can_take(self, load: Load, giver: Truck, limits: Load) -> Bool {
+  @bays + load.bays <= limits.bays and load.weight < giver.weight - @weight
+}
+
+spec fn gap_after(load: Load, giver: Truck, taker: Truck) -> Int {
+  ((giver.weight - load.weight) - (taker.weight + load.weight)).abs()
+}
+
+// Whether `best` is the first of the loads that can move and leave the two trucks closest in
+// weight, or is none if none can move.
+spec fn is_best(best: Size?, loads: [Load], giver: Truck, taker: Truck, limits: Load) -> Bool {
+  at = best else return every load in loads { not taker.can_take(load, giver, limits) }
+  at < loads.size and taker.can_take(loads[at], giver, limits) and every other, load in loads {
+    if taker.can_take(load, giver, limits) {
+      (gap_after(loads[at], giver, taker), Int(at)) <= (gap_after(load, giver, taker), Int(other))
+    }
+  }
+}
+
 fn Truck.find_best_for(self, taker: Truck, cargo: Cargo) -> Size? {
+  spec loads = @pallets.map(pallet => cargo.load_at(pallet))
+  claim is_best(result, loads, self, taker, cargo.limits)
+
   difference = @weight - taker.weight
   free_bays = cargo.limits.bays - taker.bays
 
   // A pallet narrows the gap just if it weighs less than the difference.
   var best: Size? = none, least_gap = difference
   for at, pallet in @pallets {
+    invariant is_best(best, loads[..at], self, taker, cargo.limits)
+    invariant least_gap
+      == if best is some(found) { gap_after(loads[found], self, taker) } else { difference }
+
     load = cargo.pallets[pallet]
     gap = (difference - 2 * load.weight).abs()
     if gap < least_gap and load.bays <= free_bays { (best, least_gap) = (at, gap) }
@@ -86,6 +128,13 @@ fn Ranking.remove(edit self, position: Size, truck: Truck) {
 }
 
 fn Ranking.next_move(edit self, trucks: [Truck], cargo: Cargo) -> Move? {
+  claim if result is some(move) {
+    move.giver < trucks.size
+      and move.taker < trucks.size
+      and trucks[move.giver].pallets.get(move.at) is some(pallet)
+      and trucks[move.taker].can_take(cargo.load_at(pallet), trucks[move.giver], cargo.limits)
+  }
+
   (_, _, taker) = try @lightest_first.first()
   var move: Move? = none, spent = List<Rank>()
   for rank in @heaviest_first.iter() {

@@ -1,5 +1,5 @@
 import random
-import ./cargo { Amount, Load }
+import ./cargo { Amount }
 import ./plan { Trucks }
 import ./samples
 import ./search

@@ -18,6 +18,10 @@ pub spec fn is_within_limits(cargo: Cargo, truck: [Size]) -> Bool {
     and truck.sum(pallet => cargo.pallets[pallet].bays) <= cargo.limits.bays
 }
 
+pub spec fn weight_of(cargo: Cargo, truck: [Size]) -> Int {
+  truck.sum(pallet => cargo.load_at(pallet).weight)
+}
+
 // Returns none if a pallet is missing or repeated, or if a truck is overloaded.
 pub fn Plan.checked(cargo: Cargo, trucks: Trucks) -> Plan? {
   claim (result is not none)
