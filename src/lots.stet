@@ -1,10 +1,10 @@
 // Sorts the pallets into lots, each of which rides on one truck. A lot is an order, a part of an
 // order that's too large for a truck, or a pallet that's in no order.
-part proofs/lots_plans, proofs/lots_whole
+part proofs/lots_plans, proofs/lots_weights, proofs/lots_whole
 
 import ./cargo { Cargo, Load, Measure }
 import ./names { Names }
-import ./plan { Plan, Trucks }
+import ./plan { Plan, Trucks, weight_of, weights_of }
 
 // An order that fits in a truck is part 1 of 1.
 pub data Part { number: Size = 1, count: Size = 1 }
@@ -166,6 +166,9 @@ pub fn Lots.unpack(self, chosen: Plan) -> Plan {
   claim result.cargo == @cargo and result.trucks.size == chosen.trucks.size
   claim every truck in result.trucks { @are_whole_in(truck) }
 
+  // The trucks weigh what they did, so what's true of the lots' range is true of the printed one.
+  claim is_permutation(weights_of(@cargo, result.trucks), weights_of(@merged, chosen.trucks))
+
   // However the cut is made, a customer whose order fits in one truck gets just one.
   claim every truck in result.trucks {
     every pallet in truck {
@@ -178,8 +181,13 @@ pub fn Lots.unpack(self, chosen: Plan) -> Plan {
   }
 
   var trucks = @pallets_in(chosen.trucks)
+  spec unsorted = trucks
   trucks.sort_by_int(truck => truck.first() else Int.max_value())
+  proof permutation_map(trucks, unsorted, truck => weight_of(@cargo, truck))
+  spec weights = weights_of(@cargo, trucks)
   for edit truck in trucks {
+    invariant weights_of(@cargo, trucks) == weights
+
     spec before = truck
     truck.sort_by_int(pallet => @section_of(pallet))
     proof stays_whole(self, before, truck)
@@ -190,13 +198,11 @@ pub fn Lots.unpack(self, chosen: Plan) -> Plan {
 
 // Each truck's pallets are in the list's order.
 fn Lots.pallets_in(self, trucks_of_lots: Trucks) -> Trucks {
+  proved require plan.places_each_once(@merged, trucks_of_lots)
   claim result.size == trucks_of_lots.size and every truck in result { @are_whole_in(truck) }
+  claim weights_of(@cargo, result) == weights_of(@merged, trucks_of_lots)
 
-  var truck_of = List<Size>.filled(@merged.pallets.size, 0)
-  for index, truck in trucks_of_lots {
-    for lot in truck { truck_of[lot] = index }
-  }
-
+  truck_of = truck_of_each(@merged, trucks_of_lots)
   var trucks: Trucks = List.filled(trucks_of_lots.size, [])
   for pallet, lot in @lot_of {
     invariant trucks.size == trucks_of_lots.size and every index, truck in trucks {
@@ -205,10 +211,44 @@ fn Lots.pallets_in(self, trucks_of_lots: Trucks) -> Trucks {
       }
     }
 
+    invariant every index, truck in trucks {
+      weight_of(@cargo, truck) == in_lots(trucks_of_lots[index], :weight, @lot_of[..pallet], @cargo)
+    }
+
+    proof joins_one_truck(self, trucks_of_lots, pallet, truck_of[lot])
     trucks[truck_of[lot]].push(pallet)
   }
 
+  prove every carried in trucks_of_lots {
+    in_lots(carried, :weight, @lot_of, @cargo) == weight_of(@merged, carried)
+  } by {
+    weighs_its_lots(self, trucks_of_lots, carried)
+  }
+
   trucks
+}
+
+fn truck_of_each(merged: Cargo, trucks: Trucks) -> List<Size> {
+  proved require plan.places_each_once(merged, trucks)
+  claim result.size == merged.pallets.size
+  claim every lot, found in result { found < trucks.size and trucks[found].has(lot) } by {
+    once_in_range(lot, trucks.flat_map(truck => truck), merged.pallets.size)
+    prove trucks.flat_map(truck => truck).has(lot)
+  }
+
+  var truck_of = List<Size>.filled(merged.pallets.size, 0)
+  for index, truck in trucks {
+    invariant are_found(trucks[..index].flat_map(earlier => earlier), truck_of, trucks)
+
+    for done, lot in truck {
+      invariant are_found(trucks[..index].flat_map(earlier => earlier), truck_of, trucks)
+      invariant are_found(truck[..done], truck_of, trucks)
+
+      truck_of[lot] = index
+    }
+  }
+
+  truck_of
 }
 
 // A truck's pallets are listed in sections: one for each order or part, and last one for the rest.

@@ -4,7 +4,7 @@ import unicode
 import ./cargo { Amount, Cargo, Load }
 import ./lots { Lots }
 import ./names { Names }
-import ./plan { Plan }
+import ./plan { Plan, weights_of }
 
 // There are only lots if orders are to be kept together.
 pub data Manifest { names: Names, cargo: Cargo, lots: Lots? }
@@ -19,6 +19,10 @@ pub fn Manifest.to_search(self) -> read Cargo {
 pub fn Manifest.unpack(self, take found: Plan) -> Plan {
   proved require found.cargo == @to_search()
   claim result.cargo == @cargo and result.trucks.size == (old found).trucks.size
+  claim is_permutation(
+    weights_of(@cargo, result.trucks),
+    weights_of(@to_search(), (old found).trucks),
+  )
 
   if @lots is some(lots) { lots.unpack(found) } else { found }
 }

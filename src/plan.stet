@@ -22,6 +22,10 @@ pub spec fn weight_of(cargo: Cargo, truck: [Size]) -> Int {
   truck.sum(pallet => cargo.load_at(pallet).weight)
 }
 
+pub spec fn weights_of(cargo: Cargo, trucks: [List<Size>]) -> [Int] {
+  trucks.map(truck => weight_of(cargo, truck))
+}
+
 // Returns none if a pallet is missing or repeated, or if a truck is overloaded.
 pub fn Plan.checked(cargo: Cargo, trucks: Trucks) -> Plan? {
   claim (result is not none)
