@@ -105,6 +105,7 @@ fn Truck.find_best_for(self, taker: Truck, cargo: Cargo) -> Size? {
   // A pallet narrows the gap just if it weighs less than the difference.
   var best: Size? = none, least_gap = difference
   for at, pallet in @pallets {
+    // It has the best of the pallets so far, and the gap that a later one has to beat.
     invariant is_best(best, loads[..at], self, taker, cargo.limits)
     invariant least_gap
       == if best is some(found) { gap_after(loads[found], self, taker) } else { difference }

@@ -231,17 +231,13 @@ fn Lots.pallets_in(self, trucks_of_lots: Trucks) -> Trucks {
 fn truck_of_each(merged: Cargo, trucks: Trucks) -> List<Size> {
   proved require plan.places_each_once(merged, trucks)
   claim result.size == merged.pallets.size
-  claim every lot, found in result { found < trucks.size and trucks[found].has(lot) } by {
-    once_in_range(lot, trucks.flat_map(truck => truck), merged.pallets.size)
-    prove trucks.flat_map(truck => truck).has(lot)
-  }
+  claim every lot, found in result { found < trucks.size and trucks[found].has(lot) }
 
   var truck_of = List<Size>.filled(merged.pallets.size, 0)
   for index, truck in trucks {
     invariant are_found(trucks[..index].flat_map(earlier => earlier), truck_of, trucks)
 
     for done, lot in truck {
-      invariant are_found(trucks[..index].flat_map(earlier => earlier), truck_of, trucks)
       invariant are_found(truck[..done], truck_of, trucks)
 
       truck_of[lot] = index

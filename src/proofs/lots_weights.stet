@@ -40,8 +40,5 @@ proof fn weighs_its_lots(lots: Lots, trucks: [List<Size>], carried: [Size]) {
   require plan.places_each_once(lots.merged, trucks) and trucks.has(carried)
   claim in_lots(carried, :weight, lots.lot_of, lots.cargo) == weight_of(lots.merged, carried)
 
-  prove every lot in carried { lot < lots.merged.pallets.size } by {
-    no_more_than_in_all(lot, carried, trucks)
-    once_in_range(lot, trucks.flat_map(truck => truck), lots.merged.pallets.size)
-  }
+  prove every lot in carried { lot < lots.merged.pallets.size }
 }
