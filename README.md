@@ -77,6 +77,43 @@ pallets until the next would break either limit, and each part then rides as an 
 cut might save a truck, and moving rows changes the cut.** The lower bound and "Optimal" only speak of
 plans that keep every order and each of these parts whole.
 
+## Evening out the weights
+`--even` takes the plan that would have been printed, optimal or best so far, and repeats this move:
+
+1. Find the lightest truck. It can take a pallet from another truck if it has the bays free, and the
+   pallet weighs less than the difference between the two trucks.
+2. Find the heaviest truck that has such a pallet. If none has, stop.
+3. Of that truck's such pallets, move the one that leaves the two trucks closest in weight.
+
+A tie between pallets goes to the earliest row, and one between trucks to the truck that's carrying
+the earliest row at that moment. Trucks are then numbered by their earliest rows, and pallets are
+printed in the list's order. Without the option, these two trucks would weigh 1,000 and 250 kg:
+
+    $ printf 'pallet,weight\ncola,100\nale,500\ntonic,200\nstout,300\nsoda,150\n' > uneven.csv
+    $ ./truckload uneven.csv --weight 1000 --bays 4 --even
+    Truck 1: 550 of 1000 kg, 3 of 4 bays
+       100 kg  1 bay   cola
+       300 kg  1 bay   stout
+       150 kg  1 bay   soda
+
+    Truck 2: 700 of 1000 kg, 2 of 4 bays
+       500 kg  1 bay   ale
+       200 kg  1 bay   tonic
+
+    5 pallets in 2 trucks. Optimal: it meets the lower bound.
+
+**Pallets are never swapped, and a more even plan may exist.** It also stops as soon as the lightest
+truck can take nothing, such as when its bays are full, whatever room the others have. "Optimal" only
+speaks of the number of trucks. The search is the same with or without the option, and so is its file.
+
+With `--together`, an order or a part only moves whole. It counts as one pallet, with its total weight
+and bays and its earliest row, and pallets are still listed under their orders.
+
+On 10,000 pallets the option adds a few milliseconds, and under 0.1 s on the worst days that were tried.
+On a usual day of a million it adds under half a second. But if trucks hold thousands of pallets each, or
+thousands of trucks have only pallets that are too wide to move, 100,000 can take 5 s, and the time
+grows with the square of their number. `--time-limit` doesn't cover it.
+
 ## How it works
 - **The search** (src/search.stet, src/dock.stet) fills one truck at a time, and each choice loads a
   pallet or passes it over. A branch is dropped if it must waste too much room to beat the best
@@ -88,6 +125,7 @@ plans that keep every order and each of these parts whole.
   into at most 16 bytes, and 4 or so as a rule. The receiver replays it from the root.
 - **Orders** (src/lots.stet). With `--together`, each order, part and other pallet is a *lot*. The
   search, its help and the saved file take each lot for one pallet, and the plan is unpacked to print it.
+- **Evening** (src/even.stet) comes after the search and the save, and before the lots are unpacked.
 
 A day of more than 20 pallets gets some help before the search begins (`prepare` in src/crew.stet),
 and that usually leaves nothing to search.
@@ -130,6 +168,12 @@ speak of, and src/proofs/ has the longer reasons.
 - Any plan that keeps the orders and parts whole is also a plan for the lots, and the printed plan has
   as many trucks as the search's. So what's proved below of all plans is then proved of those.
 
+**Proved, of `--even`**, with or without `--together`
+- It never changes the number of trucks, and the verdict is the one on the plan before it was evened.
+- It never makes the heaviest truck heavier, or the lightest lighter.
+- Given the two trucks, the pallet that's picked is the first on the giver that can move and leaves them
+  closest in weight, going by the trucks' running totals. Finding the two trucks is only tested.
+
 **Proved, of calling a plan optimal**
 - No plan can use fewer trucks than the lower bound, or than the prices ask for.
 - The search tree has a plan as good as any, though it leaves out most ways to load the trucks.
@@ -155,7 +199,7 @@ speak of, and src/proofs/ has the longer reasons.
 
 **Proved, of saving and printing**
 - A run begins with the whole tree, or with what's in the saved file. What it prints is the plan
-  that the search ended with, or the help's if there was no search.
+  that the search ended with, or the help's if there was no search, evened just if `--even` is given.
 - If the file is as it was written, a saved search reads back with the same plan and open branches,
   so long as the plan keeps the rules and the branches are in the tree.
 - It only says that the search is saved if the latest save worked, and had the plan that it printed
@@ -186,5 +230,8 @@ speak of, and src/proofs/ has the longer reasons.
   row's weight, bays and order. So are the complaints, their order, and that good lists aren't refused.
 - With `--together`, that a plan passes the check once it's unpacked, the sequence of the trucks and of
   what's on them, that each pallet is under its own order's heading, and the parts' numbers.
+- With `--even`, that the moves are just those of the rule, ties included, and stop when it says, that
+  the plan then passes the check, and the sequence in which it's printed. It's compared with a plain
+  version of the rule. That the exit code and the saved file are as without the option is tested too.
 - That a signal or a limit stops the search, and that it's then saved, however slow the disk is.
 - That a damaged file or another day's is refused, and that a save survives kills and power losses.
