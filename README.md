@@ -146,12 +146,14 @@ can be far slower on thousands of pallets that differ widely in bays.
 
 ## How sure it is
 The claims stand beside the code. src/tree.stet is the plain model of the search tree that they
-speak of, and src/proofs/ has the longer reasons.
+speak of, and src/proofs/ has the longer reasons. Everything here goes by the list and the options as
+they were read. A *route* is a path in that tree, and the *exchange* holds what the threads share: the
+best plan, and the branches that no thread has.
 
 **Checked on every run**
-- Each pallet is on exactly one truck, and no truck is over either limit, going by the list as it
-  was read. A plan that fails this check is never printed. The check is proved to accept just the
-  plans that keep both rules.
+- Each pallet is on exactly one truck, and no truck is over either limit. If a plan fails this check,
+  the program stops without printing it. The check is proved to accept just the plans that keep both
+  rules.
 - Prices are only used if no truckload is worth more than a truck.
 - A saved search is only resumed if its checksum matches, its plan passes the check, and the tree
   has each of its branches.
@@ -159,47 +161,47 @@ speak of, and src/proofs/ has the longer reasons.
   one.
 
 **Proved, of reading the headings**
-- They're only accepted with no column chosen for bays if none of them has `bay` in it. Ignoring
-  their case, spaces and invisible characters is only tested, and so is the rest of reading the list.
+- If no column is found for bays and some heading has `bay` in it, the list is refused. Ignoring a
+  heading's case, spaces and invisible characters is only tested.
 
-**Proved, of `--together`**, going by each pallet's order as it was read
+**Proved, of `--together`**
 - No printed plan splits an order that fits in one truck, or a part of one that doesn't.
 - Orders are cut just as the rule above says, and the search is given each lot's exact weight and bays.
-- Any plan that keeps the orders and parts whole is also a plan for the lots, and the printed plan has
-  as many trucks as the search's. So what's proved below of all plans is then proved of those.
+- Planning by lots misses no plan that keeps the orders and parts whole, and the printed plan has as many
+  trucks as the search's. With this option, "plan" below means one that keeps them whole.
 
 **Proved, of `--even`**, with or without `--together`
 - It never changes the number of trucks, and the verdict is the one on the plan before it was evened.
 - It never makes the heaviest truck heavier, or the lightest lighter.
-- Given the two trucks, the pallet that's picked is the first on the giver that can move and leaves them
-  closest in weight, going by the trucks' running totals. Finding the two trucks is only tested.
+- Given two trucks' totals, it can find the pallet that fits and leaves them closest in weight. That it
+  then moves that pallet, or evens anything at all, is only tested.
 
 **Proved, of calling a plan optimal**
 - No plan can use fewer trucks than the lower bound, or than the prices ask for.
 - The search tree has a plan as good as any, though it leaves out most ways to load the trucks.
 - A search never drops a branch that has a better plan than the best it knows, whether by weight, by
   bays or by prices. Its prices are always those of its own pallets and trucks.
-- The help before the search only rules the open branches out if no plan has fewer trucks than its
-  own. Otherwise it leaves them as they are. It never makes a plan worse, and it asks for a search
-  just when the plan can't be called optimal yet.
-- A plan is judged optimal exactly when it meets the lower bound or the search reports no open
-  branch, and the reason that's printed is the true one. Apart from `--help`, the exit code is only
-  0 after such a plan has been printed.
+- The help before the search only settles a day if no plan has fewer trucks than its own. Otherwise it
+  leaves every open branch for the search. It never makes a plan worse.
+- A plan is called optimal exactly when it meets the lower bound or the search reports no open branch,
+  and the last line says which. Once the options are accepted, the exit code is only 0 after such a
+  plan has been printed.
+- "Optimal: it meets the lower bound" is always true. After a search, "Optimal: every other branch was
+  finished or ruled out" is only proved in pieces: see "Where the proofs stop".
 
 **Proved, of sharing the work**
 - A donor only ever gives away its shallowest unexplored choice, and keeps all the rest.
-- No handoff is longer than 16 bytes, and a route is only refused if it needs more. A handoff
-  unpacks to the route that was packed, and the thread that replays it takes over just that choice.
-- When a thread finishes its branch or hands the rest back, each plan in it that beats the
-  exchange's best is in exactly one of the parts that the thread gave away or handed back. Those
-  parts don't overlap, and have nothing from outside the branch.
-- The exchange between the threads holds just the branches that it began with or was given, less
-  those that were taken, and reports just those as open. It never trades its best plan for a worse
-  one.
+- No handoff is longer than 16 bytes, and any route that fits in those can be packed into one. The
+  thread that replays a handoff takes over just the choice that was given.
+- A thread loses no plan in its branch that beats the exchange's best. When it's done, each such plan
+  is in a part that it gave away or handed back. Those parts don't overlap, and have nothing from
+  outside the branch.
+- The exchange never loses or repeats a branch, and reports as open just those that no thread has
+  taken. It never trades its best plan for a worse one.
 
 **Proved, of saving and printing**
-- A run begins with the whole tree, or with what's in the saved file. What it prints is the plan
-  that the search ended with, or the help's if there was no search, evened just if `--even` is given.
+- A run begins with the whole tree, or with what's in the saved file. It prints the plan that the
+  search ended with, or the one from before the search if none was needed. Only `--even` evens it.
 - If the file is as it was written, a saved search reads back with the same plan and open branches,
   so long as the plan keeps the rules and the branches are in the tree.
 - It only says that the search is saved if the latest save worked, and had the plan that it printed
@@ -209,10 +211,10 @@ speak of, and src/proofs/ has the longer reasons.
   name, weight and bays. No two pallets have the same name.
 
 **Where the proofs stop**
-- Each thread's turn and each call to the exchange is proved by itself. No one proof adds them up
-  over all the threads and runs. That's tested: however a search is shared, interrupted and resumed,
-  it has to take the steps that one thread would, both in simulated orders and with real threads and
-  signals.
+- Each thread's turn and each call to the exchange is proved by itself. No one proof adds them up, even
+  for one thread, so it isn't proved that a whole search misses no better plan. That's tested: however
+  a search is shared, interrupted and resumed, it has to take the steps that one thread would, both in
+  simulated orders and with real threads and signals.
 - They don't say that a run ends, that it never panics, or that a thread which asks for work gets
   any.
 - They're about one version of the program. That an older file's routes still lead to the same
@@ -226,8 +228,9 @@ speak of, and src/proofs/ has the longer reasons.
   trucks.
 - That the swaps and the jigsaw find plans, that the prices are good ones, and that the lower bound
   is as high as trying each of its formulas makes it.
-- Reading the CSV, including that the right columns are found, and that each name stays with its own
-  row's weight, bays and order. So are the complaints, their order, and that good lists aren't refused.
+- Reading the options and the CSV: that the limits are those that were typed, that every row is read
+  and the right columns are found, and that each name stays with its own row's weight, bays and order.
+  So are the complaints, their order, and that good lists aren't refused.
 - With `--together`, that a plan passes the check once it's unpacked, the sequence of the trucks and of
   what's on them, that each pallet is under its own order's heading, and the parts' numbers.
 - With `--even`, that the moves are just those of the rule, ties included, and stop when it says, that
