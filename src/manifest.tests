@@ -123,6 +123,82 @@ test "rows that aren't good CSV are refused" {
     == "1: two columns have the same name"
 }
 
+// The rows are written out by hand, so what's expected owes nothing to a CSV reader.
+test "a list is read as its rows were typed, or else refused if it has ditto marks" (seed: u64) {
+  notes = ["", "cold", "\"12 High St,\nLeeds\"", "\"a\r\n,b\"", "\", cold\"", "\"\"", "\"\"\"\""]
+  dittos = ["\"", "\"", "\" ", "\"\t", "\"\u{a0} "]
+  var rng = random.new(seed)
+  for _ in 0..200 {
+    var headings = ["pallet", "weight", "bays", "note", "who"]
+    rng.shuffle(edit headings)
+    line_break = ["\n", "\r\n", "\n\n"][rng.below(3)]
+    with_dittos = headings[rng.below(5)]
+    var text = headings.map(heading => "{heading}").join(","), has_ditto = false
+    var typed = List<(Text, Load)>()
+    for row in 1..=rng.below(6) {
+      load = Load { weight: 100 + row, bays: 1 + row % 4 }
+      typed.push(("p{row}", load))
+      for column, heading in headings {
+        is_ditto = heading == with_dittos and rng.below(3) == 0
+        has_ditto = has_ditto or is_ditto
+        text.add(if column == 0 { line_break } else { "," })
+        text.add(match heading {
+          _ if is_ditto => "{dittos[rng.below(dittos.size)]}"
+          "pallet" => "p{row}"
+          "weight" => "{load.weight}"
+          "bays" => "{load.bays}"
+          "who" => "Crown"
+          else => "{notes[rng.below(notes.size)]}"
+        })
+      }
+    }
+
+    manifest = parse(text, truck, if rng.below(2) == 0 { "who" } else { none }) catch _ {
+      expect has_ditto
+      continue
+    }
+
+    expect listed(manifest.names) == typed.map(row => row.0)
+    expect manifest.cargo.pallets == typed.map(row => row.1)
+  }
+}
+
+const joins_rows = "a quote joins rows. If it's a ditto mark, write out what it stands for"
+
+test "a quoted cell joins rows just if it has a line break, and begins with one or a comma" {
+  (cell, joins) = each(
+    (",\n", true),
+    ("\n", true),
+    ("\r", true),
+    (" \t\u{a0}\r\nx", true),
+    ("\u{3000},x\ry", true),
+    (",", false),
+    (" ", false),
+    ("x,\n", false),
+    ("\"\",\n", false),
+    (",\u{2028}", false),
+  )
+
+  expect complaint("pallet,weight,note\n\na,5,\"{cell}\"\n")
+    == if joins { "3: {joins_rows}" } else { "accepted" }
+  expect complaint("pallet,weight,\"{cell}\"\na,5,x\n") == "accepted"
+}
+
+test "that comes after a row's quoting and cells, and before its names and numbers" {
+  (rows, expected) = each(
+    ("a,5,\"\nb,5,x", "2: {csv.ErrorKind.unclosed_quote.message()}"),
+    ("a,5,\"\nb,5,\"x", "3: {csv.ErrorKind.text_after_quote.message()}"),
+    ("a,5,\"\nb,\",x", "2: {csv.ErrorKind.wrong_cell_count.message()}"),
+    ("a,\",x\nb,5,\"", "2: {csv.ErrorKind.wrong_cell_count.message()}"),
+    ("\",5,x\n\",5,x", "2: {joins_rows}"),
+    (",0,\"\nb,5,\"", "2: {joins_rows}"),
+    ("a,5,x\na,5,\"\nb,5,\"", "3: {joins_rows}"),
+    ("a,5,x\na,5,x\nb,5,\"\nc,5,\"", "3: pallet a is listed twice"),
+  )
+
+  expect complaint("pallet,weight,note\n{rows}") == expected
+}
+
 fn orders_in(manifest: Manifest) -> List<Text> {
   if manifest.lots is some(lots) { listed(lots.orders) } else { [] }
 }
@@ -197,6 +273,13 @@ fn plain_rows(text: Str, limits: Load, together: Str?) -> (List<Text>, Cargo, Li
 
   var names = Set<Text>(), pallets = List<Load>(), orders = List<Text>()
   while reader.next() {
+    for written_cell in reader.row {
+      marks = written_cell.char_list().filter(c => c is '\r' | '\n' or not c.is_space())
+      if marks.any(c => c is '\r' | '\n') and marks[0] is ',' | '\r' | '\n' {
+        fail mistake(reader, joins_rows)
+      }
+    }
+
     name = plain_name(reader)
     if not names.add(name) { fail mistake(reader, "pallet {name} is listed twice") }
 
@@ -251,6 +334,7 @@ test "it gives the plain reader's pallets, or its complaint" (seed: u64) {
   headings = ["pallet,weight,bays", " Weight,BAYS,pallet", "pallet,weight,note", "weight,x,y"]
   bay_headings = ["pallet,weight, Bay(s) ", "b ay,pallet,weight", "bay,weight,x"]
   odd_cells = ["", " 2 ", "\"3\"", "+4", "0", "1001", "é\u{a0}", "\u{202e}", "a\tb", "\"", "1,1"]
+  odd_quotes = ["\"", "\" ", "\"x\n\"", "\",\""]
   together: Str? = each(none, "note")
   var rng = random.new(seed)
   for _ in 0..50 {
@@ -263,7 +347,11 @@ test "it gives the plain reader's pallets, or its complaint" (seed: u64) {
     for _ in 0..rng.below(5) {
       for separator in [if rng.below(4) == 0 { "\r\n\n" } else { "\n" }, ",", ","] {
         text.add(separator)
-        text.add(if rng.below(8) == 0 { odd_cells[rng.below(11)] } else { "{1 + rng.below(4)}" })
+        text.add(match rng.below(16) {
+          0 | 1 => "{odd_cells[rng.below(11)]}"
+          2 => "{odd_quotes[rng.below(4)]}"
+          else => "{1 + rng.below(4)}"
+        })
       }
     }
 
