@@ -22,6 +22,8 @@
    or a part of one that doesn't. That holds with `--even` too.
 10. `--even` never changes the number of trucks, the last line or the exit code.
 11. `--even` never makes the heaviest truck heavier, or the lightest lighter.
+12. A list is never planned if a quoted cell below its headings has a line break in it, and begins with
+    a comma or a line break, spaces aside.
 
 ## Other rules that a user would notice
 - A bay is a floor position in a truck. No bay has a weight limit of its own, and axle loads aren't
@@ -36,6 +38,9 @@
 - It gives the headings' line, and the leftmost such heading as it was written, less the spaces
   around it. Each line break or other control character in it is then shown as a space. CR LF is one
   line break, and a mark that changes the direction of text is a control character, as in a name.
+- A list that's refused by rule 12 prints no plan and touches no file. The complaint gives the line on
+  which the row begins. It comes after those about that row's quoting or number of cells, and before
+  those about its names and numbers. A line break there is LF or CR, and spaces are of any kind.
 - The whole list is refused if a pallet doesn't fit in an empty truck, or if a name is blank, repeated
   or has a control character. Names are compared exactly, apart from the spaces around them.
 - `--together` can't be blank or name `pallet`, `weight` or `bays`. That's refused before the list is

@@ -26,6 +26,13 @@ refused, and so are `Loading bay` and `eBay ref`. Rename the column to `bays`, o
 `bay` in it. The rule goes no further than those letters: a heading such as `positions` is ignored,
 and each pallet then takes one bay, whatever that column says.
 
+Two ditto marks (`"`) in a column would make one quoted cell of all that's between them, and hide a
+pallet. So the list is refused if a quoted cell below the headings has a line break in it, and begins
+with a comma or a line break, spaces aside. That goes for every column, ignored or not. Write out what
+the mark stands for. Other quoted cells may run over several lines. **The rule goes no further than
+that:** a mark with more text after it, as in `" again`, can still join rows unnoticed, and so can one
+among the headings. A real note that begins with a line break is refused too.
+
 Most days are settled in a few milliseconds, even this hard one, whose tree has 160 million steps:
 
     $ awk 'BEGIN { x = 4; print "pallet,weight"; for (i = 0; i < 130; i++) { x = x * 16807 % 2147483647; print "p" i "," 200 + x % 501 } }' > hard.csv
@@ -230,7 +237,8 @@ best plan, and the branches that no thread has.
   is as high as trying each of its formulas makes it.
 - Reading the options and the CSV: that the limits are those that were typed, that every row is read
   and the right columns are found, and that each name stays with its own row's weight, bays and order.
-  So are the complaints, their order, and that good lists aren't refused.
+  So are the complaints, their order, that a list which meets the ditto rule is refused, and that good
+  lists aren't.
 - With `--together`, that a plan passes the check once it's unpacked, the sequence of the trucks and of
   what's on them, that each pallet is under its own order's heading, and the parts' numbers.
 - With `--even`, that the moves are just those of the rule, ties included, and stop when it says, that

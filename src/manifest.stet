@@ -140,7 +140,8 @@ fn find_column(reader: csv.Reader, headings: [Text], column: Str) -> Size {
   headings.find(name) else fail mistake(reader, "no column is called \"{column}\"")
 }
 
-// A row with a cell too many or too few may have its numbers under the wrong headings.
+// A row with a cell too many or too few may have its numbers under the wrong headings, and so may
+// one that quotes have made out of several.
 fn next_row(edit reader: csv.Reader, cells: Size) -> Bool {
   reader.max_cells = cells
   has_row = reader.next() catch csv.ParseError { kind: :too_many_cells, line } {
@@ -151,7 +152,22 @@ fn next_row(edit reader: csv.Reader, cells: Size) -> Bool {
     fail csv.ParseError { line: reader.line, kind: :wrong_cell_count }
   }
 
+  if has_row and reader.row.any(joins_rows) {
+    fail mistake(reader, "a quote joins rows. If it's a ditto mark, write out what it stands for")
+  }
+
   has_row
+}
+
+// A ditto mark opens a quoted cell, which runs on to the next one. Such a cell begins with whatever
+// ended the mark's own, as a real note seldom does. Only a quoted cell can have a line break.
+fn joins_rows(text: Str) -> Bool {
+  for c in text.chars {
+    if c is ',' | '\r' | '\n' { return text.has('\r') or text.has('\n') }
+    if not c.is_space() { break }
+  }
+
+  false
 }
 
 // A heading that looks like "bays" mustn't be ignored, or trucks would be overfilled.

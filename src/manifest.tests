@@ -163,7 +163,7 @@ test "a list is read as its rows were typed, or else refused if it has ditto mar
   }
 }
 
-const joins_rows = "a quote joins rows. If it's a ditto mark, write out what it stands for"
+const ditto_complaint = "a quote joins rows. If it's a ditto mark, write out what it stands for"
 
 test "a quoted cell joins rows just if it has a line break, and begins with one or a comma" {
   (cell, joins) = each(
@@ -180,7 +180,7 @@ test "a quoted cell joins rows just if it has a line break, and begins with one 
   )
 
   expect complaint("pallet,weight,note\n\na,5,\"{cell}\"\n")
-    == if joins { "3: {joins_rows}" } else { "accepted" }
+    == if joins { "3: {ditto_complaint}" } else { "accepted" }
   expect complaint("pallet,weight,\"{cell}\"\na,5,x\n") == "accepted"
 }
 
@@ -190,9 +190,9 @@ test "that comes after a row's quoting and cells, and before its names and numbe
     ("a,5,\"\nb,5,\"x", "3: {csv.ErrorKind.text_after_quote.message()}"),
     ("a,5,\"\nb,\",x", "2: {csv.ErrorKind.wrong_cell_count.message()}"),
     ("a,\",x\nb,5,\"", "2: {csv.ErrorKind.wrong_cell_count.message()}"),
-    ("\",5,x\n\",5,x", "2: {joins_rows}"),
-    (",0,\"\nb,5,\"", "2: {joins_rows}"),
-    ("a,5,x\na,5,\"\nb,5,\"", "3: {joins_rows}"),
+    ("\",5,x\n\",5,x", "2: {ditto_complaint}"),
+    (",0,\"\nb,5,\"", "2: {ditto_complaint}"),
+    ("a,5,x\na,5,\"\nb,5,\"", "3: {ditto_complaint}"),
     ("a,5,x\na,5,x\nb,5,\"\nc,5,\"", "3: pallet a is listed twice"),
   )
 
@@ -276,7 +276,7 @@ fn plain_rows(text: Str, limits: Load, together: Str?) -> (List<Text>, Cargo, Li
     for written_cell in reader.row {
       marks = written_cell.char_list().filter(c => c is '\r' | '\n' or not c.is_space())
       if marks.any(c => c is '\r' | '\n') and marks[0] is ',' | '\r' | '\n' {
-        fail mistake(reader, joins_rows)
+        fail mistake(reader, ditto_complaint)
       }
     }
 
