@@ -612,6 +612,43 @@ test "a list whose orders can't be read is refused" with scenarios {
   })
 }
 
+test "--together ignores case in any alphabet, though orders' names don't" with scenarios {
+  with_tool(() => {
+    expected = """
+      Truck 1: 900 of 1000 kg, 3 of 4 bays
+        Order Bär: 600 kg, 2 bays
+           400 kg  1 bay   ale
+           200 kg  1 bay   soda
+        Order BÄR: 300 kg, 1 bay
+           300 kg  1 bay   cola
+
+      3 pallets in 1 truck. Optimal: it meets the lower bound.
+
+      """
+
+    (heading, column) = each(("KÄUFER", "käufer"), ("Клиент", "клиент"), ("ΠΕΛΆΤΗΣ", "πελάτης"))
+    list = "pallet,weight,{heading}\nale,400,Bär\ncola,300,BÄR\nsoda,200,Bär\n"
+    expect run_command("- --weight 1000 --bays 4 --together {column}", input: list)
+      == CommandResult { stdout: expected }
+  })
+}
+
+test "headings that only differ in case are the same, but accents count and ß isn't SS"
+    with scenarios {
+  with_tool(() => {
+    (column, headings, message) = each(
+      ("КЛИЕНТ", "Клиент,КЛИЕНТ", "two columns have the same name"),
+      ("KÄUFER", "Käufer,KÄUFER", "two columns have the same name"),
+      ("SOCIETE", "Société", "no column is called \"SOCIETE\""),
+      ("STRASSE", "Straße", "no column is called \"STRASSE\""),
+    )
+
+    list = "pallet,weight,{headings}\nale,400,{headings}\n"
+    expect run_command("- --weight 1000 --bays 4 --together {column}", input: list)
+      == refusal("line 1: {message}")
+  })
+}
+
 fn csv_with_orders(cargo: Cargo, orders: [Text]) -> Text {
   var text = "pallet,weight,bays,customer\n"
   for i, pallet in cargo.pallets { text.add("p{i},{pallet.weight},{pallet.bays},{orders[i]}\n") }
