@@ -1,11 +1,10 @@
 # Notes
 
 ## Open questions about the spec
-- **What does `--even` move with `--together`?** Its ticket moves single pallets and allows any other
-  option, but that would split orders, and rule 9 comes first. So each order or part is taken to move
-  whole, as one pallet with its total weight and bays and its earliest row. It may then be chosen over
-  a pallet that's in no order. The other way to keep rule 9 is to leave orders of several pallets
-  where they are, but then nothing could move on a day that has only such orders.
+- **Should a heading's Turkish `İ` match `i`, and `I` match `ı`?** That's how Turkish pairs them, but
+  other languages pair `I` with `i`. Allowing both would make all four one letter, though accents are to
+  count. So case is ignored by Unicode's simple folding, in which `İ` and `ı` only match themselves, and
+  `--together müşteri` doesn't find `MÜŞTERİ`.
 
 ## Rules that must always hold
 1. Every pallet is on exactly one truck.
@@ -30,8 +29,8 @@
   considered.
 - The trucks of one run are alike, and there are as many as the plan needs.
 - Weights, bays and limits are whole numbers from 1 to 1,000,000,000.
-- Column names ignore case, spaces of any kind and invisible characters. Only `pallet`, `weight`,
-  `bays` and the column that `--together` names can't be repeated.
+- Column names ignore case in every alphabet, spaces of any kind and invisible characters. Only
+  `pallet`, `weight`, `bays` and the column that `--together` names can't be repeated.
 - A list that's refused by rule 8 prints no plan and touches no file, even if it has no pallets. That
   complaint comes after those about a list that isn't UTF-8 and about missing or repeated headings,
   and before any about a row.

@@ -75,9 +75,10 @@ on one truck, which it may share.
 
     6 pallets in 2 trucks. Optimal: it meets the lower bound.
 
-COLUMN is matched as the other headings are. Rows with the same text in it are one order, wherever
-they stand. The text is compared exactly, less the spaces around it, so `Crown` and `crown` are two
-orders. A pallet whose cell is blank may go anywhere.
+COLUMN is matched as the other headings are, ignoring case in every alphabet, letter for letter. So
+`käufer` finds `KÄUFER`, but accents count, and `ß` isn't `SS`. Rows with the same text in that column
+are one order, wherever they stand. The text is compared exactly, less the spaces around it, so `Crown`
+and `crown` are two orders. A pallet whose cell is blank may go anywhere.
 
 An order that doesn't fit in an empty truck is cut into parts, in the list's order. A part takes
 pallets until the next would break either limit, and each part then rides as an order does. **Another

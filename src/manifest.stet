@@ -174,7 +174,9 @@ fn joins_rows(text: Str) -> Bool {
 fn column_name(heading: Str) -> Text {
   var name = ""
   for c in heading.chars {
-    if not c.is_space() and not unicode.is_default_ignorable(c) { name.push_char(c.lower_ascii()) }
+    if not c.is_space() and not unicode.is_default_ignorable(c) {
+      name.push_char(unicode.fold_char(c))
+    }
   }
 
   name
