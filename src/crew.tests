@@ -141,3 +141,27 @@ test "a day that was cut from full trucks is put back into as many" (seed: u64) 
   trucks = each(7, 9)
   expect_fewest(samples.cut_cargo(seed, trucks), trucks)
 }
+
+// The help may miss a plan, so the days that are given to this have fixed seeds.
+fn expect_soon_fits(cargo: Cargo, trucks: Size) {
+  start = prepare(cargo, first_progress(cargo))
+  (progress, _) =
+    solve(cargo, start.progress, Settings { threads: 1, max_steps: 1_000_000 }, start.prices)
+  expect progress.best.size <= trucks and Plan.checked(cargo, progress.best) is not none
+}
+
+test "two sizes of pallet get no more trucks than counting truckloads does" {
+  set_time_limit(120s)
+  for seed in 0..200 {
+    trucks = 10 + seed % 30
+    expect_soon_fits(samples.two_sizes_cargo(u64(seed), trucks), trucks)
+  }
+}
+
+test "nearly equal pallets get no more trucks than sorting and dealing them does" {
+  set_time_limit(120s)
+  for seed in 0..100 {
+    trucks = 6 + seed % 20
+    expect_soon_fits(samples.nearly_equal_cargo(u64(seed), trucks), trucks)
+  }
+}

@@ -274,3 +274,50 @@ pub fn plain_even(cargo: Cargo, start: [List<Size>]) -> List<List<Size>> {
     trucks = trucks.map(truck => truck.sorted()).sorted()
   }
 }
+
+// A day with two sizes of pallet that fits in `trucks`, though it wouldn't with one more light one.
+pub fn two_sizes_cargo(seed: u64, trucks: Size) -> Cargo {
+  var rng = random.new(seed)
+  (weight, bays) = [(7500, 12), (12_000, 18), (20_000, 26), (24_000, 66)][rng.below(4)]
+  (heavy, light) = (700 + 50 * rng.below(12), 200 + 50 * rng.below(10))
+  per_truck = min(weight / heavy, bays)
+  heavies = trucks * per_truck * (40 + rng.below(50)) / 100
+
+  // For each number of heavy pallets that fits in the trucks so far, the most light ones beside them.
+  var lights: List<Int> = [0]
+  for _ in 0..trucks {
+    var more = List.filled(lights.size + per_truck, 0)
+    for before, count in lights {
+      for added in 0..=per_truck {
+        room = min((weight - added * heavy) / light, bays - added)
+        more[before + added] = max(more[before + added], count + room)
+      }
+    }
+
+    lights = more
+  }
+
+  Cargo {
+    limits: Load { weight, bays },
+    pallets: List.filled(heavies, Load { weight: heavy, bays: 1 })
+      + List.filled(lights[heavies], Load { weight: light, bays: 1 }),
+  }
+}
+
+// A day of nearly equal pallets, where some of the trucks have to take one more than the rest. The
+// lightest are dealt in turn to those, and the weight limit is just what the heaviest truck needs.
+pub fn nearly_equal_cargo(seed: u64, trucks: Size) -> Cargo {
+  var rng = random.new(seed)
+  (per_truck, fuller, spread) = (20 + rng.below(41), 1 + rng.below(trucks - 1), 8 + rng.below(33))
+  var pallets = List<Load>(), weights = List.filled(trucks, 0)
+  for _ in 0..trucks * per_truck + fuller {
+    pallets.push(Load { weight: 24_000 / per_truck + rng.below(spread), bays: 1 })
+  }
+
+  for rank, pallet in pallets.sorted_by(pallet => pallet.weight) {
+    truck = if rank < fuller * (per_truck + 1) { rank % fuller } else { fuller + rank % (trucks - fuller) }
+    weights[truck] += pallet.weight
+  }
+
+  Cargo { limits: Load { weight: weights.max() else panic("it has trucks"), bays: 66 }, pallets }
+}
