@@ -407,6 +407,26 @@ test "nor do nearly equal pallets on large trucks" with scenarios {
   })
 }
 
+test "nor does an ordinary day of orders" with scenarios {
+  with_tool(() => {
+    var x = 79, list = "pallet,weight,customer\n", pallets = 0
+    for customer in 1..=100 {
+      x = x * 16_807 % 2_147_483_647
+      for _ in 0..1 + x % 3 {
+        x = x * 16_807 % 2_147_483_647
+        pallets += 1
+        list.add("p{pallets},{400 + x % 741},c{customer}\n")
+      }
+    }
+
+    expect_lower_bound(
+      list,
+      "--weight 3500 --bays 6 --together customer",
+      "193 pallets in 44 trucks",
+    )
+  })
+}
+
 test "with --together, a truck's pallets are listed under their orders" with scenarios {
   with_tool(() => {
     list = """
