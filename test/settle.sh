@@ -1,0 +1,48 @@
+#!/bin/sh
+# Days on which the quicker swaps leave a truck too many are settled soon, on one thread.
+set -eu
+. "$(dirname "$0")/helpers.sh"
+
+# make_orders SEED
+# 100 customers, each with 1 to 3 pallets of 400 to 1,140 kg.
+make_orders() {
+  awk -v x="$1" 'function r(n) { x = x * 16807 % 2147483647; return x % n }
+    BEGIN { print "pallet,weight,bays,customer"
+      for (k = 1; k <= 100; k++) for (n = 1 + r(3); n; n--) print "p" ++i "," 400 + r(741) ",1,c" k }'
+}
+
+# The help may miss a plan, so a few of these days may stay open, but at most one in fifty.
+open=0
+for seed in $(seq 300); do
+  make_orders "$seed" > pallets
+  code=0
+  "$PROGRAM" pallets -w 3500 -b 6 --together customer -j 1 --max-steps 1000000 > out 2> err || code=$?
+  case $code in
+    0) ;;
+    3) open=$((open + 1)) ;;
+    *) die "seed $seed: exit code $code: $(cat err)" ;;
+  esac
+  check_plan pallets 3500 6
+done
+[ $open -le 6 ] || die "$open of 300 days of orders stayed open"
+rm -f truckload-*.save
+
+# expect_lower_bound TRUCKS WEIGHT BAYS OPTION...
+expect_lower_bound() {
+  trucks=$1
+  weight=$2
+  bays=$3
+  shift 3
+  expect_exit 0 timeout 10 "$PROGRAM" pallets --weight "$weight" --bays "$bays" --threads 1 "$@"
+  expect_ending "in $trucks trucks. Optimal: it meets the lower bound."
+  check_plan pallets "$weight" "$bays"
+}
+
+{ echo pallet,weight,bays; seq 400 | awk '{ print "p" $1 "," ($1 <= 201 ? 1050 : 400) ",1" }'; } > pallets
+expect_lower_bound 39 7500 12
+
+make_orders 79 > pallets
+expect_lower_bound 44 3500 6 --together customer
+
+{ echo pallet,weight,bays; seq 600 | awk '{ print "p" $1 "," 508 + $1 % 21 ",1" }'; } > pallets
+expect_lower_bound 13 24000 66
