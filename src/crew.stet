@@ -91,6 +91,7 @@ pub fn prepare(cargo: Cargo, take progress: Progress) -> Start {
     if jigsaw.pack(found, fewest) is some(trucks) and trucks.size <= fewest { best = trucks }
   }
 
+  best = repack.persist(cargo, best, fewest)
   if best.size <= fewest { return settled(best) }
   Start { progress: Progress { best, open: take progress.open }, needs_search: true, prices }
 }

@@ -1,7 +1,7 @@
 // Improves a plan by local search, before the depth-first search begins.
 //
 // The pallets are dealt evenly to fewer trucks, within the bay limit but whatever they weigh. Each
-// overweight truck then swaps a pallet or two for lighter ones, until none is overweight. This can
+// overweight truck then swaps some pallets for lighter ones, until none is overweight. This can
 // fail where there is a plan, so it only proposes plans, and never rules anything out.
 import random
 import ./cargo { Cargo, Load }
@@ -20,15 +20,30 @@ const lanes = 8
 // Its pallets are also offered in pairs, if it has so few that all the bundles then fit.
 const most_pallets_to_pair = 7
 
-// An attempt gives up after it has compared this many pairs of trucks, and ten more for each
-// pallet.
-table Effort | patience: Int {
-  quick      | 3_000
-  thorough   | 50_000
+// Stubborn swaps draw this many handfuls of a truck's pallets, which combine into `most_bundles`.
+// With no more than this in each, all their pallets have a bit in Slots.
+const handfuls = 5
+const largest_handful = 6
+
+type Effort = quick | thorough | stubborn
+
+// How many pairs of trucks may be compared. Stubborn swaps get fewer if the trucks hold more
+// pallets, since those take longer to draw, and so they take 0.1 s or so on any usual day.
+fn Effort.tries(self, cargo: Cargo, trucks: Int) -> Int {
+  patience = match self {
+    :quick => 3_000
+    :thorough => 50_000
+    :stubborn => 2_000_000 * trucks / cargo.pallets.size
+  }
+
+  patience + 10 * cargo.pallets.size
 }
 
 // Tries to fit the cargo into at most `count` trucks, and soon gives up.
-pub fn try_quickly(cargo: Cargo, count: Int) -> Trucks? { pack(cargo, count, :quick) }
+pub fn try_quickly(cargo: Cargo, count: Int) -> Trucks? {
+  var tries_left = Effort.quick.tries(cargo, count)
+  pack(cargo, count, :quick, edit tries_left)
+}
 
 // Returns a plan with fewer trucks than `best` if it finds one, and otherwise `best`.
 pub fn improve(cargo: Cargo, take best: Trucks, lower_bound: Int) -> Trucks {
@@ -38,7 +53,8 @@ pub fn improve(cargo: Cargo, take best: Trucks, lower_bound: Int) -> Trucks {
   var fewest = lower_bound, target = lower_bound, misses = 0, dealt = 0
   while fewest < best.size and misses < most_misses and dealt < most_dealt {
     dealt += cargo.pallets.size
-    if pack(cargo, target, :thorough) is some(trucks) {
+    var tries_left = Effort.thorough.tries(cargo, target)
+    if pack(cargo, target, :thorough, edit tries_left) is some(trucks) {
       best = trucks
     } else {
       fewest = target + 1
@@ -51,12 +67,30 @@ pub fn improve(cargo: Cargo, take best: Trucks, lower_bound: Int) -> Trucks {
   best
 }
 
-fn pack(cargo: Cargo, count: Int, effort: Effort) -> Trucks? {
+// Like `improve`, for a day on which that fell short. It takes away one truck at a time, with swaps
+// that are slower but more varied.
+pub fn persist(cargo: Cargo, take best: Trucks, lower_bound: Int) -> Trucks {
+  claim result.size <= (old best).size
+
+  if best.size <= lower_bound { return best }
+
+  // The attempts share their tries, and dealing a pallet costs one, so the time is bounded however
+  // many trucks there are to save.
+  var tries_left = Effort.stubborn.tries(cargo, best.size)
+  while best.size > lower_bound and tries_left > 0 {
+    best = pack(cargo, best.size - 1, :stubborn, edit tries_left) else break
+    tries_left -= cargo.pallets.size
+  }
+
+  best
+}
+
+fn pack(cargo: Cargo, count: Int, effort: Effort, edit tries_left: Int) -> Trucks? {
   claim if result is some(trucks) { trucks.size <= count }
 
   order = cargo.heaviest_first()
   var fleet = try deal(cargo, cargo.widest_first(order), count)
-  if not shed_weight(cargo, edit fleet, effort) { return none }
+  if not shed_weight(cargo, edit fleet, effort, edit tries_left) { return none }
 
   // As in the search's plans, each truck's heaviest pallet comes first, and so does its truck.
   var truck_of = List.filled(cargo.pallets.size, u32(0))
@@ -145,17 +179,26 @@ fn deal(cargo: Cargo, order: [Size], count: Int) -> List<Truck>? {
 }
 
 // Swaps pallets until no truck is overweight. Returns false if it gives up.
-simd fn shed_weight(cargo: Cargo, edit fleet: List<Truck>, effort: Effort) -> Bool {
+simd fn shed_weight(
+  cargo: Cargo,
+  edit fleet: List<Truck>,
+  effort: Effort,
+  edit tries_left: Int,
+) -> Bool {
   var overweight = Deque.of(List<Size>.filled_by(fleet.size, number => number))
   overweight.retain(number => fleet[number].spare_weight < 0)
 
   // The seed is fixed, so that a day always gets the same first plan.
-  var rng = random.new(Int(effort)), tries_left = effort.patience + 10 * cargo.pallets.size
-  var stalls = 0, taker = 0
+  var rng = random.new(Int(effort)), stalls = 0, taker = 0
   var offered = Bundles {}, returned = Bundles {}
   while overweight.pop_front() is some(giver) {
     if tries_left <= 0 { return false }
-    offered.list(cargo, fleet[giver].pallets)
+    if effort is :stubborn {
+      offered.draw(cargo, edit fleet[giver].pallets, edit rng)
+    } else {
+      offered.list(cargo, fleet[giver].pallets)
+    }
+
     var found: Swap? = none
     for _ in 0..fleet.size {
       taker = if taker + 1 == fleet.size { 0 } else { taker + 1 }
@@ -166,7 +209,12 @@ simd fn shed_weight(cargo: Cargo, edit fleet: List<Truck>, effort: Effort) -> Bo
         continue
       }
 
-      returned.list(cargo, fleet[taker].pallets)
+      if effort is :stubborn {
+        returned.draw(cargo, edit fleet[taker].pallets, edit rng)
+      } else {
+        returned.list(cargo, fleet[taker].pallets)
+      }
+
       found = best_swap(fleet[giver], offered, fleet[taker], returned)
       if found is not none { break }
     }
@@ -199,11 +247,11 @@ simd fn shed_weight(cargo: Cargo, edit fleet: List<Truck>, effort: Effort) -> Bo
 // A bit for each place in a truck's list of pallets.
 type Slots = u32
 
-// The weight or bays of up to two pallets.
+// A bundle's weight or bays, which are at most those of two pallets or of a full truck.
 type Total = i32 where 0 <= it <= 2_000_000_000
 type BundleCount = Int where 0 <= it <= most_bundles
 
-// What a truck can put into a swap: nothing, a pallet or a pair.
+// What a truck can put into a swap. The first bundle is always the empty one.
 type Bundles {
   size: BundleCount = 0,
   slots: [Slots; most_bundles] = [0; most_bundles],
@@ -211,7 +259,7 @@ type Bundles {
   bays: [Total; most_bundles] = [0; most_bundles],
 }
 
-// The first bundle is always the empty one.
+// Has each of the first pallets by itself, and their pairs if there are few.
 inline fn Bundles.list(edit self, cargo: Cargo, pallets: [Size]) {
   var size = 1
   for slot, pallet in pallets.first_items(most_bundles - 1) {
@@ -230,6 +278,37 @@ inline fn Bundles.list(edit self, cargo: Cargo, pallets: [Size]) {
         size += 1
       }
     }
+  }
+
+  @size = size
+}
+
+// Has each combination of a few random handfuls, which it moves to the front of `pallets`. So any
+// pallet of a large truck may be swapped, and so may three light ones for a heavy one.
+inline fn Bundles.draw(edit self, cargo: Cargo, edit pallets: [Size], edit rng: random.Rng) {
+  // Nearly equal pallets need single ones, and two sizes may need a dozen at once.
+  most = 1 + rng.below(min(1 + pallets.size / (handfuls + 1), largest_handful))
+  var size = 1, start = 0
+  for _ in 0..handfuls {
+    if start == pallets.size { break }
+    end = min(start + 1 + rng.below(most), pallets.size)
+    var slots: Slots = 0, weight = 0, bays = 0
+    for slot in start..end {
+      pallets.swap(slot, slot + rng.below(pallets.size - slot))
+      slots |= u32(1) << slot
+      weight += cargo.pallets[pallets[slot]].weight
+      bays += cargo.pallets[pallets[slot]].bays
+    }
+
+    for other in 0..size {
+      if weight + Int(@weight[other]) > cargo.limits.weight { continue }  // No truck could take it.
+      @slots[size] = slots | @slots[other]
+      @weight[size] = i32(weight) + @weight[other]
+      @bays[size] = i32(bays) + @bays[other]
+      size += 1
+    }
+
+    start = end
   }
 
   @size = size

@@ -283,7 +283,8 @@ pub fn two_sizes_cargo(seed: u64, trucks: Size) -> Cargo {
   per_truck = min(weight / heavy, bays)
   heavies = trucks * per_truck * (40 + rng.below(50)) / 100
 
-  // For each number of heavy pallets that fits in the trucks so far, the most light ones beside them.
+  // For each number of heavy pallets that fits in the trucks so far, the most light ones beside
+  // them.
   var lights: List<Int> = [0]
   for _ in 0..trucks {
     var more = List.filled(lights.size + per_truck, 0)
@@ -315,7 +316,12 @@ pub fn nearly_equal_cargo(seed: u64, trucks: Size) -> Cargo {
   }
 
   for rank, pallet in pallets.sorted_by(pallet => pallet.weight) {
-    truck = if rank < fuller * (per_truck + 1) { rank % fuller } else { fuller + rank % (trucks - fuller) }
+    truck = if rank < fuller * (per_truck + 1) {
+      rank % fuller
+    } else {
+      fuller + rank % (trucks - fuller)
+    }
+
     weights[truck] += pallet.weight
   }
 
