@@ -142,6 +142,17 @@ fn Truck.remove(edit self, cargo: Cargo, slot: Size) -> Size {
   pallet
 }
 
+// Returns how many of the first pallets an overweight truck may offer. If it has few, it could get
+// rid of its penalty by trading nearly all of them, which only moves the trouble to another truck.
+// So it keeps its heaviest, at the end of the list.
+fn Truck.hold_back_heaviest(edit self, cargo: Cargo) -> Size {
+  if @pallets.size > handfuls + 1 { return @pallets.size }
+  heaviest =
+    @pallets.find_max_by(pallet => cargo.pallets[pallet].weight) else panic("it's overweight")
+  @pallets.swap(heaviest, @pallets.size - 1)
+  @pallets.size - 1
+}
+
 // A truck in a queue, which gives the one with the most to spare.
 type Queued { spare: Int, number: Size }
 
@@ -194,7 +205,8 @@ simd fn shed_weight(
   while overweight.pop_front() is some(giver) {
     if tries_left <= 0 { return false }
     if effort is :stubborn {
-      offered.draw(cargo, edit fleet[giver].pallets, edit rng)
+      movable = fleet[giver].hold_back_heaviest(cargo)
+      offered.draw(cargo, edit fleet[giver].pallets[..movable], edit rng)
     } else {
       offered.list(cargo, fleet[giver].pallets)
     }
