@@ -16,6 +16,7 @@
 5. A handoff is at most 16 bytes, and leads the thread that replays it to exactly that choice.
 6. No branch is lost or searched twice, however the threads share them.
 7. An interrupted search saves its best plan and all of its open branches, and can carry on from them.
+   Searches that are already saved still resume after a change, and their plans never get worse.
 8. A list with no `bays` column is never planned if any of its headings has `bay` in it.
 9. With `--together`, no printed plan, optimal or best so far, splits an order that fits in one truck,
    or a part of one that doesn't. That holds with `--even` too.
@@ -87,6 +88,6 @@
 - `--time-limit` and `--max-steps` are for one run. They don't cover reading the list, making the
   first plan or the help before the search, and each thread finishes its replay and its batch of up
   to 4,096 steps.
-- That help is given again in each resumed run, and takes up to about 0.2 s on a usual day, or some
-  seconds for 100,000 pallets or more. A signal before the search begins ends the program with
-  nothing printed.
+- That help is given again in each resumed run, and takes up to about 0.5 s on a usual day that it
+  can't settle, or some seconds for 100,000 pallets or more. A signal before the search begins ends the
+  program with nothing printed.

@@ -46,6 +46,17 @@ hard day is too large to price (see below), and takes a few runs:
     $ sed '2,$s/$/000/' hard.csv > harder.csv
     $ ./truckload harder.csv --weight 1000000 --bays 26 --time-limit 300ms --stats
 
+**Give these kinds of ordinary day a time limit,** such as `--time-limit 30s`, since they can still stay
+at "Best so far" for minutes or more. The rates are from drawn days, after ten million steps.
+- Two sizes of pallet, or a few: about one day in twenty. The plan then nearly always has the fewest
+  trucks, but the search can't show it.
+- Nearly equal pallets on large trucks: about one in twenty-five, and likewise.
+- Orders with `--together`: about one in a hundred for 100 small orders, and one in twenty for a mix of
+  days with up to 250 orders of any size. These may have a truck too many, and now and then several.
+  Days of light pallets, where the orders fill the bays, can stay open too.
+- Any of those with thousands of pallets or orders, far more often, and days of thousands of pallets with
+  only two or three to a truck. The largest may have many trucks to spare.
+
 A time limit doesn't cut the first plan short, and a thread finishes its replay or its batch of steps
 before it stops. So on tens of thousands of pallets of different sizes, stopping can be slow, and a
 short time limit may get no further than the run before it.
@@ -145,6 +156,9 @@ and that usually leaves nothing to search.
   100,000 kg, are priced.
 - **The jigsaw** (src/jigsaw.stet) is for days of up to 128 pallets with almost no room to spare. It
   lists the truckloads that waste little enough, and pieces them together.
+- **Stubborn swaps** (src/repack.stet) come last, on a day that's still open. They take away one truck
+  at a time, and trade random handfuls of pallets, such as three light ones for a heavy one. On up to
+  10,000 pallets, they give up within about half a second.
 
 A distributor's usual day of up to 600 pallets takes under 2 ms and 2.5 MB, most of it to start the
 program, and one of 10,000 takes 5 ms and 3.3 MB. test/month.sh times a month of them. Of days with
@@ -235,7 +249,9 @@ best plan, and the branches that no thread has.
   tries every truckload, on 21 to 30 pallets of a few kinds, and with days that were cut from full
   trucks.
 - That the swaps and the jigsaw find plans, that the prices are good ones, and that the lower bound
-  is as high as trying each of its formulas makes it.
+  is as high as trying each of its formulas makes it. Fixed sets of days with two sizes of pallet, or
+  nearly equal ones, have to get as few trucks as a plain method does, and test/settle.sh has to settle
+  98 in 100 days of orders.
 - Reading the options and the CSV: that the limits are those that were typed, that every row is read
   and the right columns are found, and that each name stays with its own row's weight, bays and order.
   So are the complaints, their order, that a list which meets the ditto rule is refused, and that good

@@ -28,7 +28,7 @@ const largest_handful = 6
 type Effort = quick | thorough | stubborn
 
 // How many pairs of trucks may be compared. Stubborn swaps get fewer if the trucks hold more
-// pallets, since those take longer to draw, and so they take 0.1 s or so on any usual day.
+// pallets, since those take longer to draw, and so they give up in 0.1 to 0.5 s.
 fn Effort.tries(self, cargo: Cargo, trucks: Int) -> Int {
   patience = match self {
     :quick => 3_000
