@@ -1,10 +1,7 @@
 # Notes
 
 ## Open questions about the spec
-- **Should a heading's Turkish `İ` match `i`, and `I` match `ı`?** That's how Turkish pairs them, but
-  other languages pair `I` with `i`. Allowing both would make all four one letter, though accents are to
-  count. So case is ignored by Unicode's simple folding, in which `İ` and `ı` only match themselves, and
-  `--together müşteri` doesn't find `MÜŞTERİ`.
+There are none.
 
 ## Rules that must always hold
 1. Every pallet is on exactly one truck.
@@ -32,6 +29,7 @@
 - Weights, bays and limits are whole numbers from 1 to 1,000,000,000.
 - Column names ignore case in every alphabet, spaces of any kind and invisible characters. Only
   `pallet`, `weight`, `bays` and the column that `--together` names can't be repeated.
+- In headings, Turkish `İ` and `ı` match only themselves, so `--together müşteri` doesn't find `MÜŞTERİ`.
 - A list that's refused by rule 8 prints no plan and touches no file, even if it has no pallets. That
   complaint comes after those about a list that isn't UTF-8 and about missing or repeated headings,
   and before any about a row.
