@@ -84,14 +84,14 @@ pub fn prepare(cargo: Cargo, take progress: Progress) -> Start {
 
   prices = pricing.find(cargo, progress.best.size)
   fewest = max(lower_bound, prices?.fewest_trucks() else 0)
-  var best = repack.improve(cargo, take progress.best, fewest)
+  var best = repack.try_thoroughly(cargo, take progress.best, fewest)
 
   // With a whole truck's worth to spare, there would be far too many pieces.
   if best.size > fewest and prices is some(found) and found.fewest_trucks() == fewest {
     if jigsaw.pack(found, fewest) is some(trucks) and trucks.size <= fewest { best = trucks }
   }
 
-  best = repack.persist(cargo, best, fewest)
+  best = repack.try_stubbornly(cargo, best, fewest)
   if best.size <= fewest { return settled(best) }
   Start { progress: Progress { best, open: take progress.open }, needs_search: true, prices }
 }

@@ -101,7 +101,7 @@ test "a deadline stops the threads, and loses no branch" {
 
 test "a day with no room to spare is settled before the search" {
   cargo = samples.exact_cargo()
-  expect repack.improve(cargo, search.first_plan(cargo), 23).size == 24
+  expect repack.try_thoroughly(cargo, search.first_plan(cargo), 23).size == 24
   start = prepare(cargo, first_progress(cargo))
   expect start.progress.best.size == 23 and not start.needs_search
 }

@@ -1,8 +1,14 @@
 // Improves a plan by local search, before the depth-first search begins.
 //
-// The pallets are dealt evenly to fewer trucks, within the bay limit but whatever they weigh. Each
-// overweight truck then swaps some pallets for lighter ones, until none is overweight. This can
-// fail where there is a plan, so it only proposes plans, and never rules anything out.
+// An attempt deals the pallets evenly to fewer trucks, within the bay limit but whatever they
+// weigh. Each overweight truck then swaps some pallets for lighter ones, until none is overweight.
+// This can fail where there is a plan, so it only proposes plans, and never rules anything out.
+//
+// There are three efforts, and each takes longer than the one before:
+// - `try_quickly` makes one short attempt, which is all that most days need.
+// - `try_thoroughly` makes a few longer ones, to home in on the fewest trucks that it can manage.
+// - `try_stubbornly` takes away one truck at a time. The others only swap a pallet or two for a
+//   pallet or two, but it swaps random handfuls, such as three light pallets for a heavy one.
 import random
 import ./cargo { Cargo, Load }
 import ./plan { Trucks }
@@ -25,7 +31,12 @@ const most_pallets_to_pair = 7
 const handfuls = 5
 const largest_handful = 6
 
-type Effort = quick | thorough | stubborn
+// The random seeds are fixed, so that a day always gets the same plan. Changing one changes plans.
+table Effort | seed: Int {
+  quick      | 0
+  thorough   | 1
+  stubborn   | 2
+}
 
 // How many pairs of trucks may be compared. Stubborn swaps get fewer if the trucks hold more
 // pallets, since those take longer to draw, and so they give up in 0.1 to 0.5 s.
@@ -46,7 +57,7 @@ pub fn try_quickly(cargo: Cargo, count: Int) -> Trucks? {
 }
 
 // Returns a plan with fewer trucks than `best` if it finds one, and otherwise `best`.
-pub fn improve(cargo: Cargo, take best: Trucks, lower_bound: Int) -> Trucks {
+pub fn try_thoroughly(cargo: Cargo, take best: Trucks, lower_bound: Int) -> Trucks {
   claim result.size <= (old best).size
 
   // The lower bound can usually be met. If not, this halves the range that's left.
@@ -67,9 +78,8 @@ pub fn improve(cargo: Cargo, take best: Trucks, lower_bound: Int) -> Trucks {
   best
 }
 
-// Like `improve`, for a day on which that fell short. It takes away one truck at a time, with swaps
-// that are slower but more varied.
-pub fn persist(cargo: Cargo, take best: Trucks, lower_bound: Int) -> Trucks {
+// Like `try_thoroughly`, for a day on which that fell short.
+pub fn try_stubbornly(cargo: Cargo, take best: Trucks, lower_bound: Int) -> Trucks {
   claim result.size <= (old best).size
 
   if best.size <= lower_bound { return best }
@@ -199,8 +209,7 @@ simd fn shed_weight(
   var overweight = Deque.of(List<Size>.filled_by(fleet.size, number => number))
   overweight.retain(number => fleet[number].spare_weight < 0)
 
-  // The seed is fixed, so that a day always gets the same first plan.
-  var rng = random.new(Int(effort)), stalls = 0, taker = 0
+  var rng = random.new(effort.seed), stalls = 0, taker = 0
   var offered = Bundles {}, returned = Bundles {}
   while overweight.pop_front() is some(giver) {
     if tries_left <= 0 { return false }

@@ -9,7 +9,7 @@ test "whatever it proposes is a good plan, and no worse than the one before" (se
   cargo = samples.small_cargo(seed)
   before = each(truck_each(cargo), search.first_plan(cargo))
   fewest = samples.fewest_trucks(cargo)
-  for after in [improve(cargo, before, fewest), persist(cargo, before, fewest)] {
+  for after in [try_thoroughly(cargo, before, fewest), try_stubbornly(cargo, before, fewest)] {
     expect Plan.checked(cargo, after) is not none
     expect after == before or after.size < before.size
     expect not after.any(truck => truck.is_empty())
@@ -20,7 +20,7 @@ test "stubborn swaps keep the rules, however many pallets a truck holds" (seed: 
   per_truck = each(4, 12, 40, 100)
   limits = Load { weight: 750 * per_truck, bays: 2 * per_truck }
   cargo = samples.drawn(seed, 4 * per_truck, 300, 700, limits, most_bays: 2)
-  trucks = persist(cargo, search.first_plan(cargo), bound.lower_bound(cargo))
+  trucks = try_stubbornly(cargo, search.first_plan(cargo), bound.lower_bound(cargo))
   expect Plan.checked(cargo, trucks) is not none
 }
 
@@ -41,13 +41,14 @@ test "it soon meets the lower bound on usual days, where the search's first plan
 
 test "if the lower bound can't be met, it settles for more" {
   cargo = samples.tight_cargo()
-  expect improve(cargo, truck_each(cargo), 5).size == 6
-  expect persist(cargo, truck_each(cargo), 5).size == 6
+  expect try_thoroughly(cargo, truck_each(cargo), 5).size == 6
+  expect try_stubbornly(cargo, truck_each(cargo), 5).size == 6
 }
 
 test "the heaviest pallets are listed first" {
   cargo = samples.by_weight(10, [3, 4, 2, 3, 5, 3])
-  expect improve(cargo, truck_each(cargo), 2).map(truck => truck.map(i => cargo.pallets[i].weight))
+  expect try_thoroughly(cargo, truck_each(cargo), 2)
+      .map(truck => truck.map(i => cargo.pallets[i].weight))
     == [[5, 3, 2], [4, 3, 3]]
 }
 
@@ -56,8 +57,8 @@ test "the largest amounts don't overflow" {
   tenth = 100_000_000
   pallets = [10, 3, 4, 3, 3, 4, 3, 10].map(n => Load { weight: n * tenth, bays: 1 + n % 10 })
   cargo = Cargo { limits, pallets: pallets + [limits] }
-  expect improve(cargo, truck_each(cargo), 2).size == 5
-  expect persist(cargo, truck_each(cargo), 2).size == 5
+  expect try_thoroughly(cargo, truck_each(cargo), 2).size == 5
+  expect try_stubbornly(cargo, truck_each(cargo), 2).size == 5
 
   // All of these are dealt to one truck, and three of them would overflow a Total.
   overloaded = samples.by_weight(1_000_000_000, List.filled(12, 9 * tenth))
