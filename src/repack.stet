@@ -31,6 +31,9 @@ const most_pallets_to_pair = 7
 const handfuls = 5
 const largest_handful = 6
 
+// A draw leaves a truck's pallets in this many heaps: the handfuls, and one for the rest.
+const heaps = handfuls + 1
+
 // The random seeds are fixed, so that a day always gets the same plan. Changing one changes plans.
 table Effort | seed: Int {
   quick      | 0
@@ -139,6 +142,8 @@ type Truck {
   penalty: Int = 1,
 }
 
+fn Truck.is_overweight(self) -> Bool { @spare_weight < 0 }
+
 fn Truck.add(edit self, cargo: Cargo, pallet: Size) {
   @pallets.push(pallet)
   @spare_weight -= cargo.pallets[pallet].weight
@@ -152,11 +157,11 @@ fn Truck.remove(edit self, cargo: Cargo, slot: Size) -> Size {
   pallet
 }
 
-// Returns how many of the first pallets an overweight truck may offer. If it has few, it could get
-// rid of its penalty by trading nearly all of them, which only moves the trouble to another truck.
-// So it keeps its heaviest, at the end of the list.
+// Returns how many of the first pallets an overweight truck may offer. If it has no more than one
+// for each heap, it could get rid of its penalty by trading nearly all of them, which only moves
+// the trouble to another truck. So it keeps its heaviest, at the end of the list.
 fn Truck.hold_back_heaviest(edit self, cargo: Cargo) -> Size {
-  if @pallets.size > handfuls + 1 { return @pallets.size }
+  if @pallets.size > heaps { return @pallets.size }
   heaviest =
     @pallets.find_max_by(pallet => cargo.pallets[pallet].weight) else panic("it's overweight")
   @pallets.swap(heaviest, @pallets.size - 1)
@@ -202,67 +207,94 @@ fn deal(cargo: Cargo, order: [Size], count: Int) -> List<Truck>? {
 // Swaps pallets until no truck is overweight. Returns false if it gives up.
 simd fn shed_weight(
   cargo: Cargo,
-  edit fleet: List<Truck>,
+  edit fleet: [Truck],
   effort: Effort,
   edit tries_left: Int,
 ) -> Bool {
   var overweight = Deque.of(List<Size>.filled_by(fleet.size, number => number))
-  overweight.retain(number => fleet[number].spare_weight < 0)
+  overweight.retain(number => fleet[number].is_overweight())
 
-  var rng = random.new(effort.seed), stalls = 0, taker = 0
-  var offered = Bundles {}, returned = Bundles {}
+  var broker = Broker { effort, rng: random.new(effort.seed) }
   while overweight.pop_front() is some(giver) {
     if tries_left <= 0 { return false }
-    if effort is :stubborn {
-      movable = fleet[giver].hold_back_heaviest(cargo)
-      offered.draw(cargo, edit fleet[giver].pallets[..movable], edit rng)
-    } else {
-      offered.list(cargo, fleet[giver].pallets)
-    }
-
-    var found: Swap? = none
-    for _ in 0..fleet.size {
-      taker = if taker + 1 == fleet.size { 0 } else { taker + 1 }
-      tries_left -= 1
-
-      // Moving weight to a full truck only pays if it costs less there.
-      if fleet[taker].spare_weight <= 0 and fleet[taker].penalty >= fleet[giver].penalty {
-        continue
-      }
-
-      if effort is :stubborn {
-        returned.draw(cargo, edit fleet[taker].pallets, edit rng)
-      } else {
-        returned.list(cargo, fleet[taker].pallets)
-      }
-
-      found = best_swap(fleet[giver], offered, fleet[taker], returned)
-      if found is not none { break }
-    }
-
-    if found is some(swap) {
-      was_overweight = fleet[taker].spare_weight < 0
+    if broker.find_trade(cargo, edit fleet, giver, edit tries_left) is some(trade) {
+      taker = trade.taker
+      was_overweight = fleet[taker].is_overweight()
       fleet.edit_two(giver, taker, (edit from, edit to) => {
-        move(cargo, offered.slots[swap.offered], edit from, returned.slots[swap.returned], edit to)
+        move(cargo, trade.offered, edit from, trade.returned, edit to)
       })
 
-      if fleet[taker].spare_weight < 0 and not was_overweight { overweight.push_back(taker) }
+      if fleet[taker].is_overweight() and not was_overweight { overweight.push_back(taker) }
     } else {
       // A stall looks at every truck, so a huge fleet can't afford one for each hundred overweight.
       if overweight.size / 100 * fleet.size > tries_left { return false }
-      fleet[giver].penalty += 1 + rng.below(4)
-      stalls += 1
-
-      // Old stalls are gradually forgotten.
-      if stalls % 100 == 0 {
-        for edit truck in fleet { truck.penalty = truck.penalty / 2 + 1 }
-      }
+      broker.note_stall(edit fleet, giver)
     }
 
-    if fleet[giver].spare_weight < 0 { overweight.push_back(giver) }
+    if fleet[giver].is_overweight() { overweight.push_back(giver) }
   }
 
   true
+}
+
+// Finds swaps for the overweight trucks of one attempt.
+type Broker {
+  effort: Effort,
+  rng: random.Rng,
+  last_taker: Size = 0,  // the next hunt begins with the truck after it
+  stalls: Int = 0,
+
+  // These are only kept so that they needn't be made afresh for each hunt.
+  offered: Bundles = Bundles {},
+  returned: Bundles = Bundles {},
+}
+
+// The giver is the overweight truck that wants a swap, and the taker is the one that's asked.
+type Side = giver | taker
+
+// A taker, and the pallets that go each way.
+type Trade { taker: Size, offered: Slots, returned: Slots }
+
+// Asks each truck in turn, and returns the best swap with the first one that has any.
+inline fn Broker.find_trade(
+  edit self,
+  cargo: Cargo,
+  edit fleet: [Truck],
+  giver: Size,
+  edit tries_left: Int,
+) -> Trade? {
+  @offered.choose(cargo, edit fleet[giver], :giver, @effort, edit @rng)
+  var taker = @last_taker
+  for _ in 0..fleet.size {
+    taker = if taker + 1 == fleet.size { 0 } else { taker + 1 }
+    tries_left -= 1
+
+    // Moving weight to a full truck only pays if it costs less there.
+    if fleet[taker].spare_weight <= 0 and fleet[taker].penalty >= fleet[giver].penalty { continue }
+
+    @returned.choose(cargo, edit fleet[taker], :taker, @effort, edit @rng)
+    if best_swap(fleet[giver], @offered, fleet[taker], @returned) is some(swap) {
+      @last_taker = taker
+      return Trade {
+        taker,
+        offered: @offered.slots[swap.offered],
+        returned: @returned.slots[swap.returned],
+      }
+    }
+  }
+
+  none
+}
+
+// Raises the penalty of a truck that found no swap.
+inline fn Broker.note_stall(edit self, edit fleet: [Truck], giver: Size) {
+  fleet[giver].penalty += 1 + @rng.below(4)
+  @stalls += 1
+
+  // Old stalls are gradually forgotten.
+  if @stalls % 100 == 0 {
+    for edit truck in fleet { truck.penalty = truck.penalty / 2 + 1 }
+  }
 }
 
 // A bit for each place in a truck's list of pallets.
@@ -278,6 +310,24 @@ type Bundles {
   slots: [Slots; most_bundles] = [0; most_bundles],
   weight: [Total; most_bundles] = [0; most_bundles],
   bays: [Total; most_bundles] = [0; most_bundles],
+}
+
+// Has what the truck can put into a swap. This is the one way in which the efforts' swaps differ.
+inline fn Bundles.choose(
+  edit self,
+  cargo: Cargo,
+  edit truck: Truck,
+  side: Side,
+  effort: Effort,
+  edit rng: random.Rng,
+) {
+  match effort {
+    :quick | :thorough => @list(cargo, truck.pallets)
+    :stubborn => {
+      movable = if side is :giver { truck.hold_back_heaviest(cargo) } else { truck.pallets.size }
+      @draw(cargo, edit truck.pallets[..movable], edit rng)
+    }
+  }
 }
 
 // Has each of the first pallets by itself, and their pairs if there are few.
@@ -307,8 +357,9 @@ inline fn Bundles.list(edit self, cargo: Cargo, pallets: [Size]) {
 // Has each combination of a few random handfuls, which it moves to the front of `pallets`. So any
 // pallet of a large truck may be swapped, and so may three light ones for a heavy one.
 inline fn Bundles.draw(edit self, cargo: Cargo, edit pallets: [Size], edit rng: random.Rng) {
-  // Nearly equal pallets need single ones, and two sizes may need a dozen at once.
-  most = 1 + rng.below(min(1 + pallets.size / (handfuls + 1), largest_handful))
+  // Nearly equal pallets need single ones, and two sizes may need a dozen at once. So the handfuls'
+  // size varies from draw to draw, up to about an equal share for each heap.
+  most = 1 + rng.below(min(1 + pallets.size / heaps, largest_handful))
   var size = 1, start = 0
   for _ in 0..handfuls {
     if start == pallets.size { break }
@@ -321,8 +372,9 @@ inline fn Bundles.draw(edit self, cargo: Cargo, edit pallets: [Size], edit rng: 
       bays += cargo.pallets[pallets[slot]].bays
     }
 
+    room = cargo.limits.weight - weight
     for other in 0..size {
-      if weight + Int(@weight[other]) > cargo.limits.weight { continue }  // No truck could take it.
+      if Int(@weight[other]) > room { continue }  // No truck could take both.
       @slots[size] = slots | @slots[other]
       @weight[size] = i32(weight) + @weight[other]
       @bays[size] = i32(bays) + @bays[other]
