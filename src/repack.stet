@@ -98,22 +98,30 @@ pub fn try_stubbornly(cargo: Cargo, take best: Trucks, lower_bound: Int) -> Truc
   best
 }
 
+// Makes one attempt to fit the cargo into `count` trucks.
 fn pack(cargo: Cargo, count: Int, effort: Effort, edit tries_left: Int) -> Trucks? {
   claim if result is some(trucks) { trucks.size <= count }
 
-  order = cargo.heaviest_first()
-  var fleet = try deal(cargo, cargo.widest_first(order), count)
+  heaviest_first = cargo.heaviest_first()
+  var fleet = try deal(cargo, cargo.widest_first(heaviest_first), count)
   if not shed_weight(cargo, edit fleet, effort, edit tries_left) { return none }
+  sorted_plan(fleet, heaviest_first)
+}
 
-  // As in the search's plans, each truck's heaviest pallet comes first, and so does its truck.
-  var truck_of = List.filled(cargo.pallets.size, u32(0))
+// Lists the fleet as the search's plans are listed: each truck's heaviest pallet comes first, and
+// the trucks go by those pallets. Any empty truck is left out.
+fn sorted_plan(take fleet: List<Truck>, heaviest_first: [Size]) -> Trucks {
+  claim result.size <= (old fleet).size
+
+  var truck_of = List.filled(heaviest_first.size, u32(0))
   for number, truck in fleet {
     for pallet in truck.pallets { truck_of[pallet] = u32(number) }
   }
 
-  var places = List<Size?>.filled(count, none), trucks = Trucks()
-  for pallet in order {
-    invariant places.size == count and trucks.size <= places.count(place => place is not none)
+  var places = List<Size?>.filled(fleet.size, none), trucks = Trucks()
+  for pallet in heaviest_first {
+    invariant places.size == (old fleet).size
+    invariant trucks.size <= places.count(place => place is not none)
     invariant every place in places {
       if place is some(used) { used < trucks.size }
     }
@@ -122,6 +130,8 @@ fn pack(cargo: Cargo, count: Int, effort: Effort, edit tries_left: Int) -> Truck
     place = places[number] else trucks.size
     if place == trucks.size {
       places[number] = place
+
+      // The truck's old list has room for all its pallets, so refilling it saves allocating one.
       fleet[number].pallets.clear()
       trucks.push(replace(edit fleet[number].pallets, []))
     }
@@ -175,6 +185,8 @@ fn has_more_spare(a: Queued, b: Queued) -> Bool { a.spare > b.spare }
 
 // Puts each pallet, from the widest down, on the lightest truck with enough bays left.
 fn deal(cargo: Cargo, order: [Size], count: Int) -> List<Truck>? {
+  claim if result is some(fleet) { fleet.size == count }
+
   Load { weight, bays } = cargo.limits
   var fleet = List.filled(count, Truck { spare_weight: weight, spare_bays: bays })
   for edit truck in fleet { truck.pallets.reserve(order.size.ceil_div(count)) }
