@@ -1,10 +1,15 @@
-// These tests run the real main on a simulated machine.
+// These tests run the real main on a simulated machine. Those in scenes/ do too, with a file for
+// each feature.
 import server/scenarios {
   CommandResult, read_file, read_file_bytes, run_command, set_disk_fault, start_command, wait,
   write_file,
 }
 import unix { SignalKind }
 import ./samples
+import ./scenes/helpers {
+  csv_of, csv_with_orders, expect_whole_orders, five_trucks, last_line, printed_trucks, puzzle,
+  refusal, steps_in,
+}
 
 const day =
   "pallet,weight,bays\nale,400,1\nstout,400,2\ncola,300,1\ntonic,300,1\nsoda,300,1\nwater,300,1\n"
@@ -27,28 +32,14 @@ const day_plan = """
 // By the totals these would fit in two trucks, but pallet a can't share with b or c, nor b with c.
 const awkward = "pallet,weight,bays\na,600,2\nb,500,2\nc,500,3\n"
 
-// The first plan for these has six trucks of 100 kg. It takes a search to get them into five.
-fn puzzle() -> Text { csv_of(samples.puzzle_cargo()) }
-
-fn csv_of(cargo: Cargo) -> Text {
-  var text = "pallet,weight,bays\n"
-  for i, pallet in cargo.pallets { text.add("p{i},{pallet.weight},{pallet.bays}\n") }
-  text
-}
-
-fn with_tool(scene: fn()) {
+// Each scene begins with the files "day", "awkward" and "puzzle".
+pub fn with_tool(scene: fn()) {
   scenarios.run(
     main,
     autostart: false,
     files: [("day", day), ("awkward", awkward), ("puzzle", puzzle())],
     scene,
   )
-}
-
-fn last_line(result: CommandResult) -> Text { result.stdout.lines().last() else "" }
-
-fn refusal(message: Str) -> CommandResult {
-  CommandResult { exit_code: 2, stderr: "truckload: {message}\n" }
 }
 
 test "it prints each truck's pallets" with scenarios {
@@ -84,128 +75,6 @@ test "bad input is refused" with scenarios {
   })
 }
 
-fn misnamed_bays(line: Int, heading: Str) -> CommandResult {
-  advice = "Rename it to bays, or to something without \"bay\" in it"
-  refusal("line {line}: no column is called bays, but one is called \"{heading}\". {advice}")
-}
-
-test "a list whose bays column is misnamed is refused" with scenarios {
-  with_tool(() => {
-    heading = each("Bays needed", "bay", "Bay(s)", "no_of_bays", "Loading bay")
-    write_file("day.csv", "pallet,weight,{heading}\nale,300,4\nstout,200,4\n")
-    expect run_command("day.csv --weight 1000 --bays 4") == misnamed_bays(1, heading)
-  })
-}
-
-test "the leftmost misnamed column is shown, on one line, whatever the rows hold" with scenarios {
-  with_tool(() => {
-    (input, line, shown) = each(
-      ("bay,pallet,weight\n4,ale,300\n4,stout,200\n", 1, "bay"),
-      ("\n\npallet,weight, NO_OF_BAYS \n", 3, "NO_OF_BAYS"),
-      ("pallet,eBay ref,weight,Bay(s)\nale,77,heavy,4\n", 1, "eBay ref"),
-      ("pallet,weight,bay\n\"ale,300", 1, "bay"),
-      ("pallet,weight,\"Bays\nneeded\"\nale,300,4\n", 1, "Bays needed"),
-      ("pallet,weight,\"Bays\r\nneeded\"\r\nale,300,4\r\n", 1, "Bays needed"),
-      ("pallet,weight,\"Bays\n\r\t\u{1b}[2J\"\n", 1, "Bays    [2J"),
-      ("pallet,weight,\u{1}bays\n", 1, " bays"),
-      ("pallet,weight,\"\"\"Bay\"\" \\ é\"\n", 1, "\"Bay\" \\ é"),
-    )
-
-    expect run_command("- -w 1000 -b 4", input: input) == misnamed_bays(line, shown)
-  })
-}
-
-test "missing or repeated headings are reported before a misnamed one" with scenarios {
-  with_tool(() => {
-    expect run_command("- -w 1000 -b 4", input: "pallet,kg,bay\nale,300,4\n")
-      == refusal("line 1: the first row must name the columns pallet and weight")
-    expect run_command("- -w 1000 -b 4", input: "bay,pallet,weight,weight\n4,ale,300,300\n")
-      == refusal("line 1: two columns have the same name")
-  })
-}
-
-test "other columns are ignored if there's one for bays, or if none has \"bay\" in it"
-    with scenarios {
-  with_tool(() => {
-    ending = "\n2 pallets in 1 truck. Optimal: it meets the lower bound.\n"
-    (input, truck) = each(
-      (
-        "pallet,Loading bay,weight,Bays\nale,9,300,3\nstout,12,200,1\n",
-        "Truck 1: 500 of 1000 kg, 4 of 4 bays\n   300 kg  3 bays  ale\n   200 kg  1 bay   stout\n",
-      ),
-      (
-        "pallet,weight,positions\nbay rum,300,4\nstout,200,4\n",
-        "Truck 1: 500 of 1000 kg, 2 of 4 bays\n   300 kg  1 bay   bay rum\n   200 kg  1 bay   stout\n",
-      ),
-    )
-
-    expect run_command("- -w 1000 -b 4", input: input)
-      == CommandResult { stdout: "{truck}{ending}" }
-  })
-}
-
-test "a misnamed column leaves a saved search as it is" with scenarios {
-  with_tool(() => {
-    options = "-w 100 -b 26 --save s"
-    expect run_command("puzzle {options} --max-steps 1").exit_code == 3
-    saved = read_file_bytes("s") else panic("it was saved")
-    expect run_command("- {options}", input: puzzle().replace("bays", "bay"))
-      == misnamed_bays(1, "bay")
-    expect read_file_bytes("s") == saved
-    expect last_line(run_command("puzzle {options}")) == five_trucks
-  })
-}
-
-fn joined_rows(line: Int) -> CommandResult {
-  refusal("line {line}: a quote joins rows. If it's a ditto mark, write out what it stands for")
-}
-
-test "a list whose ditto marks would join rows is refused" with scenarios {
-  with_tool(() => {
-    (option, input, line) = each(
-      ("", "pallet,note,weight\nale,fragile,400\nstout,\",900\ncola,\",300\n", 3),
-      ("", "pallet,weight,note\nale,900,fragile\nstout,900,\"\ncola,900,\"\n", 3),
-      (
-        "",
-        "pallet,weight,note\r\nale,400,\"12 High St,\r\nLeeds\"\r\n"
-          + "stout,500,\" \r\ncola,300,cold\r\nsoda,200,\"\r\n",
-        4,
-      ),
-      (
-        "--together customer",
-        "pallet,weight,customer\nale,400,Crown\nstout,300,\"\ncola,200,\"\n",
-        3,
-      ),
-    )
-
-    command = "- --weight 1000 --bays 4 {option}"
-    expect run_command(command, input: input) == joined_rows(line)
-
-    write_file("s", "left as it is")
-    expect run_command("{command} --save s", input: input) == joined_rows(line)
-    expect read_file("s") == "left as it is"
-  })
-}
-
-test "a note may run over several lines, be a quote or begin with a comma" with scenarios {
-  with_tool(() => {
-    list =
-      "pallet,weight,note\nale,400,\"12 High St,\nLeeds\"\ncola,300,\"\"\"\"\nsoda,200,\", cold\"\n"
-    expected = """
-      Truck 1: 900 of 1000 kg, 3 of 4 bays
-         400 kg  1 bay   ale
-         300 kg  1 bay   cola
-         200 kg  1 bay   soda
-
-      3 pallets in 1 truck. Optimal: it meets the lower bound.
-
-      """
-
-    expect run_command("- --weight 1000 --bays 4", input: list)
-      == CommandResult { stdout: expected }
-  })
-}
-
 test "a plan that can't be printed is a failure" with scenarios {
   with_tool(() => {
     process = start_command("day -w 1000 -b 4")
@@ -229,8 +98,6 @@ test "a search that's cut short prints its best plan, and doesn't call it optima
     expect last_line(result) == "14 pallets in 6 trucks. Best so far: the lower bound is 5."
   })
 }
-
-const five_trucks = "14 pallets in 5 trucks. Optimal: it meets the lower bound."
 
 test "the same command carries on from the saved search, and removes it at the end" with scenarios {
   with_tool(() => {
@@ -320,8 +187,6 @@ test "Ctrl-C saves the search on a slow disk too" with scenarios {
 
 type SyncSeconds = Int where 1 <= it <= 120
 type Percent = Int where 1 <= it <= 99
-
-fn steps_in(stats: Str) -> Int? { stats.lines().first()?.strip_prefix("steps: ")?.to_int() }
 
 // A run syncs four times, so the signal comes during its first save or its last.
 test "whenever a signal comes, and however long stopping takes, the run's steps are kept" (
@@ -651,74 +516,6 @@ test "a list whose orders can't be read is refused" with scenarios {
 
     expect run_command("- -w 1000 -b 4 --together {column}", input: input) == refusal(message)
   })
-}
-
-test "--together ignores case in any alphabet, though orders' names don't" with scenarios {
-  with_tool(() => {
-    expected = """
-      Truck 1: 900 of 1000 kg, 3 of 4 bays
-        Order Bär: 600 kg, 2 bays
-           400 kg  1 bay   ale
-           200 kg  1 bay   soda
-        Order BÄR: 300 kg, 1 bay
-           300 kg  1 bay   cola
-
-      3 pallets in 1 truck. Optimal: it meets the lower bound.
-
-      """
-
-    (heading, column) = each(("KÄUFER", "käufer"), ("Клиент", "клиент"), ("ΠΕΛΆΤΗΣ", "πελάτης"))
-    list = "pallet,weight,{heading}\nale,400,Bär\ncola,300,BÄR\nsoda,200,Bär\n"
-    expect run_command("- --weight 1000 --bays 4 --together {column}", input: list)
-      == CommandResult { stdout: expected }
-  })
-}
-
-test "headings that only differ in case are the same, but accents count and ß isn't SS"
-    with scenarios {
-  with_tool(() => {
-    (column, headings, message) = each(
-      ("КЛИЕНТ", "Клиент,КЛИЕНТ", "two columns have the same name"),
-      ("KÄUFER", "Käufer,KÄUFER", "two columns have the same name"),
-      ("SOCIETE", "Société", "no column is called \"SOCIETE\""),
-      ("STRASSE", "Straße", "no column is called \"STRASSE\""),
-    )
-
-    list = "pallet,weight,{headings}\nale,400,{headings}\n"
-    expect run_command("- --weight 1000 --bays 4 --together {column}", input: list)
-      == refusal("line 1: {message}")
-  })
-}
-
-fn csv_with_orders(cargo: Cargo, orders: [Text]) -> Text {
-  var text = "pallet,weight,bays,customer\n"
-  for i, pallet in cargo.pallets { text.add("p{i},{pallet.weight},{pallet.bays},{orders[i]}\n") }
-  text
-}
-
-// Reads the trucks back from what was printed, if the pallets are called p0, p1 and so on.
-fn printed_trucks(result: CommandResult) -> List<List<Size>> {
-  var trucks = List<List<Size>>()
-  for line in result.stdout.lines() {
-    if line.starts_with("Truck ") { trucks.push([]) }
-    if line.cut_text("  p").1 is some(number) {
-      trucks[trucks.size - 1].push(Size(number.to_int() else panic("it's a pallet")))
-    }
-  }
-
-  trucks
-}
-
-// Returns how many trucks there are.
-fn expect_whole_orders(result: CommandResult, cargo: Cargo, orders: [Text]) -> Int {
-  trucks = printed_trucks(result)
-  expect trucks.flatten().sorted() == List<Size>.filled_by(orders.size, i => i)
-  expect trucks.all(truck => samples.fits(cargo, truck))
-  for lot in samples.plain_lots(cargo, orders) {
-    expect trucks.any(truck => lot.pallets.all(pallet => truck.has(pallet)))
-  }
-
-  trucks.size
 }
 
 test "every plan keeps the orders whole, and the last has as few trucks as can be" (seed: u64)
