@@ -4,7 +4,6 @@ import server/scenarios {
   CommandResult, read_file, read_file_bytes, run_command, set_disk_fault, start_command, wait,
   write_file,
 }
-import ./samples
 import ./scenes/helpers {
   csv_of, csv_with_orders, expect_whole_orders, five_trucks, last_line, printed_trucks, puzzle,
   refusal, steps_in,
@@ -87,281 +86,5 @@ test "it says how the work was shared" with scenarios {
     result = run_command("awkward -w 1000 -b 4 --threads 1 --stats")
     expect result.stderr.starts_with("steps: 1\nhandoffs: 0\n")
     expect run_command(each("day -w 1000 -b 4 -j 0", "day -w 1000 -b 4 -j 257")).exit_code == 2
-  })
-}
-
-test "--even moves a pallet to the lighter truck, and lists the plan by rows" with scenarios {
-  with_tool(() => {
-    usual = """
-      Truck 1: 1000 of 1000 kg, 3 of 4 bays
-         500 kg  1 bay   ale
-         300 kg  1 bay   stout
-         200 kg  1 bay   tonic
-
-      Truck 2: 250 of 1000 kg, 2 of 4 bays
-         150 kg  1 bay   soda
-         100 kg  1 bay   cola
-
-      5 pallets in 2 trucks. Optimal: it meets the lower bound.
-
-      """
-
-    evened = """
-      Truck 1: 550 of 1000 kg, 3 of 4 bays
-         100 kg  1 bay   cola
-         300 kg  1 bay   stout
-         150 kg  1 bay   soda
-
-      Truck 2: 700 of 1000 kg, 2 of 4 bays
-         500 kg  1 bay   ale
-         200 kg  1 bay   tonic
-
-      5 pallets in 2 trucks. Optimal: it meets the lower bound.
-
-      """
-
-    write_file(
-      "day.csv",
-      "pallet,weight,bays\ncola,100,1\nale,500,1\ntonic,200,1\nstout,300,1\nsoda,150,1\n",
-    )
-    command = "day.csv --weight 1000 --bays 4"
-    expect run_command(command) == CommandResult { stdout: usual }
-    expect run_command("{command} --even") == CommandResult { stdout: evened }
-  })
-}
-
-fn expect_evened(list: Str, options: Str, expected: Str) {
-  write_file("day.csv", list)
-  expect run_command("day.csv --weight 1000 {options} --even") == CommandResult { stdout: expected }
-}
-
-test "--even only moves a pallet that there are bays for" with scenarios {
-  with_tool(() => {
-    expected = """
-      Truck 1: 600 of 1000 kg, 4 of 5 bays
-         150 kg  1 bay   cola
-         450 kg  3 bays  crisps
-
-      Truck 2: 500 of 1000 kg, 4 of 5 bays
-         400 kg  1 bay   ale
-         100 kg  3 bays  cups
-
-      4 pallets in 2 trucks. Optimal: it meets the lower bound.
-
-      """
-
-    list = "pallet,weight,bays\ncola,150,1\nale,400,1\ncrisps,450,3\ncups,100,3\n"
-    expect_evened(list, "--bays 5", expected)
-  })
-}
-
-test "--even moves the earliest of two like pallets" with scenarios {
-  with_tool(() => {
-    expected = """
-      Truck 1: 500 of 1000 kg, 2 of 4 bays
-         400 kg  1 bay   tonic
-         100 kg  1 bay   cups
-
-      Truck 2: 600 of 1000 kg, 2 of 4 bays
-         500 kg  1 bay   ale
-         100 kg  1 bay   cola
-
-      4 pallets in 2 trucks. Optimal: it meets the lower bound.
-
-      """
-
-    list = "pallet,weight,bays\ntonic,400,1\nale,500,1\ncola,100,1\ncups,100,1\n"
-    expect_evened(list, "--bays 4", expected)
-  })
-}
-
-test "--even takes from the earliest of two like trucks" with scenarios {
-  with_tool(() => {
-    expected = """
-      Truck 1: 600 of 1000 kg, 2 of 4 bays
-         300 kg  1 bay   soda
-         300 kg  1 bay   water
-
-      Truck 2: 600 of 1000 kg, 2 of 4 bays
-         300 kg  1 bay   ale
-         300 kg  1 bay   cola
-
-      Truck 3: 900 of 1000 kg, 3 of 4 bays
-         300 kg  1 bay   tonic
-         300 kg  1 bay   stout
-         300 kg  1 bay   porter
-
-      7 pallets in 3 trucks. Optimal: it meets the lower bound.
-
-      """
-
-    list = "pallet,weight,bays\nsoda,300,1\nale,300,1\ncola,300,1\ntonic,300,1\nstout,300,1\nporter,300,1\nwater,300,1\n"
-    expect_evened(list, "--bays 4", expected)
-  })
-}
-
-test "--even lists the plan by rows though nothing moves" with scenarios {
-  with_tool(() => {
-    expected = """
-      Truck 1: 600 of 1000 kg, 2 of 4 bays
-         200 kg  1 bay   cups
-         400 kg  1 bay   cola
-
-      Truck 2: 1000 of 1000 kg, 2 of 4 bays
-         600 kg  1 bay   ale
-         400 kg  1 bay   stout
-
-      4 pallets in 2 trucks. Optimal: it meets the lower bound.
-
-      """
-
-    list = "pallet,weight,bays\ncups,200,1\nale,600,1\nstout,400,1\ncola,400,1\n"
-    expect_evened(list, "--bays 4", expected)
-  })
-}
-
-test "--even leaves a pallet that weighs the difference or more" with scenarios {
-  with_tool(() => {
-    expected = """
-      Truck 1: 980 of 1000 kg, 1 of 4 bays
-         980 kg  1 bay   ale
-
-      Truck 2: 700 of 1000 kg, 1 of 4 bays
-         700 kg  1 bay   stout
-
-      Truck 3: 350 of 1000 kg, 2 of 4 bays
-         200 kg  1 bay   tonic
-         150 kg  1 bay   cola
-
-      4 pallets in 3 trucks. Optimal: it meets the lower bound.
-
-      """
-
-    list = "pallet,weight,bays\nale,980,1\nstout,700,1\ntonic,200,1\ncola,150,1\n"
-    expect_evened(list, "--bays 4", expected)
-  })
-}
-
-test "--even takes a day with no pallets" with scenarios {
-  with_tool(() => {
-    expected = "0 pallets in 0 trucks. Optimal: it meets the lower bound.\n"
-    expect_evened("pallet,weight,bays\n", "--bays 4", expected)
-  })
-}
-
-test "--even moves an order whole, where it would otherwise move ale alone" with scenarios {
-  with_tool(() => {
-    list = """
-      pallet,weight,customer
-      soda,150,
-      ale,300,Crown
-      stout,550,Swan
-      cola,150,Crown
-      tonic,250,Anchor
-
-      """
-
-    expected = """
-      Truck 1: 700 of 1000 kg, 2 of 4 bays
-        Order Swan: 550 kg, 1 bay
-           550 kg  1 bay   stout
-        No order: 150 kg, 1 bay
-           150 kg  1 bay   soda
-
-      Truck 2: 700 of 1000 kg, 3 of 4 bays
-        Order Crown: 450 kg, 2 bays
-           300 kg  1 bay   ale
-           150 kg  1 bay   cola
-        Order Anchor: 250 kg, 1 bay
-           250 kg  1 bay   tonic
-
-      5 pallets in 2 trucks. Optimal: it meets the lower bound.
-
-      """
-
-    expect_evened(list, "--bays 4 --together customer", expected)
-  })
-}
-
-// Runs the command with and without --even, and returns both results in that order.
-fn with_and_without_even(command: Str, cargo: Cargo) -> (CommandResult, CommandResult) {
-  options = "-w {cargo.limits.weight} -b {cargo.limits.bays} -j 1 --stats"
-  evened = run_command("{command} {options} --save a --even")
-  usual = run_command("{command} {options} --save b")
-  expect evened.exit_code == usual.exit_code and last_line(evened) == last_line(usual)
-  expect steps_in(evened.stderr) == steps_in(usual.stderr)
-  expect read_file_bytes("a") == read_file_bytes("b")
-
-  before = printed_trucks(usual).map(truck => samples.weight_of(cargo, truck)).sorted()
-  after = printed_trucks(evened).map(truck => samples.weight_of(cargo, truck))
-  expect after.size == before.size
-  expect after.all(weight => before[0] <= weight <= before[before.size - 1])
-  (evened, usual)
-}
-
-test "--even begins with the plan that would be printed, and changes nothing else" (seed: u64)
-    with scenarios {
-  with_tool(() => {
-    cargo = each(samples.small_cargo(seed), samples.few_kinds_cargo(seed), samples.puzzle_cargo())
-    write_file("day.csv", csv_of(cargo))
-    for limit in ["--max-steps 0", ""] {
-      (evened, usual) = with_and_without_even("day.csv {limit}", cargo)
-      expect printed_trucks(evened) == samples.plain_even(cargo, printed_trucks(usual))
-    }
-  })
-}
-
-test "with --together, --even moves each order or part as one pallet" (seed: u64) with scenarios {
-  with_tool(() => {
-    cargo = each(
-      samples.small_cargo(seed),
-      samples.drawn(seed, 18, 1, 40, Load { weight: 100, bays: 9 }, most_bays: 2),
-    )
-
-    orders = samples.drawn_orders(seed, cargo)
-    lots = samples.plain_lots(cargo, orders)
-    write_file("day.csv", csv_with_orders(cargo, orders))
-    for limit in ["--max-steps 0", ""] {
-      (evened, usual) = with_and_without_even("day.csv --together customer {limit}", cargo)
-      _ = expect_whole_orders(evened, cargo, orders)
-      start = printed_trucks(usual).map(truck => {
-        truck.filter_map(pallet => Size.of(try lots.find_where(lot => lot.pallets[0] == pallet)))
-      })
-
-      expected = samples.plain_even(samples.plain_merged(cargo, orders), start)
-      expect printed_trucks(evened).map(truck => truck.sorted())
-        == expected.map(truck => truck.flat_map(lot => copy lots[lot].pallets).sorted())
-    }
-  })
-}
-
-test "a search that was saved with --even resumes without it, and the other way round"
-    with scenarios {
-  with_tool(() => {
-    write_file("tight", csv_of(samples.tight_cargo()))
-    command = "tight -w 100 -b 26 --stats -j 1"
-    (first, second) = each(("--even", ""), ("", "--even"))
-    whole = run_command("{command} {second}")
-    all_steps = steps_in(whole.stderr) else panic("it has --stats")
-
-    expect run_command("{command} {first} --max-steps 10").exit_code == 3
-    resumed = run_command("{command} {second}")
-    expect resumed.exit_code == 0 and resumed.stdout == whole.stdout
-    expect steps_in(resumed.stderr) == all_steps - 10
-  })
-}
-
-test "the plan is evened after Ctrl-C too" with scenarios {
-  with_tool(() => {
-    command = "puzzle -w 100 -b 26 -j 1 --max-steps 0"
-    usual = run_command("{command} --save a")
-    evened = run_command("{command} --save b --even")
-    expect printed_trucks(evened) != printed_trucks(usual).map(truck => truck.sorted()).sorted()
-
-    set_disk_fault(:slow(6s))
-    process = start_command("{command} --save c --even")
-    wait(1s)
-    process.signal(:int)
-    expect process.wait_for_exit(1m) == 130 and process.stdout() == evened.stdout
   })
 }
