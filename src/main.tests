@@ -1,13 +1,7 @@
 // These tests run the real main on a simulated machine. Those in scenes/ do too, with a file for
 // each feature.
-import server/scenarios {
-  CommandResult, read_file, read_file_bytes, run_command, set_disk_fault, start_command, wait,
-  write_file,
-}
-import ./scenes/helpers {
-  csv_of, csv_with_orders, expect_whole_orders, five_trucks, last_line, printed_trucks, puzzle,
-  refusal, steps_in,
-}
+import server/scenarios { CommandResult, run_command, start_command }
+import ./scenes/helpers { last_line, puzzle, refusal }
 
 const day =
   "pallet,weight,bays\nale,400,1\nstout,400,2\ncola,300,1\ntonic,300,1\nsoda,300,1\nwater,300,1\n"

@@ -5,9 +5,7 @@ import server/scenarios {
 import ../cargo { Cargo, Load }
 import ../main { with_tool }
 import ../samples
-import ./helpers {
-  csv_of, csv_with_orders, expect_whole_orders, last_line, printed_trucks, steps_in,
-}
+import ./helpers { csv_of, expect_plan, expect_whole_orders, last_line, printed_trucks, steps_in }
 
 test "--even moves a pallet to the lighter truck, and lists the plan by rows" with scenarios {
   with_tool(() => {
@@ -39,19 +37,10 @@ test "--even moves a pallet to the lighter truck, and lists the plan by rows" wi
 
       """
 
-    write_file(
-      "day.csv",
-      "pallet,weight,bays\ncola,100,1\nale,500,1\ntonic,200,1\nstout,300,1\nsoda,150,1\n",
-    )
-    command = "day.csv --weight 1000 --bays 4"
-    expect run_command(command) == CommandResult { stdout: usual }
-    expect run_command("{command} --even") == CommandResult { stdout: evened }
+    list = "pallet,weight,bays\ncola,100,1\nale,500,1\ntonic,200,1\nstout,300,1\nsoda,150,1\n"
+    expect_plan(list, "--weight 1000 --bays 4", usual)
+    expect_plan(list, "--weight 1000 --bays 4 --even", evened)
   })
-}
-
-fn expect_evened(list: Str, options: Str, expected: Str) {
-  write_file("day.csv", list)
-  expect run_command("day.csv --weight 1000 {options} --even") == CommandResult { stdout: expected }
 }
 
 test "--even only moves a pallet that there are bays for" with scenarios {
@@ -70,7 +59,7 @@ test "--even only moves a pallet that there are bays for" with scenarios {
       """
 
     list = "pallet,weight,bays\ncola,150,1\nale,400,1\ncrisps,450,3\ncups,100,3\n"
-    expect_evened(list, "--bays 5", expected)
+    expect_plan(list, "--weight 1000 --bays 5 --even", expected)
   })
 }
 
@@ -90,7 +79,7 @@ test "--even moves the earliest of two like pallets" with scenarios {
       """
 
     list = "pallet,weight,bays\ntonic,400,1\nale,500,1\ncola,100,1\ncups,100,1\n"
-    expect_evened(list, "--bays 4", expected)
+    expect_plan(list, "--weight 1000 --bays 4 --even", expected)
   })
 }
 
@@ -115,7 +104,7 @@ test "--even takes from the earliest of two like trucks" with scenarios {
       """
 
     list = "pallet,weight,bays\nsoda,300,1\nale,300,1\ncola,300,1\ntonic,300,1\nstout,300,1\nporter,300,1\nwater,300,1\n"
-    expect_evened(list, "--bays 4", expected)
+    expect_plan(list, "--weight 1000 --bays 4 --even", expected)
   })
 }
 
@@ -135,7 +124,7 @@ test "--even lists the plan by rows though nothing moves" with scenarios {
       """
 
     list = "pallet,weight,bays\ncups,200,1\nale,600,1\nstout,400,1\ncola,400,1\n"
-    expect_evened(list, "--bays 4", expected)
+    expect_plan(list, "--weight 1000 --bays 4 --even", expected)
   })
 }
 
@@ -157,14 +146,14 @@ test "--even leaves a pallet that weighs the difference or more" with scenarios 
       """
 
     list = "pallet,weight,bays\nale,980,1\nstout,700,1\ntonic,200,1\ncola,150,1\n"
-    expect_evened(list, "--bays 4", expected)
+    expect_plan(list, "--weight 1000 --bays 4 --even", expected)
   })
 }
 
 test "--even takes a day with no pallets" with scenarios {
   with_tool(() => {
     expected = "0 pallets in 0 trucks. Optimal: it meets the lower bound.\n"
-    expect_evened("pallet,weight,bays\n", "--bays 4", expected)
+    expect_plan("pallet,weight,bays\n", "--weight 1000 --bays 4 --even", expected)
   })
 }
 
@@ -198,7 +187,7 @@ test "--even moves an order whole, where it would otherwise move ale alone" with
 
       """
 
-    expect_evened(list, "--bays 4 --together customer", expected)
+    expect_plan(list, "--weight 1000 --bays 4 --together customer --even", expected)
   })
 }
 
@@ -239,7 +228,7 @@ test "with --together, --even moves each order or part as one pallet" (seed: u64
 
     orders = samples.drawn_orders(seed, cargo)
     lots = samples.plain_lots(cargo, orders)
-    write_file("day.csv", csv_with_orders(cargo, orders))
+    write_file("day.csv", csv_of(cargo, orders))
     for limit in ["--max-steps 0", ""] {
       (evened, usual) = with_and_without_even("day.csv --together customer {limit}", cargo)
       _ = expect_whole_orders(evened, cargo, orders)

@@ -1,5 +1,5 @@
 // What the tests that run the real main have in common.
-import server/scenarios { CommandResult }
+import server/scenarios { CommandResult, run_command, write_file }
 import ../cargo { Cargo }
 import ../samples
 
@@ -8,16 +8,27 @@ pub fn puzzle() -> Text { csv_of(samples.puzzle_cargo()) }
 
 pub const five_trucks = "14 pallets in 5 trucks. Optimal: it meets the lower bound."
 
-pub fn csv_of(cargo: Cargo) -> Text {
-  var text = "pallet,weight,bays\n"
-  for i, pallet in cargo.pallets { text.add("p{i},{pallet.weight},{pallet.bays}\n") }
+// The pallets are called p0, p1 and so on. Any orders go in the column "customer".
+pub fn csv_of(cargo: Cargo, orders: [Text]? = none) -> Text {
+  var text: Text = if orders is none {
+    "pallet,weight,bays\n"
+  } else {
+    "pallet,weight,bays,customer\n"
+  }
+
+  for i, pallet in cargo.pallets {
+    text.add("p{i},{pallet.weight},{pallet.bays}")
+    if orders is some(names) { text.add(",{names[i]}") }
+    text.add("\n")
+  }
+
   text
 }
 
-pub fn csv_with_orders(cargo: Cargo, orders: [Text]) -> Text {
-  var text = "pallet,weight,bays,customer\n"
-  for i, pallet in cargo.pallets { text.add("p{i},{pallet.weight},{pallet.bays},{orders[i]}\n") }
-  text
+// Expects an optimal plan for the list, with just this text and nothing on standard error.
+pub fn expect_plan(list: Str, options: Str, expected: Str) {
+  write_file("day.csv", list)
+  expect run_command("day.csv {options}") == CommandResult { stdout: expected }
 }
 
 pub fn last_line(result: CommandResult) -> Text { result.stdout.lines().last() else "" }

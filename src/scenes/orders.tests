@@ -1,9 +1,9 @@
 // Keeping orders whole with --together.
-import server/scenarios { CommandResult, read_file_bytes, run_command, write_file }
+import server/scenarios { read_file_bytes, run_command, write_file }
 import ../cargo { Cargo, Load }
 import ../main { with_tool }
 import ../samples
-import ./helpers { csv_of, csv_with_orders, expect_whole_orders, last_line, refusal, steps_in }
+import ./helpers { csv_of, expect_plan, expect_whole_orders, last_line, refusal, steps_in }
 
 test "with --together, a truck's pallets are listed under their orders" with scenarios {
   with_tool(() => {
@@ -37,9 +37,7 @@ test "with --together, a truck's pallets are listed under their orders" with sce
 
       """
 
-    write_file("day.csv", list)
-    expect run_command("day.csv --weight 1000 --bays 4 --together customer")
-      == CommandResult { stdout: expected }
+    expect_plan(list, "--weight 1000 --bays 4 --together customer", expected)
   })
 }
 
@@ -76,9 +74,7 @@ test "orders stay whole though that takes another truck" with scenarios {
 
       """
 
-    write_file("day.csv", list)
-    expect run_command("day.csv --weight 1000 --bays 4 --together orderno --threads 3")
-      == CommandResult { stdout: expected }
+    expect_plan(list, "--weight 1000 --bays 4 --together orderno --threads 3", expected)
   })
 }
 
@@ -116,9 +112,7 @@ test "two parts of an order may share a truck" with scenarios {
 
       """
 
-    write_file("day.csv", list)
-    expect run_command("day.csv --weight 1000 --bays 4 --together Customer")
-      == CommandResult { stdout: expected }
+    expect_plan(list, "--weight 1000 --bays 4 --together Customer", expected)
   })
 }
 
@@ -154,9 +148,7 @@ test "an order is cut by its bays too" with scenarios {
 
       """
 
-    write_file("day.csv", list)
-    expect run_command("day.csv --weight 8000 --bays 10 --together customer")
-      == CommandResult { stdout: expected }
+    expect_plan(list, "--weight 8000 --bays 10 --together customer", expected)
   })
 }
 
@@ -192,9 +184,7 @@ test "orders' names are compared exactly, less the spaces around them" with scen
 
       """
 
-    write_file("day.csv", list)
-    expect run_command("day.csv --weight 1000 --bays 4 --together customer")
-      == CommandResult { stdout: expected }
+    expect_plan(list, "--weight 1000 --bays 4 --together customer", expected)
   })
 }
 
@@ -236,7 +226,7 @@ test "every plan keeps the orders whole, and the last has as few trucks as can b
   with_tool(() => {
     cargo = samples.small_cargo(seed)
     orders = samples.drawn_orders(seed, cargo)
-    write_file("day.csv", csv_with_orders(cargo, orders))
+    write_file("day.csv", csv_of(cargo, orders))
     command = "day.csv -w {cargo.limits.weight} -b {cargo.limits.bays} --together customer -j 3"
     _ = expect_whole_orders(run_command("{command} --max-steps 0"), cargo, orders)
     result = run_command(command)
@@ -257,7 +247,7 @@ fn in_halves(cargo: Cargo, customer: Str) -> (Cargo, List<Text>) {
 test "orders are planned in just the steps that they'd take as pallets" with scenarios {
   with_tool(() => {
     (cargo, orders) = in_halves(each(samples.tight_cargo(), samples.hard_cargo()), "Crown")
-    write_file("orders", csv_with_orders(cargo, orders))
+    write_file("orders", csv_of(cargo, orders))
     write_file("merged", csv_of(samples.plain_merged(cargo, orders)))
     options = "-w {cargo.limits.weight} -b 26 -j 1 --stats {each("", "--max-steps 10")}"
     together = run_command("orders {options} --together customer --save a")
@@ -275,7 +265,7 @@ test "a search of orders carries on though they're renamed" with scenarios {
     loop {
       runs += 1
       (cargo, orders) = in_halves(samples.puzzle_cargo(), "Name {runs}")
-      write_file("day.csv", csv_with_orders(cargo, orders))
+      write_file("day.csv", csv_of(cargo, orders))
       result =
         run_command("day.csv -w 100 -b 26 --together customer --max-steps 10 -j {1 + runs % 3}")
       trucks = expect_whole_orders(result, cargo, orders)
@@ -293,7 +283,7 @@ test "a search of orders isn't taken for one of other lots, and a refusal leaves
     with scenarios {
   with_tool(() => {
     (cargo, orders) = in_halves(samples.puzzle_cargo(), "Crown")
-    list = csv_with_orders(cargo, orders)
+    list = csv_of(cargo, orders)
     command = "- -w 100 -b 26 --save s --max-steps 1"
     expect run_command("{command} --together customer", input: list).exit_code == 3
     saved = read_file_bytes("s") else panic("it was saved")
