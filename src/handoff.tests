@@ -2,7 +2,7 @@ import ./branch { Choice }
 
 fn packed(route: Route) -> List<u8>? { pack(route)?.bytes }
 
-test "the bits are as described" {
+test "a handoff's bits are as handoff.stet describes them" {
   expect packed(Route { first: :pass, runs: [1] }) == [0b1100_0000]
   expect packed(Route { first: :load, runs: [2, 1, 5] }) == [0b0010_1001, 0b0100_0000]
 }

@@ -184,7 +184,7 @@ test "a quoted cell joins rows just if it has a line break, and begins with one 
   expect complaint("pallet,weight,\"{cell}\"\na,5,x\n") == "accepted"
 }
 
-test "that comes after a row's quoting and cells, and before its names and numbers" {
+test "joined rows are reported after a row's quoting and cells, and before its names and numbers" {
   (rows, expected) = each(
     ("a,5,\"\nb,5,x", "2: {csv.ErrorKind.unclosed_quote.message()}"),
     ("a,5,\"\nb,5,\"x", "3: {csv.ErrorKind.text_after_quote.message()}"),

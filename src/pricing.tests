@@ -11,7 +11,7 @@ test "the prices never ask for more trucks than trying every placement does" (se
   }
 }
 
-test "they settle the hard day in README.md, which the lower bound doesn't" {
+test "prices settle the hard day in README.md, which the lower bound doesn't" {
   cargo = samples.hard_cargo()
   expect bound.lower_bound(cargo) == 61 and find(cargo, 62)?.fewest_trucks() == 62
 }

@@ -19,7 +19,7 @@ fn plain_truck(number: Int, truck: [Size], cargo: Cargo, names: [Text]) -> Text 
   text + "\n"
 }
 
-test "the pieces add up to what plain formatting gives" (seed: u64) with Stdout = FakeStdout.new() {
+test "a plan is printed as plain formatting gives it" (seed: u64) with Stdout = FakeStdout.new() {
   cargo = each(
     samples.small_cargo(seed),
     samples.drawn(seed, 20, 1, 2000, Load { weight: 1_000_000_000, bays: 1000 }, most_bays: 200),
@@ -57,7 +57,8 @@ fn plain_truck_of_lots(number: Int, lots: [PlainLot], cargo: Cargo, names: [Text
   text + "\n"
 }
 
-test "so do they with orders" (seed: u64) with Stdout = FakeStdout.new() {
+test "a plan with orders is printed as plain formatting gives it" (seed: u64)
+    with Stdout = FakeStdout.new() {
   cargo = each(
     samples.small_cargo(seed),
     samples.drawn(seed, 40, 1, 2000, Load { weight: 1_000_000_000, bays: 2000 }, most_bays: 900),

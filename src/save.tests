@@ -73,7 +73,7 @@ const first_version_mixed_file = """
   ODFjYTMwgjgUlxdnQgcBQgUIQg0EQw8DBkMOCgBCDAJCCQuhAuVwBI0EgsCQCffAYghFAgICAgQ=
   """
 
-test "so does one whose pallets of equal weight differ in bays" {
+test "a search that the first version saved carries on, if pallets of equal weight differ in bays" {
   cargo = samples.by_weight_and_bays(
     [20, 45, 30, 35, 45, 45, 20, 45, 45, 30, 30, 20, 30, 45, 35, 45],
     [2, 2, 3, 2, 1, 2, 4, 3, 2, 3, 4, 3, 4, 2, 1, 1],

@@ -42,7 +42,7 @@ test "prices never change which plan it finds" (seed: u64) {
   }
 }
 
-test "nor do they on a day that's too large to try every placement" (seed: u64) {
+test "prices don't change the plan on a day that's too large to try every placement" (seed: u64) {
   cargo = samples.drawn(seed, 21, 20, 45, Load { weight: 100, bays: 6 })
   aim = cargo.pallets.size + 1
   expect best_below(cargo, aim, pricing.find(cargo, aim)) == best_below(cargo, aim)

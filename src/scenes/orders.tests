@@ -116,7 +116,7 @@ test "two parts of an order may share a truck" with scenarios {
   })
 }
 
-test "an order is cut by its bays too" with scenarios {
+test "an order with too many bays for a truck is cut" with scenarios {
   with_tool(() => {
     list = """
       pallet,weight,bays,customer

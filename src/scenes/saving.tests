@@ -159,7 +159,7 @@ test "a day that's settled before the search needs no file" with scenarios {
   })
 }
 
-test "a saved search's plan is improved too, and its file is then removed" with scenarios {
+test "the help improves a saved search's plan, and its file is then removed" with scenarios {
   with_tool(() => {
     cargo = samples.usual_cargo()
     write_file("usual", csv_of(cargo))

@@ -18,14 +18,14 @@ test "a day with two sizes of pallet doesn't get a truck too many" with scenario
   })
 }
 
-test "nor do nearly equal pallets on large trucks" with scenarios {
+test "a day of nearly equal pallets on large trucks doesn't get a truck too many" with scenarios {
   with_tool(() => {
     cargo = samples.by_weight(24_000, List.filled_by(600, i => 508 + (i + 1) % 21))
     expect_lower_bound(csv_of(cargo), "--weight 24000 --bays 66", "600 pallets in 13 trucks")
   })
 }
 
-test "nor does an ordinary day of orders" with scenarios {
+test "an ordinary day of orders doesn't get a truck too many" with scenarios {
   with_tool(() => {
     var x = 79, list = "pallet,weight,customer\n", pallets = 0
     for customer in 1..=100 {
