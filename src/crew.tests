@@ -1,5 +1,6 @@
 import ./branch { Route }
 import ./cargo { Load }
+import ./plain
 import ./samples
 
 type FewThreads = Int where 1 <= it <= 5
@@ -22,7 +23,7 @@ test "any number of threads find as few trucks as the plain solver" (
   }
 
   (progress, _) = solve(cargo, start, Settings { threads, batch_steps: 1 })
-  expect progress.best.size == samples.fewest_trucks(cargo)
+  expect progress.best.size == plain.fewest_trucks(cargo)
   expect Plan.checked(cargo, progress.best) is not none
   expect progress.open.is_empty() or progress.best.size == bound.lower_bound(cargo)
 }
@@ -111,11 +112,11 @@ test "a prepared day gets as few trucks as the search alone finds" (seed: u64) {
     samples.drawn(seed, 21, 20, 70, Load { weight: 100, bays: 3 }),
     samples.drawn(seed, 24, 600, 1250, Load { weight: 3000, bays: 6 }),
   )
-  (plain, _) = solve(cargo, first_progress(cargo), Settings { threads: 1 })
+  (alone, _) = solve(cargo, first_progress(cargo), Settings { threads: 1 })
   start = prepare(cargo, first_progress(cargo))
   (helped, _) = solve(cargo, start.progress, Settings { threads: 2 }, start.prices)
-  expect helped.best.size == plain.best.size and Plan.checked(cargo, helped.best) is not none
-  expect start.needs_search or start.progress.best.size == plain.best.size
+  expect helped.best.size == alone.best.size and Plan.checked(cargo, helped.best) is not none
+  expect start.needs_search or start.progress.best.size == alone.best.size
 }
 
 // The help usually settles a day, so this also searches without it, and with only its prices.
@@ -134,7 +135,7 @@ fn expect_fewest(cargo: Cargo, fewest: Int) {
 
 test "a day of 21 to 30 pallets gets as few trucks as trying every truckload does" (seed: u64) {
   cargo = samples.few_kinds_cargo(seed)
-  expect_fewest(cargo, samples.fewest_by_kinds(cargo))
+  expect_fewest(cargo, plain.fewest_by_kinds(cargo))
 }
 
 test "a day that was cut from full trucks is put back into as many" (seed: u64) {

@@ -1,5 +1,6 @@
 import random
 import ./cargo { Amount }
+import ./plain
 import ./plan { Trucks }
 import ./samples
 import ./search
@@ -54,7 +55,7 @@ fn scattered(seed: u64, cargo: Cargo) -> Trucks {
   var rng = random.new(seed), trucks = List<List<Size>>()
   for pallet in reverse 0..cargo.pallets.size {
     at = if trucks.is_empty() { 0 } else { rng.below(trucks.size) }
-    if trucks.get(at) is some(truck) and samples.fits(cargo, truck + [pallet]) {
+    if trucks.get(at) is some(truck) and plain.fits(cargo, truck + [pallet]) {
       trucks[at].push(pallet)
     } else {
       trucks.push([pallet])
@@ -74,11 +75,11 @@ test "it gives what following the rule step by step does, and never widens the r
 
   before = each(search.first_plan(cargo), scattered(seed, cargo))
   after = evened(cargo, before)
-  expect after == samples.plain_even(cargo, before)
+  expect after == plain.even_out(cargo, before)
 
-  weights = before.map(truck => samples.weight_of(cargo, truck)).sorted()
+  weights = before.map(truck => plain.weight_of(cargo, truck)).sorted()
   expect after.size == before.size
   for truck in after {
-    expect weights[0] <= samples.weight_of(cargo, truck) <= weights[weights.size - 1]
+    expect weights[0] <= plain.weight_of(cargo, truck) <= weights[weights.size - 1]
   }
 }

@@ -1,4 +1,5 @@
 import ./cargo { Cargo }
+import ./plain
 import ./plan { Plan }
 import ./pricing
 import ./samples
@@ -10,7 +11,7 @@ fn priced_pack(cargo: Cargo, count: Size) -> Trucks? {
 test "on a small day, it finds a good plan just if trying every placement does" (seed: u64) {
   cargo = samples.small_cargo(seed)
   if cargo.pallets.is_empty() { return }
-  fewest = samples.fewest_trucks(cargo)
+  fewest = plain.fewest_trucks(cargo)
   expect priced_pack(cargo, fewest) is some(trucks)
     and trucks.size == fewest
     and Plan.checked(cargo, trucks) is not none

@@ -1,4 +1,5 @@
 import ./cargo { Amount }
+import ./plain
 import ./samples
 import ./search
 
@@ -29,8 +30,8 @@ test "it gives the lots that cutting one order at a time does" (seed: u64) {
   cargo = each(samples.small_cargo(seed), samples.few_kinds_cargo(seed))
   orders = samples.drawn_orders(seed, cargo)
   lots = Lots(cargo, samples.names_of(orders))
-  expect lots.merged == samples.plain_merged(cargo, orders)
-  for index, lot in samples.plain_lots(cargo, orders) {
+  expect lots.merged == plain.merged(cargo, orders)
+  for index, lot in plain.lots_of(cargo, orders) {
     expect lot.pallets.all(pallet => lots.lot_of[pallet] == index)
     expect lot.order == "" or lots.parts[index] == Part { number: lot.part, count: lot.parts }
   }
@@ -46,8 +47,9 @@ test "each truck gets just the pallets of its lots" (seed: u64) {
   cargo = each(samples.small_cargo(seed), samples.few_kinds_cargo(seed))
   orders = samples.drawn_orders(seed, cargo)
   lots = Lots(cargo, samples.names_of(orders))
-  plain = samples.plain_lots(cargo, orders)
+  plain_lots = plain.lots_of(cargo, orders)
   chosen = Plan.checked(lots.merged, search.first_plan(lots.merged)) else panic("it fits")
-  expected = chosen.trucks.map(truck => truck.flat_map(lot => copy plain[lot].pallets).sorted())
+  expected =
+    chosen.trucks.map(truck => truck.flat_map(lot => copy plain_lots[lot].pallets).sorted())
   expect lots.unpack(chosen).trucks.map(truck => truck.sorted()) == expected.sorted()
 }

@@ -1,5 +1,6 @@
 import ./bound
 import ./cargo { Load }
+import ./plain
 import ./samples
 
 test "the prices never ask for more trucks than trying every placement does" (seed: u64) {
@@ -7,7 +8,7 @@ test "the prices never ask for more trucks than trying every placement does" (se
     cargo = samples.small_cargo(seed +% u64(variation))
     if cargo.pallets.is_empty() { continue }
     expect find(cargo, cargo.pallets.size + 1) is some(prices)
-      and prices.fewest_trucks() <= samples.fewest_trucks(cargo)
+      and prices.fewest_trucks() <= plain.fewest_trucks(cargo)
   }
 }
 

@@ -1,4 +1,5 @@
 import ./bound
+import ./plain
 import ./plan { Plan }
 import ./samples
 import ./search
@@ -8,7 +9,7 @@ fn truck_each(cargo: Cargo) -> Trucks { List.filled_by(cargo.pallets.size, i => 
 test "whatever it proposes is a good plan, and no worse than the one before" (seed: u64) {
   cargo = samples.small_cargo(seed)
   before = each(truck_each(cargo), search.first_plan(cargo))
-  fewest = samples.fewest_trucks(cargo)
+  fewest = plain.fewest_trucks(cargo)
   for after in [try_thoroughly(cargo, before, fewest), try_stubbornly(cargo, before, fewest)] {
     expect Plan.checked(cargo, after) is not none
     expect after == before or after.size < before.size

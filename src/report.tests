@@ -1,6 +1,7 @@
 import system { FakeStdout }
 import ./cargo { Load }
-import ./samples { PlainLot }
+import ./plain { PlainLot }
+import ./samples
 import ./search
 
 fn plain_truck(number: Int, truck: [Size], cargo: Cargo, names: [Text]) -> Text {
@@ -67,12 +68,12 @@ test "a plan with orders is printed as plain formatting gives it" (seed: u64)
 
   names = List.filled_by(cargo.pallets.size, i => "pallet №{i}")
   orders = samples.drawn_orders(seed, cargo)
-  plain = samples.plain_lots(cargo, orders)
+  plain_lots = plain.lots_of(cargo, orders)
   lots = Lots(cargo, samples.names_of(orders))
   chosen = Plan.checked(lots.merged, search.first_plan(lots.merged)) else panic("it fits")
   var expected = ""
   for index, truck in chosen.trucks.map(truck => truck.sorted()).sorted() {
-    expected.add(plain_truck_of_lots(index + 1, truck.map(lot => plain[lot]), cargo, names))
+    expected.add(plain_truck_of_lots(index + 1, truck.map(lot => plain_lots[lot]), cargo, names))
   }
 
   print(lots.unpack(chosen), samples.names_of(names), lots, :meets_bound)

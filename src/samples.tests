@@ -1,9 +1,9 @@
-// Cargo for the tests, and a plain solver that shares nothing with the search.
+// Sample days for the tests.
 import random
 import ./cargo { Amount, Cargo, Load }
 import ./names { Names }
 
-// Small enough for `fewest_trucks`. The limits vary, so that weight, bays or both may be what
+// Small enough for `plain.fewest_trucks`. The limits vary, so that weight, bays or both may be what
 // counts, and small limits give ties and exact fits.
 pub fn small_cargo(seed: u64) -> Cargo {
   var rng = random.new(seed)
@@ -26,31 +26,6 @@ pub fn by_weight(limit: Amount, weights: [Amount]) -> Cargo {
     limits: Load { weight: limit, bays: 26 },
     pallets: weights.map(weight => Load { weight, bays: 1 }),
   }
-}
-
-// Tries one truck, then two and so on, with every pallet in every truck.
-pub fn fewest_trucks(cargo: Cargo) -> Int {
-  var count = 0
-  loop {
-    var weights = List.filled(count, 0), bays = List.filled(count, 0)
-    if can_place(cargo, 0, edit weights, edit bays) { return count }
-    count += 1
-  }
-}
-
-fn can_place(cargo: Cargo, next: Size, edit weights: List<Int>, edit bays: List<Int>) -> Bool {
-  pallet = cargo.pallets.get(next) else return true
-  for truck in 0..weights.size {
-    weights[truck] += pallet.weight
-    bays[truck] += pallet.bays
-    fits = weights[truck] <= cargo.limits.weight and bays[truck] <= cargo.limits.bays
-    if fits and can_place(cargo, next + 1, edit weights, edit bays) { return true }
-    weights[truck] -= pallet.weight
-    bays[truck] -= pallet.bays
-    if weights[truck] == 0 { break }  // The other empty trucks are no different.
-  }
-
-  false
 }
 
 // These would fit in five trucks by their total, but they need six, as the first plan has.
@@ -124,7 +99,7 @@ pub fn mixed_cargo() -> Cargo {
 }
 
 // A day that's large enough to be helped before the search, with few enough kinds of pallet for
-// `fewest_by_kinds`. A truck takes two to four of them.
+// `plain.fewest_by_kinds`. A truck takes two to four of them.
 pub fn few_kinds_cargo(seed: u64) -> Cargo {
   var rng = random.new(seed)
   limits = Load { weight: [20, 100][rng.below(2)], bays: [4, 7, 12][rng.below(3)] }
@@ -136,43 +111,6 @@ pub fn few_kinds_cargo(seed: u64) -> Cargo {
 
   for _ in 0..21 + rng.below(10) { pallets.push(kinds[rng.below(kinds.size)]) }
   Cargo { limits, pallets }
-}
-
-// Tries every truckload on every set of pallets that could be left, and has no bounds.
-pub fn fewest_by_kinds(cargo: Cargo) -> Int {
-  // A set is a number with a digit for each kind, which says how many pallets of it there are.
-  kinds = Set.of(cargo.pallets).keys()
-  var places: List<Int> = [1]
-  for i, kind in kinds {
-    places.push(places[i] * (cargo.pallets.count(p => p == kind) + 1))
-  }
-
-  counts = List.filled_by(places[kinds.size], set => {
-    List.filled_by(kinds.size, i => set % places[i + 1] / places[i])
-  })
-
-  truckloads = List.filled_by(counts.size - 1, i => i + 1).filter(set => {
-    loaded = List.filled_by(kinds.size, i => (counts[set][i], kinds[i]))
-    loaded.sum(((count, kind)) => count * kind.weight) <= cargo.limits.weight
-      and loaded.sum(((count, kind)) => count * kind.bays) <= cargo.limits.bays
-  })
-
-  var fewest = List.filled(counts.size, cargo.pallets.size)
-  fewest[0] = 0
-  for set in 1..counts.size {
-    for truck in truckloads {
-      if every i in 0..kinds.size { counts[truck][i] <= counts[set][i] } {
-        fewest[set] = min(fewest[set], fewest[set - truck] + 1)
-      }
-    }
-  }
-
-  fewest[counts.size - 1]
-}
-
-test "the two plain solvers agree" (seed: u64) {
-  cargo = small_cargo(seed)
-  expect fewest_by_kinds(cargo) == fewest_trucks(cargo)
 }
 
 // A day that's cut from this many trucks, each of which is full by weight and by bays. So it needs
@@ -189,90 +127,6 @@ pub fn cut_cargo(seed: u64, trucks: Size) -> Cargo {
 
   rng.shuffle(edit pallets)
   Cargo { limits: Load { weight: 1000, bays: 7 }, pallets }
-}
-
-// An order for each pallet, or "" for none. Some days have a few large orders, and some many small.
-pub fn drawn_orders(seed: u64, cargo: Cargo) -> List<Text> {
-  var rng = random.new(~seed), orders = List<Text>()
-  customers = 1 + rng.below(1 + cargo.pallets.size / 2)
-  for _ in cargo.pallets {
-    orders.push(if rng.below(4) == 0 { "" } else { "№{rng.below(customers)}" })
-  }
-
-  orders
-}
-
-// An order, a part of one, or a pallet that's in no order.
-pub data PlainLot { order: Text, part: Int, parts: Int, pallets: List<Size> }
-
-// Takes one order at a time, and cuts it if it's too large. The result is by earliest rows.
-pub fn plain_lots(cargo: Cargo, orders: [Text]) -> List<PlainLot> {
-  var lots = List<PlainLot>()
-  for order, pallets in List<Size>.filled_by(orders.size, i => i).group_by(i => orders[i]) {
-    var parts = List<List<Size>>(), rest = pallets[..]
-    while not rest.is_empty() {
-      var size = if order == "" { 1 } else { rest.size }
-      while not fits(cargo, rest[..size]) { size -= 1 }
-      parts.push(copy rest[..size])
-      rest = rest[size..]
-    }
-
-    for index, part in parts {
-      lots.push(PlainLot { order, part: index + 1, parts: parts.size, pallets: part })
-    }
-  }
-
-  lots.sorted_by(lot => lot.pallets[0])
-}
-
-pub fn fits(cargo: Cargo, pallets: [Size]) -> Bool {
-  pallets.sum(i => cargo.pallets[i].weight) <= cargo.limits.weight
-    and pallets.sum(i => cargo.pallets[i].bays) <= cargo.limits.bays
-}
-
-// The day with each lot entered as one pallet.
-pub fn plain_merged(cargo: Cargo, orders: [Text]) -> Cargo {
-  pallets = plain_lots(cargo, orders).map(lot => Load {
-    weight: lot.pallets.sum(i => cargo.pallets[i].weight),
-    bays: lot.pallets.sum(i => cargo.pallets[i].bays),
-  })
-
-  Cargo { limits: cargo.limits, pallets }
-}
-
-pub fn names_of(texts: [Text]) -> Names {
-  var names = Names.with_room_for(0)
-  for text in texts { names.add(text) }
-  names
-}
-
-pub fn weight_of(cargo: Cargo, pallets: [Size]) -> Int { pallets.sum(i => cargo.pallets[i].weight) }
-
-// The rule for --even, step by step, with everything worked out afresh for each move.
-pub fn plain_even(cargo: Cargo, start: [List<Size>]) -> List<List<Size>> {
-  var trucks = start.map(truck => truck.sorted()).sorted()
-  loop {
-    // The trucks and their pallets are by earliest rows, and the sorts here keep that for ties.
-    weights = trucks.map(truck => weight_of(cargo, truck))
-    positions = List<Size>.filled_by(trucks.size, i => i)
-    lightest = positions.sorted_by(i => weights[i]).first() else return trucks
-    free_bays = cargo.limits.bays - trucks[lightest].sum(i => cargo.pallets[i].bays)
-    offers = positions.map(i => trucks[i].filter(pallet => {
-      load = cargo.pallets[pallet]
-      load.bays <= free_bays and load.weight < weights[i] - weights[lightest]
-    }))
-
-    givers = positions.filter(i => not offers[i].is_empty())
-    heaviest = givers.sorted_by(i => -weights[i]).first() else return trucks
-    moved = offers[heaviest].sorted_by(pallet => {
-      weight = cargo.pallets[pallet].weight
-      ((weights[heaviest] - weight) - (weights[lightest] + weight)).abs()
-    })[0]
-
-    trucks[heaviest].retain(pallet => pallet != moved)
-    trucks[lightest].push(moved)
-    trucks = trucks.map(truck => truck.sorted()).sorted()
-  }
 }
 
 // A day with two sizes of pallet that fits in `trucks`, though it wouldn't with one more light one.
@@ -326,4 +180,21 @@ pub fn nearly_equal_cargo(seed: u64, trucks: Size) -> Cargo {
   }
 
   Cargo { limits: Load { weight: weights.max() else panic("it has trucks"), bays: 66 }, pallets }
+}
+
+// An order for each pallet, or "" for none. Some days have a few large orders, and some many small.
+pub fn drawn_orders(seed: u64, cargo: Cargo) -> List<Text> {
+  var rng = random.new(~seed), orders = List<Text>()
+  customers = 1 + rng.below(1 + cargo.pallets.size / 2)
+  for _ in cargo.pallets {
+    orders.push(if rng.below(4) == 0 { "" } else { "№{rng.below(customers)}" })
+  }
+
+  orders
+}
+
+pub fn names_of(texts: [Text]) -> Names {
+  var names = Names.with_room_for(0)
+  for text in texts { names.add(text) }
+  names
 }

@@ -3,6 +3,7 @@ import random
 import sha256
 import ./branch { Choice }
 import ./cargo { Load }
+import ./plain
 import ./plan { Plan }
 import ./pricing
 import ./samples
@@ -18,7 +19,7 @@ fn best_below(cargo: Cargo, trucks: Size, prices: Prices? = none) -> Trucks? {
 test "it finds as few trucks as trying every placement does" (seed: u64) {
   for variation in 0..20 {
     cargo = samples.small_cargo(seed +% u64(variation))
-    fewest = samples.fewest_trucks(cargo)
+    fewest = plain.fewest_trucks(cargo)
 
     // The tighter the aim, the more is pruned.
     for aim in [cargo.pallets.size + 1, fewest + 1] {
@@ -35,7 +36,7 @@ test "prices never change which plan it finds" (seed: u64) {
   for variation in 0..20 {
     cargo = samples.small_cargo(seed +% u64(variation))
     prices = pricing.find(cargo, cargo.pallets.size + 1)
-    fewest = samples.fewest_trucks(cargo)
+    fewest = plain.fewest_trucks(cargo)
     for aim in [cargo.pallets.size + 1, fewest + 1, fewest] {
       expect best_below(cargo, aim, prices) == best_below(cargo, aim)
     }

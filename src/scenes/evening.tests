@@ -4,6 +4,7 @@ import server/scenarios {
 }
 import ../cargo { Cargo, Load }
 import ../main { with_tool }
+import ../plain
 import ../samples
 import ./helpers { csv_of, expect_plan, expect_whole_orders, last_line, printed_trucks, steps_in }
 
@@ -200,8 +201,8 @@ fn with_and_without_even(command: Str, cargo: Cargo) -> (CommandResult, CommandR
   expect steps_in(evened.stderr) == steps_in(usual.stderr)
   expect read_file_bytes("a") == read_file_bytes("b")
 
-  before = printed_trucks(usual).map(truck => samples.weight_of(cargo, truck)).sorted()
-  after = printed_trucks(evened).map(truck => samples.weight_of(cargo, truck))
+  before = printed_trucks(usual).map(truck => plain.weight_of(cargo, truck)).sorted()
+  after = printed_trucks(evened).map(truck => plain.weight_of(cargo, truck))
   expect after.size == before.size
   expect after.all(weight => before[0] <= weight <= before[before.size - 1])
   (evened, usual)
@@ -214,7 +215,7 @@ test "--even begins with the plan that would be printed, and changes nothing els
     write_file("day.csv", csv_of(cargo))
     for limit in ["--max-steps 0", ""] {
       (evened, usual) = with_and_without_even("day.csv {limit}", cargo)
-      expect printed_trucks(evened) == samples.plain_even(cargo, printed_trucks(usual))
+      expect printed_trucks(evened) == plain.even_out(cargo, printed_trucks(usual))
     }
   })
 }
@@ -227,7 +228,7 @@ test "with --together, --even moves each order or part as one pallet" (seed: u64
     )
 
     orders = samples.drawn_orders(seed, cargo)
-    lots = samples.plain_lots(cargo, orders)
+    lots = plain.lots_of(cargo, orders)
     write_file("day.csv", csv_of(cargo, orders))
     for limit in ["--max-steps 0", ""] {
       (evened, usual) = with_and_without_even("day.csv --together customer {limit}", cargo)
@@ -236,7 +237,7 @@ test "with --together, --even moves each order or part as one pallet" (seed: u64
         truck.filter_map(pallet => Size.of(try lots.find_where(lot => lot.pallets[0] == pallet)))
       })
 
-      expected = samples.plain_even(samples.plain_merged(cargo, orders), start)
+      expected = plain.even_out(plain.merged(cargo, orders), start)
       expect printed_trucks(evened).map(truck => truck.sorted())
         == expected.map(truck => truck.flat_map(lot => copy lots[lot].pallets).sorted())
     }

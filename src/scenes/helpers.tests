@@ -1,6 +1,7 @@
 // What the tests that run the real main have in common.
 import server/scenarios { CommandResult, run_command, write_file }
 import ../cargo { Cargo }
+import ../plain
 import ../samples
 
 // The first plan for these has six trucks of 100 kg. It takes a search to get them into five.
@@ -56,8 +57,8 @@ pub fn printed_trucks(result: CommandResult) -> List<List<Size>> {
 pub fn expect_whole_orders(result: CommandResult, cargo: Cargo, orders: [Text]) -> Int {
   trucks = printed_trucks(result)
   expect trucks.flatten().sorted() == List<Size>.filled_by(orders.size, i => i)
-  expect trucks.all(truck => samples.fits(cargo, truck))
-  for lot in samples.plain_lots(cargo, orders) {
+  expect trucks.all(truck => plain.fits(cargo, truck))
+  for lot in plain.lots_of(cargo, orders) {
     expect trucks.any(truck => lot.pallets.all(pallet => truck.has(pallet)))
   }
 

@@ -2,6 +2,7 @@
 import server/scenarios { read_file_bytes, run_command, write_file }
 import ../cargo { Cargo, Load }
 import ../main { with_tool }
+import ../plain
 import ../samples
 import ./helpers { csv_of, expect_plan, expect_whole_orders, last_line, refusal, steps_in }
 
@@ -232,7 +233,7 @@ test "every plan keeps the orders whole, and the last has as few trucks as can b
     result = run_command(command)
     expect result.exit_code == 0
     expect expect_whole_orders(result, cargo, orders)
-      == samples.fewest_trucks(samples.plain_merged(cargo, orders))
+      == plain.fewest_trucks(plain.merged(cargo, orders))
   })
 }
 
@@ -248,7 +249,7 @@ test "orders are planned in just the steps that they'd take as pallets" with sce
   with_tool(() => {
     (cargo, orders) = in_halves(each(samples.tight_cargo(), samples.hard_cargo()), "Crown")
     write_file("orders", csv_of(cargo, orders))
-    write_file("merged", csv_of(samples.plain_merged(cargo, orders)))
+    write_file("merged", csv_of(plain.merged(cargo, orders)))
     options = "-w {cargo.limits.weight} -b 26 -j 1 --stats {each("", "--max-steps 10")}"
     together = run_command("orders {options} --together customer --save a")
     merged = run_command("merged {options} --save b")
