@@ -2,8 +2,8 @@ import random
 
 const truck = Load { weight: 1000, bays: 4 }
 
-fn complaint(text: Str) -> Text {
-  _ = parse(text, truck) catch e { return "{e.line}: {e.message}" }
+fn complaint(text: Str, together: Str? = none) -> Text {
+  _ = parse(text, truck, together) catch e { return "{e.line}: {e.message}" }
   "accepted"
 }
 
@@ -221,23 +221,22 @@ test can_hold_orders {
   " BA\u{ad}YS " => false
 }
 
-fn order_complaint(text: Str) -> Text {
-  _ = parse(text, truck, " Who") catch e { return "{e.line}: {e.message}" }
-  "accepted"
-}
+test "the orders' column and its cells get their complaints after the others" {
+  (text, expected) = each(
+    ("pallet,weight,who,x,x\n", "accepted"),
+    ("\n\npallet,weight,whom\n", "3: no column is called \" Who\""),
+    ("pallet,weight\n\"a", "1: no column is called \" Who\""),
+    ("\npallet,who,weight,W HO\n", "2: two columns have the same name"),
+    ("pallet,who,who\n", "1: the first row must name the columns pallet and weight"),
+    ("pallet,weight,weight\n", "1: two columns have the same name"),
+    ("pallet,weight,who\na,5,\"x\ny\"", "2: the order's name has a control character"),
+    ("pallet,weight,who\na,5,x\u{202e}\na,5,x", "2: the order's name has a control character"),
+    ("who,pallet,weight\nx,a,5\nx\ty,a,5", "3: pallet a is listed twice"),
+    ("who,pallet,weight\nx\ty,a\tb,5", "2: the pallet's name has a control character"),
+    ("who,pallet,weight\nx\ty,a,1001", "2: pallet a doesn't fit in an empty truck"),
+  )
 
-test order_complaint {
-  "pallet,weight,who,x,x\n"                 => "accepted"
-  "\n\npallet,weight,whom\n"                => "3: no column is called \" Who\""
-  "pallet,weight\n\"a"                      => "1: no column is called \" Who\""
-  "\npallet,who,weight,W HO\n"              => "2: two columns have the same name"
-  "pallet,who,who\n"                        => "1: the first row must name the columns pallet and weight"
-  "pallet,weight,weight\n"                  => "1: two columns have the same name"
-  "pallet,weight,who\na,5,\"x\ny\""         => "2: the order's name has a control character"
-  "pallet,weight,who\na,5,x\u{202e}\na,5,x" => "2: the order's name has a control character"
-  "who,pallet,weight\nx,a,5\nx\ty,a,5"      => "3: pallet a is listed twice"
-  "who,pallet,weight\nx\ty,a\tb,5"          => "2: the pallet's name has a control character"
-  "who,pallet,weight\nx\ty,a,1001"          => "2: pallet a doesn't fit in an empty truck"
+  expect complaint(text, " Who") == expected
 }
 
 test "a misnamed bays column is reported first, even if it's the one for orders" {
