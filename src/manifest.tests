@@ -251,13 +251,13 @@ fn plain_rows(text: Str, limits: Load, together: Str?) -> (List<Text>, Cargo, Li
   written = copy reader.names
 
   // A heading such as " Bays" mustn't be ignored, or trucks would be overfilled.
-  reader.rename_columns(heading => heading.trim().lower_ascii())
+  reader.rename_columns(heading => plain_heading(heading))
   if not reader.names.has("pallet") or not reader.names.has("weight") {
     fail Mistake { line: 1, message: "the first row must name the columns pallet and weight" }
   }
 
   for column, name in reader.names {
-    if name.replace(" ", "").contains("bay") and not reader.names.has("bays") {
+    if name.contains("bay") and not reader.names.has("bays") {
       fail Mistake {
         line: 1,
         message: "no column is called bays, but one is called \"{written[column].trim()}\". "
@@ -266,7 +266,7 @@ fn plain_rows(text: Str, limits: Load, together: Str?) -> (List<Text>, Cargo, Li
     }
   }
 
-  if together is some(column) and not reader.names.has(column) {
+  if together is some(column) and not reader.names.has(plain_heading(column)) {
     fail Mistake { line: 1, message: "no column is called \"{column}\"" }
   }
 
@@ -292,10 +292,20 @@ fn plain_rows(text: Str, limits: Load, together: Str?) -> (List<Text>, Cargo, Li
     }
 
     pallets.push(pallet)
-    if together is some(column) { orders.push(plain_order(reader, column)) }
+    if together is some(column) { orders.push(plain_order(reader, plain_heading(column))) }
   }
 
   (names.keys(), Cargo { limits, pallets }, orders)
+}
+
+// Drops the spaces, and ignores case letter for letter. Turkish İ and ı match only themselves.
+fn plain_heading(heading: Str) -> Text {
+  var name = ""
+  for c in heading.trim().replace(" ", "").chars {
+    name.push_char(if c is 'İ' | 'ı' { c } else { unicode.lower_char(unicode.upper_char(c)) })
+  }
+
+  name
 }
 
 fn plain_name(reader: csv.Reader) -> Text {
@@ -330,11 +340,20 @@ fn plain_cell(reader: csv.Reader, column: Str) -> Text {
 }
 
 test "it gives the plain reader's pallets, or its complaint" (seed: u64) {
-  headings = ["pallet,weight,bays", " Weight,BAYS,pallet", "pallet,weight,note", "weight,x,y"]
+  (heading, together): (Str, Str?) = each(
+    ("note", none),
+    ("note", "note"),
+    ("KÄUFER", "Käufer"),
+    ("ΠΕΛΆΤΗΣ", "πελάτης"),
+    ("MÜŞTERİ", "müşteri"),
+    ("ALICI", "alıcı"),
+  )
+
+  with_orders = "pallet,weight,{heading}"
+  headings = ["pallet,weight,bays", " Weight,BAYS,pallet", with_orders[..], "weight,x,y"]
   bay_headings = ["pallet,weight, Bay(s) ", "b ay,pallet,weight", "bay,weight,x"]
   odd_cells = ["", " 2 ", "\"3\"", "+4", "0", "1001", "é\u{a0}", "\u{202e}", "a\tb", "\"", "1,1"]
   odd_quotes = ["\"", "\" ", "\"x\n\"", "\",\""]
-  together: Str? = each(none, "note")
   var rng = random.new(seed)
   for _ in 0..50 {
     var text: Text = if rng.below(5) == 0 {
