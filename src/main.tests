@@ -1,7 +1,7 @@
 // These tests run the real main on a simulated machine. Those in scenes/ do too, with a file for
 // each feature.
 import server/scenarios { CommandResult, run_command, start_command }
-import ./scenes/helpers { last_line, puzzle, refusal }
+import ./scenes/helpers { expect_plan, last_line, puzzle, refusal }
 
 const day =
   "pallet,weight,bays\nale,400,1\nstout,400,2\ncola,300,1\ntonic,300,1\nsoda,300,1\nwater,300,1\n"
@@ -50,6 +50,27 @@ test "a plan above the lower bound is optimal once the search is over" with scen
   })
 }
 
+test "a plan that a search shows to be optimal is printed in full" with scenarios {
+  with_tool(() => {
+    expected = """
+      Truck 1: 600 of 1000 kg, 2 of 4 bays
+         600 kg  2 bays  ale
+
+      Truck 2: 500 of 1000 kg, 3 of 4 bays
+         500 kg  3 bays  stout
+
+      Truck 3: 500 of 1000 kg, 2 of 4 bays
+         500 kg  2 bays  cola
+
+      3 pallets in 3 trucks. Optimal: every other branch was finished or ruled out.
+
+      """
+
+    list = "pallet,weight,bays\nale,600,2\ncola,500,2\nstout,500,3\n"
+    expect_plan(list, "--weight 1000 --bays 4", expected)
+  })
+}
+
 test "a day with no pallets needs no trucks" with scenarios {
   with_tool(() => {
     expect run_command("- -w 1 -b 1", input: "pallet,weight\n")
@@ -64,6 +85,14 @@ test "bad input is refused" with scenarios {
     expect run_command("x -w 1 -b 1") == refusal("\"x\": no such file or folder")
     expect run_command("- -w 1 -b 1", input: [0xff]) == refusal("the list of pallets isn't UTF-8")
     expect run_command(each("day -w 0 -b 4", "day -w 1000")).exit_code == 2
+  })
+}
+
+test "the first mistake in a list is the one that's reported" with scenarios {
+  with_tool(() => {
+    list = "pallet,weight\nale,400\ncola,300\n ale ,200\nsoda,heavy\n"
+    expect run_command("- --weight 1000 --bays 4", input: list)
+      == refusal("line 4: pallet ale is listed twice")
   })
 }
 

@@ -99,6 +99,12 @@ test "a pallet takes one bay if there's no column for bays" {
   expect parse("pallet,weight\na,5", truck).cargo.pallets == [Load { weight: 5, bays: 1 }]
 }
 
+test "a Total row is a pallet, a quantity is ignored, and 1,050 may fill a short row" {
+  manifest = parse("pallet,weight,qty\nale,400,4\ncola,1,050\nTotal,401,", truck)
+  expect listed(manifest.names) == ["ale", "cola", "Total"]
+  expect manifest.cargo.pallets.map(pallet => Int(pallet.weight)) == [400, 1, 401]
+}
+
 test complaint {
   "pallet,weight\n"                       => "accepted"
   ""                                      => "1: the first row must name the columns pallet and weight"

@@ -192,6 +192,32 @@ test "--even moves an order whole, where it would otherwise move ale alone" with
   })
 }
 
+test "--even moves a part of an order as it does an order" with scenarios {
+  with_tool(() => {
+    expected = """
+      Truck 1: 490 of 1000 kg, 4 of 6 bays
+        Order Anchor: 90 kg, 2 bays
+            50 kg  1 bay   tonic
+            40 kg  1 bay   stout
+        Order Crown (part 2 of 2): 300 kg, 1 bay
+           300 kg  1 bay   cola
+        No order: 100 kg, 1 bay
+           100 kg  1 bay   soda
+
+      Truck 2: 800 of 1000 kg, 2 of 6 bays
+        Order Crown (part 1 of 2): 800 kg, 2 bays
+           500 kg  1 bay   ale
+           300 kg  1 bay   porter
+
+      6 pallets in 2 trucks. Optimal: it meets the lower bound.
+
+      """
+
+    list = "pallet,weight,customer\nsoda,100,\nale,500,Crown\ntonic,50,Anchor\nporter,300,Crown\ncola,300,Crown\nstout,40,Anchor\n"
+    expect_plan(list, "--weight 1000 --bays 6 --together customer --even", expected)
+  })
+}
+
 // Runs the command with and without --even, and returns both results in that order.
 fn with_and_without_even(command: Str, cargo: Cargo) -> (CommandResult, CommandResult) {
   options = "-w {cargo.limits.weight} -b {cargo.limits.bays} -j 1 --stats"

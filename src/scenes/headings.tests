@@ -111,3 +111,11 @@ test "headings that only differ in case are the same, but accents count and ß i
       == refusal("line 1: {message}")
   })
 }
+
+test "a heading's Turkish İ matches only itself" with scenarios {
+  with_tool(() => {
+    list = "pallet,weight,MÜŞTERİ\nale,400,Crown\n"
+    expect run_command("- --weight 1000 --bays 4 --together müşteri", input: list)
+      == refusal("line 1: no column is called \"müşteri\"")
+  })
+}

@@ -189,6 +189,25 @@ test "orders' names are compared exactly, less the spaces around them" with scen
   })
 }
 
+test "orders' names that only look alike are two orders" with scenarios {
+  with_tool(() => {
+    expected = """
+      Truck 1: 900 of 1000 kg, 3 of 4 bays
+        Order Red Lion: 600 kg, 2 bays
+           400 kg  1 bay   ale
+           200 kg  1 bay   soda
+        Order Red\u{a0}Lion: 300 kg, 1 bay
+           300 kg  1 bay   cola
+
+      3 pallets in 1 truck. Optimal: it meets the lower bound.
+
+      """
+
+    list = "pallet,weight,customer\nale,400,Red Lion\ncola,300,Red\u{a0}Lion\nsoda,200,Red Lion\n"
+    expect_plan(list, "--weight 1000 --bays 4 --together customer", expected)
+  })
+}
+
 test "--together is refused if it's blank or names a pallet's own column, whatever the list holds"
     with scenarios {
   with_tool(() => {

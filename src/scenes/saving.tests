@@ -7,13 +7,62 @@ import ../crew
 import ../main { with_tool }
 import ../samples
 import ../save
-import ./helpers { csv_of, five_trucks, last_line, puzzle, refusal, steps_in }
+import ./helpers { csv_of, expect_plan, five_trucks, last_line, puzzle, refusal, steps_in }
 
 test "a search that's cut short prints its best plan, and doesn't call it optimal" with scenarios {
   with_tool(() => {
     result = run_command("puzzle -w 100 -b 26 {each("--max-steps 2", "--max-steps 0")}")
     expect result.exit_code == 3
     expect last_line(result) == "14 pallets in 6 trucks. Best so far: the lower bound is 5."
+  })
+}
+
+test "a stopped search is refused for other trucks, and finished for its own" with scenarios {
+  with_tool(() => {
+    stopped = """
+      Truck 1: 830 of 1000 kg, 2 of 4 bays
+         420 kg  1 bay   ale
+         410 kg  1 bay   stout
+
+      Truck 2: 900 of 1000 kg, 3 of 4 bays
+         320 kg  1 bay   cola
+         300 kg  1 bay   tonic
+         280 kg  1 bay   water
+
+      Truck 3: 270 of 1000 kg, 1 of 4 bays
+         270 kg  1 bay   soda
+
+      6 pallets in 3 trucks. Best so far: the lower bound is 2.
+
+      """
+
+    finished = """
+      Truck 1: 1000 of 1000 kg, 3 of 4 bays
+         420 kg  1 bay   ale
+         300 kg  1 bay   tonic
+         280 kg  1 bay   water
+
+      Truck 2: 1000 of 1000 kg, 3 of 4 bays
+         410 kg  1 bay   stout
+         320 kg  1 bay   cola
+         270 kg  1 bay   soda
+
+      6 pallets in 2 trucks. Optimal: it meets the lower bound.
+
+      """
+
+    list = "pallet,weight\nsoda,270\nale,420\ntonic,300\nstout,410\ncola,320\nwater,280\n"
+    write_file("day.csv", list)
+    options = "--bays 4 --save day.save"
+    first = run_command("day.csv --weight 1000 {options} --threads 1 --max-steps 0")
+    expect first.exit_code == 3 and first.stdout == stopped
+    expect first.stderr.contains("the search is saved in day.save")
+
+    other = run_command("day.csv --weight 1001 {options}")
+    expect other.exit_code == 2 and other.stdout == ""
+    expect other.stderr.contains("day.save was saved for other pallets or trucks")
+
+    expect_plan(list, "--weight 1000 {options} --threads 3", finished)
   })
 }
 
