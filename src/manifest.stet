@@ -27,9 +27,11 @@ pub fn Manifest.unpack(self, take found: Plan) -> Plan {
   if @lots is some(lots) { lots.unpack(found) } else { found }
 }
 
+// Why a list is refused. Every complaint about a list has this shape.
 pub data Mistake { line: Int, message: Text }
 
 const pallet_columns = ["pallet", "weight", "bays"]
+const wrong_cell_count = "a row has a different number of cells than the header"
 
 // The first row names the columns: `pallet`, `weight` and, unless every pallet takes one bay,
 // `bays`. Other columns are ignored, unless there's no `bays` and one has "bay" in its heading.
@@ -41,15 +43,16 @@ pub fn parse(text: Str, limits: Load, together: Str? = none) -> Manifest fails M
   // Orders are never ignored if they were asked for.
   claim if succeeds { (result.lots is none) == (together is none) }
 
+  // Looking each name up in a set is slow, and a good list doesn't need it. So the first reading
+  // does without. If that fails, its mistake is dropped, since a repeated name may have come before
+  // it.
   _ = {
     manifest = read_rows(text, limits, together, none)
     if not manifest.names.may_have_repeats() { return manifest }
   } catch _ {}
 
   // Something seems wrong. Looking each name up as it comes finds whichever mistake is the first.
-  read_rows(text, limits, together, Set<Text>()) catch csv.ParseError(error) {
-    fail Mistake { line: error.line, message: "{error.kind.message()}" }
-  }
+  read_rows(text, limits, together, Set<Text>())
 }
 
 pub fn can_hold_orders(column: Str) -> Bool {
@@ -109,16 +112,14 @@ fn read_columns(edit reader: csv.Reader, together: Str?) -> Columns {
     every heading in reader.row { not column_name(heading).contains("bay") }
   }
 
-  headings = if reader.next() { reader.row.map(column_name) } else { [] }
-  if pallet_columns.any(name => headings.count(heading => heading == name) > 1) {
-    fail csv.ParseError { line: reader.line, kind: :duplicate_column }
-  }
-
-  (some(name), some(weight)) = (headings.find("pallet"), headings.find("weight"))
+  headings = if advance(edit reader) { reader.row.map(column_name) } else { [] }
+  found_name = find_column(reader, headings, "pallet")
+  found_weight = find_column(reader, headings, "weight")
+  bays = find_column(reader, headings, "bays")
+  (some(name), some(weight)) = (found_name, found_weight)
     else fail mistake(reader, "the first row must name the columns pallet and weight")
 
   // If that column holds the bays, giving each pallet one would overfill the trucks.
-  bays = headings.find("bays")
   if bays is none and headings.find_where(heading => heading.contains("bay")) is some(column) {
     fail mistake(
       reader,
@@ -127,36 +128,43 @@ fn read_columns(edit reader: csv.Reader, together: Str?) -> Columns {
     )
   }
 
-  order = together.map(column => find_column(reader, headings, column))
+  order = together.map(column => {
+    find_column(reader, headings, column_name(column))
+      else fail mistake(reader, "no column is called \"{column}\"")
+  })
+
   Columns { count: headings.size, name, weight, bays, order }
 }
 
-fn find_column(reader: csv.Reader, headings: [Text], column: Str) -> Size {
-  name = column_name(column)
+// A column that matters can't be repeated, though any other can.
+fn find_column(reader: csv.Reader, headings: [Text], name: Str) -> Size? {
   if headings.count(heading => heading == name) > 1 {
-    fail csv.ParseError { line: reader.line, kind: :duplicate_column }
+    fail mistake(reader, "two columns have the same name")
   }
 
-  headings.find(name) else fail mistake(reader, "no column is called \"{column}\"")
+  headings.find(name)
+}
+
+// Moves to the next row, or returns false if there's none. This is the only call that reads the
+// CSV, so it's where that library's errors become Mistakes.
+fn advance(edit reader: csv.Reader) -> Bool {
+  reader.next() catch csv.ParseError { line, kind } {
+    if kind is :too_many_cells { fail Mistake { line, message: wrong_cell_count } }
+    fail Mistake { line, message: "{kind.message()}" }
+  }
 }
 
 // A row with a cell too many or too few may have its numbers under the wrong headings, and so may
 // one that quotes have made out of several.
 fn next_row(edit reader: csv.Reader, cells: Size) -> Bool {
   reader.max_cells = cells
-  has_row = reader.next() catch csv.ParseError { kind: :too_many_cells, line } {
-    fail csv.ParseError { line, kind: :wrong_cell_count }
-  }
-
-  if has_row and reader.row.size != cells {
-    fail csv.ParseError { line: reader.line, kind: :wrong_cell_count }
-  }
-
-  if has_row and reader.row.any(joins_rows) {
+  if not advance(edit reader) { return false }
+  if reader.row.size != cells { fail mistake(reader, wrong_cell_count) }
+  if reader.row.any(joins_rows) {
     fail mistake(reader, "a quote joins rows. If it's a ditto mark, write out what it stands for")
   }
 
-  has_row
+  true
 }
 
 // A ditto mark opens a quoted cell, which runs on to the next one. Such a cell begins with whatever
