@@ -86,7 +86,7 @@ fn run(options: Options) -> u8 {
       and last read_manifest returned input
       and identical(input, listed)
       and last crew.prepare(prepared_for, _) returned prepared
-      and prepared_for == listed.to_search()
+      and prepared_for == listed.cargo_to_search()
       and if crew.solve called {
         last crew.solve returned reached and printed == reached.0
       } else {
@@ -103,7 +103,7 @@ fn run(options: Options) -> u8 {
   claim before say(_, _) {
     last write_saved(_, saved_for, saved) returned _
       and last print_plan(listed, printed, _) returned _
-      and saved_for == listed.to_search()
+      and saved_for == listed.cargo_to_search()
       and saved == printed
   }
 
@@ -111,7 +111,7 @@ fn run(options: Options) -> u8 {
   claim if succeeds and result == 0 { last print_plan returned judged and judged.is_optimal() }
 
   today = read_manifest(options)
-  cargo = today.to_search()
+  cargo = today.cargo_to_search()
   file = save_file(options, cargo)
   saved = read_saved(file, cargo)
   is_resumed = saved is not none
@@ -244,7 +244,7 @@ fn print_plan(day: Manifest, progress: Progress, is_evened: Bool) -> Verdict {
   // It prints the search's best plan, once that has passed the check, and the verdict on it.
   // Evening has no say in the verdict.
   claim if succeeds {
-    Plan.checked(day.to_search(), progress.best) is some(best)
+    Plan.checked(day.cargo_to_search(), progress.best) is some(best)
       and result == verdict.judge(best, progress.open)
       and io.printed() == report.listing(
         day.unpack(if is_evened { even.even_out(best) } else { best }),
@@ -254,7 +254,7 @@ fn print_plan(day: Manifest, progress: Progress, is_evened: Bool) -> Verdict {
       )
   }
 
-  best = best_plan(day.to_search(), progress)
+  best = best_plan(day.cargo_to_search(), progress)
   judged = verdict.judge(best, progress.open)
 
   // It's evened before it's unpacked, so that an order or a part only moves whole.

@@ -11,17 +11,17 @@ pub data Manifest { names: Names, cargo: Cargo, lots: Lots? }
   where names.size() == cargo.pallets.size, if lots is some(sorted) { sorted.cargo == cargo }
 
 // What the search takes for its pallets.
-pub fn Manifest.to_search(self) -> read Cargo {
+pub fn Manifest.cargo_to_search(self) -> read Cargo {
   if @lots is some(lots) { lots.merged } else { @cargo }
 }
 
 // Turns the search's plan into one for the pallets that were listed.
 pub fn Manifest.unpack(self, take found: Plan) -> Plan {
-  proved require found.cargo == @to_search()
+  proved require found.cargo == @cargo_to_search()
   claim result.cargo == @cargo and result.trucks.size == (old found).trucks.size
   claim is_permutation(
     weights_of(@cargo, result.trucks),
-    weights_of(@to_search(), (old found).trucks),
+    weights_of(@cargo_to_search(), (old found).trucks),
   )
 
   if @lots is some(lots) { lots.unpack(found) } else { found }
@@ -78,7 +78,8 @@ fn read_rows(text: Str, limits: Load, together: Str?, take seen: Set<Text>?) -> 
       names.added.all_distinct(name => name) and every name in names.added { earlier.has(name) }
     }
 
-    name = read_name(reader, columns.name)
+    name = read_name(reader, columns.name, "pallet")
+    if name.is_empty() { fail mistake(reader, "the pallet has no name") }
     if edit seen is some(earlier) and not earlier.add(name) {
       fail mistake(reader, "pallet {name} is listed twice")
     }
@@ -95,7 +96,7 @@ fn read_rows(text: Str, limits: Load, together: Str?, take seen: Set<Text>?) -> 
     }
 
     pallets.push(pallet)
-    if columns.order is some(column) { orders.add(read_order(reader, column)) }
+    if columns.order is some(column) { orders.add(read_name(reader, column, "order")) }
   }
 
   cargo = Cargo { limits, pallets }
@@ -200,27 +201,14 @@ fn on_one_line(text: Str) -> Text {
   line
 }
 
-fn read_name(reader: csv.Reader, column: Size) -> Str {
+// Reads the name of a pallet or an order, which may be blank. `owner` says which, for a complaint.
+fn read_name(reader: csv.Reader, column: Size, owner: Str) -> Str {
   name = cell(reader, column)
-  if name.is_empty() { fail mistake(reader, "the pallet has no name") }
-  if has_control(name) {
-    fail mistake(reader, "the pallet's name has a control character")
+  if name.chars.any(c => c.is_unsafe_to_print() or c is '\n' | '\t') {
+    fail mistake(reader, "the {owner}'s name has a control character")
   }
 
   name
-}
-
-fn read_order(reader: csv.Reader, column: Size) -> Str {
-  name = cell(reader, column)
-  if has_control(name) {
-    fail mistake(reader, "the order's name has a control character")
-  }
-
-  name
-}
-
-fn has_control(name: Str) -> Bool {
-  name.chars.any(c => c.is_unsafe_to_print() or c is '\n' | '\t')
 }
 
 fn read_amount(reader: csv.Reader, column: Size, heading: Str) -> Amount {

@@ -1,4 +1,5 @@
-// The pallets' names, end to end in one text.
+// A name for each pallet, end to end in one text. A manifest keeps the pallets' own names in one of
+// these, and its lots keep the names of the pallets' orders in another.
 import fnv
 import sorted/numbers
 
