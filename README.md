@@ -146,7 +146,7 @@ grows with the square of their number. `--time-limit` doesn't cover it.
   search, its help and the saved file take each lot for one pallet, and the plan is unpacked to print it.
 - **Evening** (src/even.stet) comes after the search and the save, and before the lots are unpacked.
 
-A day of more than 20 pallets gets some help before the search begins (`prepare` in src/crew.stet),
+A day of more than 20 pallets gets some help before the search begins (`prepare` in src/help.stet),
 and that usually leaves nothing to search.
 - **Swaps** (src/repack.stet) deal the pallets evenly to fewer trucks, and trade them until no truck
   is overweight.

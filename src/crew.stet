@@ -7,14 +7,9 @@ import ./branch { Branch, Choice }
 import ./cargo { Cargo }
 import ./exchange { Exchange, Progress, Tally }
 import ./handoff
-import ./jigsaw
-import ./plan { Plan, Trucks }
 import ./prices { Prices, are_for }
-import ./pricing
-import ./repack
 import ./search { Search }
 import ./tree as model { has_branch, is_route, keeps_better_plans, keeping_goes_on }
-import ./verdict
 
 // How many requests an idle thread makes before it sleeps on its lifelines.
 const requests_before_sleep = 2
@@ -38,73 +33,6 @@ pub fn first_progress(cargo: Cargo) -> Progress {
   claim result.open is [open] and open.route.choices().size == 0
 
   Progress { best: search.first_plan(cargo), open: [branch.whole_tree()] }
-}
-
-// The search settles a day with no more pallets than this at once, and needs no help.
-const few_pallets = 20
-
-// What the threads begin with.
-pub data Start { progress: Progress, needs_search: Bool, prices: Prices? = none }
-
-// Looks for a better plan, and for prices that rule out a better one still, which settles most
-// days. The cheapest ways come first.
-pub fn prepare(cargo: Cargo, take progress: Progress) -> Start {
-  // It leaves the open branches as they are, unless there really is no better plan.
-  claim every other: Plan {
-    if other.cargo == cargo and result.progress.open != (old progress).open {
-      result.progress.best.size <= other.trucks.size
-    }
-  }
-
-  claim result.progress.open == (old progress).open or result.progress.open.is_empty()
-
-  // A resumed search's plan gets no worse.
-  claim result.progress.best.size <= (old progress).best.size
-
-  // There's a search, and so a file, just if the plan can't be called optimal yet.
-  claim every best: Plan {
-    if best.cargo == cargo and best.trucks == result.progress.best {
-      result.needs_search == not verdict.judge(best, result.progress.open).is_optimal()
-    }
-  }
-
-  claim are_for(result.prices, cargo)
-
-  lower_bound = bound.lower_bound(cargo)
-  is_open = not progress.open.is_empty() and progress.best.size > lower_bound
-  if not is_open or cargo.pallets.size <= few_pallets {
-    return Start { progress, needs_search: is_open }
-  }
-
-  if repack.try_quickly(cargo, lower_bound) is some(trucks) and trucks.size <= lower_bound {
-    return settled(trucks)
-  }
-
-  if is_short_search(cargo, progress.best.size) { return Start { progress, needs_search: true } }
-
-  prices = pricing.find(cargo, progress.best.size)
-  fewest = max(lower_bound, prices?.fewest_trucks() else 0)
-  var best = repack.try_thoroughly(cargo, take progress.best, fewest)
-
-  // With a whole truck's worth to spare, there would be far too many pieces.
-  if best.size > fewest and prices is some(found) and found.fewest_trucks() == fewest {
-    if jigsaw.pack(found, fewest) is some(trucks) and trucks.size <= fewest { best = trucks }
-  }
-
-  best = repack.try_stubbornly(cargo, best, fewest)
-  if best.size <= fewest { return settled(best) }
-  Start { progress: Progress { best, open: take progress.open }, needs_search: true, prices }
-}
-
-fn settled(take best: Trucks) -> Start {
-  Start { progress: Progress { best, open: [] }, needs_search: false }
-}
-
-// Whether the search would be over sooner than it could be helped.
-fn is_short_search(cargo: Cargo, trucks: Size) -> Bool {
-  var tree = Search.new(cargo)
-  tree.aim_below(trucks)
-  not tree.run(10_000)
 }
 
 // Carries on from `start` until a plan meets the lower bound or no branch is left. It stops

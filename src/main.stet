@@ -12,6 +12,7 @@ import ./cargo { Amount, Cargo, Load }
 import ./crew
 import ./even
 import ./exchange { Progress, Tally }
+import ./help
 import ./manifest { Manifest }
 import ./plan { Plan }
 import ./prices
@@ -67,7 +68,7 @@ fn run(options: Options) -> u8 {
   claim before io.remove(_, _) { last print_plan returned judged and judged.is_optimal() }
 
   // It begins with all that was saved, or else with the whole tree.
-  claim before crew.prepare(day, begun) {
+  claim before help.prepare(day, begun) {
     last read_saved(_, read_for) returned earlier
       and read_for == day
       and begun == (earlier else crew.first_progress(day))
@@ -75,7 +76,7 @@ fn run(options: Options) -> u8 {
 
   // The search carries on from there.
   claim before crew.solve(day, begun, _, _) {
-    last crew.prepare(prepared_for, _) returned prepared
+    last help.prepare(prepared_for, _) returned prepared
       and prepared_for == day
       and begun == prepared.progress
   }
@@ -85,7 +86,7 @@ fn run(options: Options) -> u8 {
     is_evened == options.even
       and last read_manifest returned input
       and identical(input, listed)
-      and last crew.prepare(prepared_for, _) returned prepared
+      and last help.prepare(prepared_for, _) returned prepared
       and prepared_for == listed.cargo_to_search()
       and if crew.solve called {
         last crew.solve returned reached and printed == reached.0
@@ -115,7 +116,7 @@ fn run(options: Options) -> u8 {
   file = save_file(options, cargo)
   saved = read_saved(file, cargo)
   is_resumed = saved is not none
-  start = crew.prepare(cargo, saved else crew.first_progress(cargo))
+  start = help.prepare(cargo, saved else crew.first_progress(cargo))
 
   // Often the first plan is optimal, and there's nothing to search or to save.
   uses_file = is_resumed or start.needs_search
@@ -205,7 +206,7 @@ fn write_saved(file: SaveFile, cargo: Cargo, progress: Progress) {
 fn search_and_save(
   file: SaveFile,
   cargo: Cargo,
-  start: crew.Start,
+  start: help.Start,
   options: Options,
 ) -> (Progress, Failure?) {
   proved require prices.are_for(start.prices, cargo)
@@ -227,7 +228,7 @@ fn search_and_save(
   (progress, save_failure)
 }
 
-fn search(cargo: Cargo, start: crew.Start, options: Options) -> (Progress, Tally) {
+fn search(cargo: Cargo, start: help.Start, options: Options) -> (Progress, Tally) {
   proved require prices.are_for(start.prices, cargo)
 
   threads = options.threads else cores.count()
