@@ -5,17 +5,30 @@ die() {
   exit 1
 }
 
+# with_random SEED PROGRAM NAME=VALUE...
+# Runs an awk program with those variables. It may call draw() for a large random number, or
+# between(low, high), and gets the same numbers on any machine.
+with_random() {
+  random_seed=$1
+  awk_program=$2
+  shift 2
+  awk -v state="$random_seed" $(for setting; do echo "-v $setting"; done) '
+    function draw() { return state = state * 16807 % 2147483647 }
+    function between(from, to) { return from + draw() % (to - from + 1) }
+  '"$awk_program"
+}
+
 # make_pallets SEED COUNT LIGHTEST HEAVIEST MOST_BAYS
-# Prints the same list on any machine. The weights are for each bay.
+# The weights are for each bay.
 make_pallets() {
-  awk -v x="$1" -v count="$2" -v low="$3" -v high="$4" -v most_bays="$5" 'BEGIN {
+  with_random "$1" 'BEGIN {
     print "pallet,weight,bays"
     for (i = 0; i < count; i++) {
-      x = (x * 16807) % 2147483647
+      x = draw()
       bays = 1 + int(x / 65536) % most_bays
       print "p" i "," bays * (low + x % (high - low + 1)) "," bays
     }
-  }'
+  }' count="$2" low="$3" high="$4" most_bays="$5"
 }
 
 # expect_exit CODE COMMAND...

@@ -4,23 +4,21 @@
 set -eu
 . "$(dirname "$0")/helpers.sh"
 
-x=${SEED:-1}
+seed=${SEED:-1}
 
 # make_day FEWEST MOST LIGHTEST HEAVIEST ONE_IN
 # Draws a number of pallets and their weights for each bay. If ONE_IN isn't 0, one pallet in that
 # many takes two bays.
 make_day() {
-  x=$((x * 48271 % 2147483647))
-  awk -v x="$x" -v fewest="$1" -v most="$2" -v low="$3" -v high="$4" -v one_in="$5" '
-    function draw(from, to) { x = (x * 16807) % 2147483647; return from + x % (to - from + 1) }
-    BEGIN {
-      print "pallet,weight,bays"
-      count = draw(fewest, most)
-      for (i = 0; i < count; i++) {
-        bays = one_in > 0 && draw(1, one_in) == 1 ? 2 : 1
-        print "p" i "," bays * draw(low, high) "," bays
-      }
-    }' > pallets
+  seed=$((seed * 48271 % 2147483647))
+  with_random $seed 'BEGIN {
+    print "pallet,weight,bays"
+    count = between(fewest, most)
+    for (i = 0; i < count; i++) {
+      bays = one_in > 0 && between(1, one_in) == 1 ? 2 : 1
+      print "p" i "," bays * between(low, high) "," bays
+    }
+  }' fewest="$1" most="$2" low="$3" high="$4" one_in="$5" > pallets
 }
 
 total=0

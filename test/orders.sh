@@ -7,10 +7,10 @@ set -eu
 # add_orders CUSTOMERS
 # Gives nine pallets in ten a customer.
 add_orders() {
-  awk -v x=7 -v customers="$1" 'NR == 1 { print $0 ",customer"; next } {
-    x = (x * 16807) % 2147483647
+  with_random 7 'NR == 1 { print $0 ",customer"; next } {
+    x = draw()
     print $0 "," (x % 10 == 0 ? "" : "c" int(x / 10) % customers)
-  }'
+  }' customers="$1"
 }
 
 # merge WEIGHT BAYS

@@ -6,9 +6,12 @@ set -eu
 # make_orders SEED
 # 100 customers, each with 1 to 3 pallets of 400 to 1,140 kg.
 make_orders() {
-  awk -v x="$1" 'function r(n) { x = x * 16807 % 2147483647; return x % n }
-    BEGIN { print "pallet,weight,bays,customer"
-      for (k = 1; k <= 100; k++) for (n = 1 + r(3); n; n--) print "p" ++i "," 400 + r(741) ",1,c" k }'
+  with_random "$1" 'BEGIN {
+    print "pallet,weight,bays,customer"
+    for (customer = 1; customer <= 100; customer++) {
+      for (left = between(1, 3); left; left--) print "p" ++i "," between(400, 1140) ",1,c" customer
+    }
+  }'
 }
 
 # The help may miss a plan, so a few of these days may stay open, but at most one in fifty.
