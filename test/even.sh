@@ -24,16 +24,18 @@ check_evened() {
   ' usual out
 }
 
-# compare WEIGHT BAYS
-# Sets `added` to the milliseconds that the option adds.
-compare() {
+# compare_with_usual WEIGHT BAYS
+# Plans the day without --even and with it, and sets `added` to the milliseconds that it adds.
+compare_with_usual() {
   options="--weight $1 --bays $2 --threads 1 --max-steps 0"
-  verdict=0
   began=$(date +%s%N)
-  "$PROGRAM" pallets $options --save as-usual > usual 2> err || verdict=$?
-  between=$(date +%s%N)
+  expect_either_verdict "$PROGRAM" pallets $options --save as-usual
+  took=$(($(date +%s%N) - began))
+  mv out usual
+
+  began=$(date +%s%N)
   expect_exit $verdict "$PROGRAM" pallets $options --save as-evened --even
-  added=$((($(date +%s%N) - 2 * between + began) / 1000000))
+  added=$((($(date +%s%N) - began - took) / 1000000))
   echo "$added ms more: $(tail -n 1 out)"
   check_plan pallets "$1" "$2"
   check_evened "$2"
@@ -41,8 +43,8 @@ compare() {
   rm -f as-usual as-evened
 }
 
-compare_quickly() {
-  compare "$1" "$2"
+compare_with_usual_quickly() {
+  compare_with_usual "$1" "$2"
   [ $added -lt 1000 ] || die "--even took a second or more on 10,000 pallets"
 }
 
@@ -50,12 +52,12 @@ compare_quickly() {
 add_pallets() { seq "$2" | sed "s/.*/$1&,$3,$4/" >> pallets; }
 
 make_pallets 1 10000 400 1140 2 > pallets
-compare_quickly 20000 26
-compare_quickly 2500 26
+compare_with_usual_quickly 20000 26
+compare_with_usual_quickly 2500 26
 
 # Half of these have to move from one truck to the other.
 make_pallets 1 10000 100 100 1 > pallets
-compare_quickly 999900 10000
+compare_with_usual_quickly 999900 10000
 
 # Thousands of pallets move here, past heavier trucks whose own are too heavy or too wide to.
 make_pallets 1 5000 1 5 1 > pallets
@@ -63,8 +65,8 @@ add_pallets half 1000 510 600
 add_pallets whole 1000 990 1
 add_pallets heavy 1500 700 500
 add_pallets wide 1500 290 500
-compare_quickly 1000 1000
+compare_with_usual_quickly 1000 1000
 
 make_pallets 2 100000 400 1140 2 > pallets
-compare 20000 26
-compare 2500 26
+compare_with_usual 20000 26
+compare_with_usual 2500 26

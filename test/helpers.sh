@@ -41,6 +41,15 @@ expect_exit() {
   [ "$code" = "$expected" ] || die "$*: expected exit code $expected, but got $code: $(cat err)"
 }
 
+# expect_either_verdict COMMAND...
+# Like expect_exit, for a run that may end either way. It sets `verdict` to the exit code, which is 0
+# for an optimal plan and 3 for the best so far.
+expect_either_verdict() {
+  verdict=0
+  "$@" > out 2> err || verdict=$?
+  [ $verdict = 0 ] || [ $verdict = 3 ] || die "$*: expected a plan, but got exit code $verdict: $(cat err)"
+}
+
 expect_ending() {
   tail -n 1 out | grep -qF -- "$1" || die "expected '$1', but got: $(tail -n 1 out)"
 }

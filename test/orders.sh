@@ -41,12 +41,11 @@ check_orders() {
     }' lots out
 }
 
-# compare WEIGHT BAYS
-compare() {
+# compare_with_merged WEIGHT BAYS
+compare_with_merged() {
   merge "$1" "$2"
   options="--weight $1 --bays $2 --threads 1 --max-steps 100000"
-  verdict=0
-  "$PROGRAM" merged $options --save as-pallets > out 2> err || verdict=$?
+  expect_either_verdict "$PROGRAM" merged $options --save as-pallets
   ending=$(tail -n 1 out | cut -d ' ' -f 2-)
   expect_exit $verdict "$PROGRAM" pallets $options --together customer --save as-orders
   expect_ending "$ending"
@@ -62,11 +61,11 @@ compare() {
 
 for seed in 1 2 3 4 5 6; do
   make_pallets $seed 600 700 1200 1 | add_orders $((seed * 40)) > pallets
-  compare 5500 8
+  compare_with_merged 5500 8
 done
 
 make_pallets 2 100000 400 1140 2 | add_orders 10000 > pallets
-compare 20000 26
+compare_with_merged 20000 26
 
 # This search is stopped, and then resumed.
 make_pallets 3 10000 400 1140 2 | add_orders 8000 > pallets

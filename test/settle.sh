@@ -17,15 +17,10 @@ make_orders() {
 # The help may miss a plan, so a few of these days may stay open, but at most one in fifty.
 open=0
 for seed in $(seq 300); do
-  make_orders "$seed" > pallets
-  code=0
-  "$PROGRAM" pallets -w 3500 -b 6 --together customer -j 1 --max-steps 1000000 > out 2> err || code=$?
-  case $code in
-    0) ;;
-    3) open=$((open + 1)) ;;
-    *) die "seed $seed: exit code $code: $(cat err)" ;;
-  esac
-  check_plan pallets 3500 6
+  make_orders "$seed" > "day$seed"
+  expect_either_verdict "$PROGRAM" "day$seed" -w 3500 -b 6 --together customer -j 1 --max-steps 1000000
+  [ $verdict = 0 ] || open=$((open + 1))
+  check_plan "day$seed" 3500 6
 done
 [ $open -le 6 ] || die "$open of 300 days of orders stayed open"
 rm -f truckload-*.save
