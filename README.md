@@ -1,9 +1,35 @@
 # truckload
 
-Fits a day's pallets into as few trucks as possible, within each truck's weight and bay limits. It's
-a depth-first branch-and-bound search on all cores. Build it with `stet build -o truckload`.
+truckload fits a day's pallets into as few trucks as possible, and prints what goes on each truck.
 
-    $ printf 'pallet,weight,bays\nale,400,1\nstout,400,2\ncola,300,1\ntonic,300,1\nsoda,300,1\nwater,300,1\n' > day.csv
+You tell it how much weight a truck can carry and how many bays it has. A bay is a position on the
+truck's floor. Most pallets take one bay, and a large one may take several. All the trucks are alike,
+and the plan uses as many as it needs.
+
+## Writing the list
+List the pallets in a CSV file, in UTF-8. The first row has the headings, in any order and any case,
+and each row after it is one pallet, which has to fit in an empty truck. Other columns, such as notes,
+are ignored.
+
+| Heading | What goes under it |
+|-|-|
+| `pallet` | The pallet's name, which no other pallet may have. |
+| `weight` | Its weight in whole kilograms. |
+| `bays` | How many bays it takes. If you leave this column out, each pallet takes one. |
+
+## Planning a day
+Build the program once, with `stet build -o truckload`. Then write a list and plan it, here for trucks
+that carry 1,000 kg in 4 bays:
+
+    $ cat > day.csv <<END
+    pallet,weight,bays
+    ale,400,1
+    stout,400,2
+    cola,300,1
+    tonic,300,1
+    soda,300,1
+    water,300,1
+    END
     $ ./truckload day.csv --weight 1000 --bays 4
     Truck 1: 1000 of 1000 kg, 4 of 4 bays
        400 kg  2 bays  stout
@@ -17,249 +43,185 @@ a depth-first branch-and-bound search on all cores. Build it with `stet build -o
 
     6 pallets in 2 trucks. Optimal: it meets the lower bound.
 
-Weights are whole kilograms. `-` reads standard input, and `--help` lists the options.
-
-If there's a `bays` column, all other columns but `pallet`, `weight` and any that `--together` names
-are ignored. If there's none, each pallet takes one bay, but the list is refused if any heading has
-the letters `bay` in a row, ignoring case, spaces and invisible characters. So `Bays needed` is
-refused, and so are `Loading bay` and `eBay ref`. Rename the column to `bays`, or to something without
-`bay` in it. The rule goes no further than those letters: a heading such as `positions` is ignored,
-and each pallet then takes one bay, whatever that column says.
-
-Two ditto marks (`"`) in a column would make one quoted cell of all that's between them, and hide a
-pallet. So the list is refused if a quoted cell below the headings has a line break in it, and begins
-with a comma or a line break, spaces aside. That goes for every column, ignored or not. Write out what
-the mark stands for. Other quoted cells may run over several lines. **The rule goes no further than
-that:** a mark with more text after it, as in `" again`, can still join rows unnoticed, and so can one
-among the headings. A real note that begins with a line break is refused too.
-
-Most days are settled in a few milliseconds, even this hard one, whose tree has 160 million steps:
-
-    $ awk 'BEGIN { x = 4; print "pallet,weight"; for (i = 0; i < 130; i++) { x = x * 16807 % 2147483647; print "p" i "," 200 + x % 501 } }' > hard.csv
-    $ ./truckload hard.csv --weight 1000 --bays 26
-
-Some days take far too long to settle. Ctrl-C, SIGTERM, SIGHUP, `--time-limit` or `--max-steps`
-stops the search, prints the best plan so far, and saves it with the open branches. Run the same
-command to carry on, with any number of `--threads`. With each weight a thousand times as large, the
-hard day is too large to price (see below), and takes a few runs:
-
-    $ sed '2,$s/$/000/' hard.csv > harder.csv
-    $ ./truckload harder.csv --weight 1000000 --bays 26 --time-limit 300ms --stats
-
-**Give these kinds of ordinary day a time limit,** such as `--time-limit 30s`, since they can still stay
-at "Best so far" for minutes or more. The rates are from drawn days, after ten million steps.
-- Two sizes of pallet, or a few: about one day in twenty. The plan then nearly always has the fewest
-  trucks, but the search can't show it.
-- Nearly equal pallets on large trucks: about one in twenty-five, and likewise.
-- Orders with `--together`: about one in a hundred for 100 small orders, and one in twenty for a mix of
-  days with up to 250 orders of any size. These may have a truck too many, and now and then several.
-  Days of light pallets, where the orders fill the bays, can stay open too.
-- Any of those with thousands of pallets or orders, far more often, and days of thousands of pallets with
-  only two or three to a truck. The largest may have many trucks to spare.
-
-A time limit doesn't cut the first plan short, and a thread finishes its replay or its batch of steps
-before it stops. So on tens of thousands of pallets of different sizes, stopping can be slow, and a
-short time limit may get no further than the run before it.
+"Optimal" means that no plan has fewer trucks. The lower bound is a number of trucks that the pallets
+are sure to need. Most days take a few milliseconds, even with 10,000 pallets, but some need a very
+long search. If you stop one, the last line says "Best so far", and a better plan may exist.
 
 The exit code is 0 for an optimal plan, 3 for the best so far, 2 for bad input, and 1 if something
 couldn't be written. After a signal, the program ends by that signal.
 
-## Keeping orders together
-`--together COLUMN` names the column that says whose order a pallet is in, and each order then rides
-on one truck, which it may share.
+## Options
+`--weight` and `--bays` are required. To read the list from standard input, give `-` as its name.
 
-    $ printf 'pallet,weight,bays,customer\nale,500,1,Crown\nsoda,200,1,\nporter,500,2,Crown\ncola,300,1,Crown\ntonic,100,1,Anchor\nstout,400,1,Anchor\n' > orders.csv
-    $ ./truckload orders.csv --weight 1000 --bays 4 --together customer
-    Truck 1: 1000 of 1000 kg, 3 of 4 bays
-      Order Crown (part 1 of 2): 1000 kg, 3 bays
-         500 kg  1 bay   ale
-         500 kg  2 bays  porter
+| Option | What it does |
+|-|-|
+| `-w`, `--weight KG` | Sets the most that a truck can carry. |
+| `-b`, `--bays N` | Sets how many bays a truck has. |
+| `--together COLUMN` | Keeps each order on one truck. |
+| `--even` | Evens out the trucks' weights. |
+| `-t`, `--time-limit TIME` | Stops the search after a time such as `30s` or `5m`. |
+| `--max-steps N` | Stops the search after about N steps. |
+| `--save PATH` | Keeps an unfinished search there, and not in the working folder. |
+| `-j`, `--threads N` | Searches on 1 to 256 threads, and not on one for each core. |
+| `--stats` | Reports how the threads shared the work, on standard error. |
 
-    Truck 2: 1000 of 1000 kg, 4 of 4 bays
-      Order Crown (part 2 of 2): 300 kg, 1 bay
-         300 kg  1 bay   cola
-      Order Anchor: 500 kg, 2 bays
-         100 kg  1 bay   tonic
-         400 kg  1 bay   stout
-      No order: 200 kg, 1 bay
-         200 kg  1 bay   soda
+### Stopping and carrying on
+Ctrl-C, SIGTERM, SIGHUP, `--time-limit` or `--max-steps` stops the search, prints the best plan so far,
+and saves the search in a file. Run the same command to carry on, with any number of threads.
 
-    6 pallets in 2 trucks. Optimal: it meets the lower bound.
-
-COLUMN is matched as the other headings are, ignoring case in every alphabet, letter for letter. So
-`käufer` finds `KÄUFER`, but accents count, and `ß` isn't `SS`. Rows with the same text in that column
-are one order, wherever they stand. The text is compared exactly, less the spaces around it, so `Crown`
-and `crown` are two orders. A pallet whose cell is blank may go anywhere.
+### Keeping orders together
+`--together customer` says that the column `customer` tells whose order each pallet is in. Rows with
+the same text there are one order, wherever they stand. Each order rides on one truck, which it may
+share, and its pallets are printed under its name. A pallet whose cell is blank may go anywhere.
 
 An order that doesn't fit in an empty truck is cut into parts, in the list's order. A part takes
 pallets until the next would break either limit, and each part then rides as an order does. **Another
 cut might save a truck, and moving rows changes the cut.** The lower bound and "Optimal" only speak of
 plans that keep every order and each of these parts whole.
 
-## Evening out the weights
-`--even` takes the plan that would have been printed, optimal or best so far, and repeats this move:
+### Evening out the weights
+`--even` takes the plan that would have been printed, and repeats this move:
 
 1. Find the lightest truck. It can take a pallet from another truck if it has the bays free, and the
    pallet weighs less than the difference between the two trucks.
 2. Find the heaviest truck that has such a pallet. If none has, stop.
-3. Of that truck's such pallets, move the one that leaves the two trucks closest in weight.
+3. Of those pallets on that truck, move the one that leaves the two trucks closest in weight.
 
-A tie between pallets goes to the earliest row, and one between trucks to the truck that's carrying
-the earliest row at that moment. Trucks are then numbered by their earliest rows, and pallets are
-printed in the list's order. Without the option, these two trucks would weigh 1,000 and 250 kg:
+With `--together`, an order or a part only moves whole. The search and its file are the same with or
+without `--even`, and "Optimal" only speaks of the number of trucks.
 
-    $ printf 'pallet,weight\ncola,100\nale,500\ntonic,200\nstout,300\nsoda,150\n' > uneven.csv
-    $ ./truckload uneven.csv --weight 1000 --bays 4 --even
-    Truck 1: 550 of 1000 kg, 3 of 4 bays
-       100 kg  1 bay   cola
-       300 kg  1 bay   stout
-       150 kg  1 bay   soda
+**Pallets are never swapped, and a more even plan may exist.** Evening stops as soon as the lightest
+truck can take nothing, such as when its bays are full, whatever room the others have.
 
-    Truck 2: 700 of 1000 kg, 2 of 4 bays
-       500 kg  1 bay   ale
-       200 kg  1 bay   tonic
+## Limits
+### In the list
+- Weights, bays and limits are whole numbers from 1 to 1,000,000,000.
+- **Every row is one pallet.** A `Total` row is a pallet, and a quantity column is ignored. In a row
+  that's a cell short, `1,050` is read as 1 kg.
+- **The column for bays has to be called `bays`.** A heading such as `positions` is ignored, and each
+  pallet then takes one bay. As a safeguard, a list with no `bays` column is refused if any heading has
+  `bay` in it, as `Bays needed`, `Loading bay` and `eBay ref` do. Rename that column.
+- **Write out ditto marks (`"`),** since two in a column would join rows and hide a pallet. The list is
+  refused if any quoted cell below the headings has a line break in it, and begins with a comma or a
+  line break, spaces aside, even if it's a real note. Other quoted cells may run over several lines. A
+  mark with more text after it, as in `" again`, can still join rows unnoticed, and so can one among
+  the headings.
+- Headings ignore spaces, invisible characters and case, in every alphabet. So `käufer` finds `KÄUFER`,
+  but accents count, `ß` isn't `SS`, and Turkish `İ` and `ı` match only themselves.
+- Names are compared exactly, less the spaces around them. So `Crown` and `crown` are two orders, and
+  so are names that only look alike, such as when one has a no-break space.
 
-    5 pallets in 2 trucks. Optimal: it meets the lower bound.
+### In time
+**Give these kinds of ordinary day a time limit,** such as `--time-limit 30s`, since they can go on
+for minutes or more. The rates say how many random days were still open after ten million steps.
 
-**Pallets are never swapped, and a more even plan may exist.** It also stops as soon as the lightest
-truck can take nothing, such as when its bays are full, whatever room the others have. "Optimal" only
-speaks of the number of trucks. The search is the same with or without the option, and so is its file.
+| Kind of day | Still open | The best plan so far |
+|-|-|-|
+| Two sizes of pallet, or a few | 1 in 20 | It nearly always has the fewest trucks. |
+| Nearly equal pallets on large trucks | 1 in 25 | It nearly always has the fewest trucks. |
+| 100 small orders | 1 in 100 | It may have a truck too many, or now and then several. |
+| Up to 250 orders of any size | 1 in 20 | It may have a truck too many, or now and then several. |
+| Any of those with thousands of pallets or orders | Far more | It may have many trucks to spare. |
 
-With `--together`, an order or a part only moves whole. It counts as one pallet, with its total weight
-and bays and its earliest row, and pallets are still listed under their orders.
+Days can also stay open if orders of light pallets fill the bays, or if there are thousands of pallets
+with only two or three to a truck. So did 3 in 10,000 days of 60 to 80 pallets, after 200 million steps.
+The search can be far slower on thousands of pallets that differ widely in bays.
 
-On 10,000 pallets the option adds a few milliseconds, and under 0.1 s on the worst days that were tried.
-On a usual day of a million it adds under half a second. But if trucks hold thousands of pallets each, or
-thousands of trucks have only pallets that are too wide to move, 100,000 can take 5 s, and the time
-grows with the square of their number. `--time-limit` doesn't cover it.
+A time limit only covers the search, and not reading the list or making and improving the first plan.
+Each thread also finishes what it's doing before it stops. So on tens of thousands of pallets of
+different sizes, stopping can be slow, and a short time limit may get no further than the run before it.
+
+A time limit doesn't cover `--even` either, which adds under 0.1 s on 10,000 pallets. If trucks hold
+thousands of pallets each, or thousands of trucks have only pallets that are too wide to move, 100,000
+can take 5 s, and the time grows with the square of their number.
+
+### In saving
+- A day that needs a search gets no plan if its file can't be written. `--save` can put that elsewhere.
+- Nothing is saved while the search runs. So SIGQUIT, SIGKILL, a second Ctrl-C or a power loss loses
+  that run's work, and so does having too few open files for the threads. The file from the run's
+  start is still good.
 
 ## How it works
-- **The search** (src/search.stet, src/dock.stet) fills one truck at a time, and each choice loads a
-  pallet or passes it over. A branch is dropped if it must waste too much room to beat the best
-  plan, or if it closes a truck that could take another pallet or a larger one.
-- **Sharing** (src/crew.stet, src/exchange.stet). An idle thread asks a random busy one for work.
-  After two refusals it sleeps, with standing requests to its lifelines: the threads 1, 2, 4 and so
-  on places after it.
-- **A handoff** (src/handoff.stet) is the path to the donor's shallowest unexplored choice, packed
-  into at most 16 bytes, and 4 or so as a rule. The receiver replays it from the root.
-- **Orders** (src/lots.stet). With `--together`, each order, part and other pallet is a *lot*. The
-  search, its help and the saved file take each lot for one pallet, and the plan is unpacked to print it.
-- **Evening** (src/even.stet) comes after the search and the save, and before the lots are unpacked.
+Each file in src/ begins by saying what it does. The tests that run the whole command are in
+src/main.tests and src/scenes/, and the scripts in test/ run the built program on large days.
 
-A day of more than 20 pallets gets some help before the search begins (`prepare` in src/help.stet),
-and that usually leaves nothing to search.
-- **Swaps** (src/repack.stet) deal the pallets evenly to fewer trucks, and trade them until no truck
-  is overweight.
-- **Prices** (src/pricing.stet, src/prices.stet) give each weight a worth, such that no truckload is
-  worth more than a truck. A branch that leaves too much worth unused is dropped, and that's often
-  the whole tree. Only days with up to a few hundred different weights, and trucks of up to
-  100,000 kg, are priced.
-- **The jigsaw** (src/jigsaw.stet) is for days of up to 128 pallets with almost no room to spare. It
-  lists the truckloads that waste little enough, and pieces them together.
-- **Stubborn swaps** (src/repack.stet) come last, on a day that's still open. They take away one truck
-  at a time, and trade random handfuls of pallets, such as three light ones for a heavy one. On up to
-  10,000 pallets, they give up within about half a second.
+1. src/manifest.stet reads the list. With `--together`, src/lots.stet makes each order, part or other
+   pallet a *lot*, which the later steps take for one pallet.
+2. src/help.stet tries to settle the day without a search. *Swaps* and a *jigsaw* look for a better
+   plan, and *prices* try to show that there's none. Only days with up to a few hundred different
+   weights, on trucks of up to 100,000 kg, are priced.
+3. src/search.stet searches depth first, and drops any branch that can't beat the best plan. The
+   threads in src/crew.stet share it. An idle one asks a busy one for an unexplored choice, and replays
+   the path to it, which is called a *handoff*. The *exchange* holds the best plan and the branches
+   that no thread has.
+4. src/even.stet evens the plan if that was asked for, and src/report.stet prints it.
 
-A distributor's usual day of up to 600 pallets takes under 2 ms and 2.5 MB, most of it to start the
-program, and one of 10,000 takes 5 ms and 3.3 MB. test/month.sh times a month of them. Of days with
-60 to 80 pallets, about one in a hundred needs the jigsaw and 10 to 100 ms, and 3 in 10,000 were
-still open after 200 million steps. A thread takes 30 to 40 million steps a second on such days, and
-can be far slower on thousands of pallets that differ widely in bays.
+Prices settle this hard day at once. With each weight a thousand times as large, it can't be priced,
+and its search of 160 million steps takes a few runs:
 
-## How sure it is
-The claims stand beside the code. src/tree.stet is the plain model of the search tree that they
-speak of, and src/proofs/ has the longer reasons. Everything here goes by the list and the options as
-they were read. A *route* is a path in that tree, and the *exchange* holds what the threads share: the
-best plan, and the branches that no thread has.
+    $ awk 'BEGIN { x = 4; print "pallet,weight"; for (i = 0; i < 130; i++) { x = x * 16807 % 2147483647; print "p" i "," 200 + x % 501 } }' > hard.csv
+    $ ./truckload hard.csv --weight 1000 --bays 26
+    $ sed '2,$s/$/000/' hard.csv > harder.csv
+    $ ./truckload harder.csv --weight 1000000 --bays 26 --time-limit 300ms --stats
 
-**Checked on every run**
-- Each pallet is on exactly one truck, and no truck is over either limit. If a plan fails this check,
-  the program stops without printing it. The check is proved to accept just the plans that keep both
-  rules.
+## What is proved, and what is only tested
+`stet prove` checks the claims, and `stet test --scripts` runs the tests. The claims stand beside the
+code, src/tree.stet is their model of the search tree, and src/proofs/ has the longer reasons. All that
+follows goes by the list and the options as they were read. With `--together`, a plan means one that
+keeps the orders and parts whole.
+
+### Checked on every run
+- Each pallet is on exactly one truck, and no truck is over either limit. A plan that fails this check
+  isn't printed. The check is proved to accept just the plans that keep both rules.
 - Prices are only used if no truckload is worth more than a truck.
-- A saved search is only resumed if its checksum matches, its plan passes the check, and the tree
-  has each of its branches.
-- A thread has one branch at a time, and the open branches are only collected once no thread has
-  one.
+- A saved search is only resumed if its checksum matches, its plan passes the check, and its branches
+  are in the search tree.
+- A thread has one branch at a time, and the open branches are only collected once no thread has one.
 
-**Proved, of reading the headings**
-- If no column is found for bays and some heading has `bay` in it, the list is refused. Ignoring a
-  heading's case, spaces and invisible characters is only tested.
+### Proved
+- **The list.** No two pallets have the same name. If no column is found for bays and some heading has
+  `bay` in it, the list is refused.
+- **The verdict.** A plan is called optimal exactly when it meets the lower bound or the search reports
+  no open branch. No plan has fewer trucks than the lower bound, or than the prices ask for. Once the
+  options are accepted, the exit code is only 0 after a plan has been printed and called optimal.
+- **The search.** Its tree has a plan as good as any, and it never drops a branch with a better plan than
+  the best that it knows. The help never makes a plan worse, and leaves every open branch to the search
+  unless no plan has fewer trucks than its own.
+- **Sharing.** A busy thread only gives away its shallowest unexplored choice, and keeps the rest. A
+  handoff is at most 16 bytes, and leads to just that choice. A thread loses no plan in its branch that
+  beats the exchange's best, and the parts that it gives away or hands back don't overlap. The exchange
+  never loses or repeats a branch, or trades its best plan for a worse one.
+- **Saving.** A run begins with the whole tree, or with what's in the saved file. A file that's as it was
+  written reads back with the same plan and branches, if they pass the checks above. The program only
+  says that the search is saved if the latest save worked, and had the best plan and all the open
+  branches. It only removes the file after printing a plan and calling it optimal.
+- **Printing.** The text is the checked plan, to the byte. That's the plan that the search or the help
+  ended with, evened only if `--even` was given.
+- **`--together`.** Orders are cut just as described, and no printed plan splits a part, or an order that
+  fits in one truck. Planning by lots misses no plan that keeps those whole.
+- **`--even`.** It never changes the number of trucks or the verdict, and never makes the heaviest truck
+  heavier or the lightest lighter.
 
-**Proved, of `--together`**
-- No printed plan splits an order that fits in one truck, or a part of one that doesn't.
-- Orders are cut just as the rule above says, and the search is given each lot's exact weight and bays.
-- Planning by lots misses no plan that keeps the orders and parts whole, and the printed plan has as many
-  trucks as the search's. With this option, "plan" below means one that keeps them whole.
-
-**Proved, of `--even`**, with or without `--together`
-- It never changes the number of trucks, and the verdict is the one on the plan before it was evened.
-- It never makes the heaviest truck heavier, or the lightest lighter.
-- Given two trucks' totals, it can find the pallet that fits and leaves them closest in weight. That it
-  then moves that pallet, or evens anything at all, is only tested.
-
-**Proved, of calling a plan optimal**
-- No plan can use fewer trucks than the lower bound, or than the prices ask for.
-- The search tree has a plan as good as any, though it leaves out most ways to load the trucks.
-- A search never drops a branch that has a better plan than the best it knows, whether by weight, by
-  bays or by prices. Its prices are always those of its own pallets and trucks.
-- The help before the search only settles a day if no plan has fewer trucks than its own. Otherwise it
-  leaves every open branch for the search. It never makes a plan worse.
-- A plan is called optimal exactly when it meets the lower bound or the search reports no open branch,
-  and the last line says which. Once the options are accepted, the exit code is only 0 after such a
-  plan has been printed.
-- "Optimal: it meets the lower bound" is always true. After a search, "Optimal: every other branch was
-  finished or ruled out" is only proved in pieces: see "Where the proofs stop".
-
-**Proved, of sharing the work**
-- A donor only ever gives away its shallowest unexplored choice, and keeps all the rest.
-- No handoff is longer than 16 bytes, and any route that fits in those can be packed into one. The
-  thread that replays a handoff takes over just the choice that was given.
-- A thread loses no plan in its branch that beats the exchange's best. When it's done, each such plan
-  is in a part that it gave away or handed back. Those parts don't overlap, and have nothing from
-  outside the branch.
-- The exchange never loses or repeats a branch, and reports as open just those that no thread has
-  taken. It never trades its best plan for a worse one.
-
-**Proved, of saving and printing**
-- A run begins with the whole tree, or with what's in the saved file. It prints the plan that the
-  search ended with, or the one from before the search if none was needed. Only `--even` evens it.
-- If the file is as it was written, a saved search reads back with the same plan and open branches,
-  so long as the plan keeps the rules and the branches are in the tree.
-- It only says that the search is saved if the latest save worked, and had the plan that it printed
-  and all the open branches. It only removes the file after a plan has been printed and judged
-  optimal.
-- The printed text is the checked plan, to the byte: each pallet once, under its truck, with its
-  name, weight and bays. No two pallets have the same name.
-
-**Where the proofs stop**
-- Each thread's turn and each call to the exchange is proved by itself. No one proof adds them up, even
-  for one thread, so it isn't proved that a whole search misses no better plan. That's tested: however
-  a search is shared, interrupted and resumed, it has to take the steps that one thread would, both in
-  simulated orders and with real threads and signals.
-- They don't say that a run ends, that it never panics, or that a thread which asks for work gets
+### Where the proofs stop
+- **It isn't proved that a whole search misses no better plan,** as "Optimal: every other branch was
+  finished or ruled out" says. Each thread's turn and each call to the exchange is proved by itself, and
+  no proof adds them up, even for one thread. Tests show that a shared, stopped and resumed search takes
+  the steps that one thread would, both in simulation and with real threads and signals.
+- The proofs don't say that a run ends, that it never panics, or that a thread which asks for work gets
   any.
-- They're about one version of the program. That an older file's routes still lead to the same
-  places is tested, on two files from the first version and on every route of three small days. If
-  that has to change, raise `tree_version` in src/save.stet.
+- They're about one version of the program. That an older version's file still leads to the same
+  branches is tested. If that has to change, raise `tree_version` in src/save.stet.
 
-**Only tested**
-- That the plans which the search, the swaps and the jigsaw propose pass the check. The number of
-  trucks is compared with a solver that tries every placement, on up to 11 pallets, with one that
-  tries every truckload, on 21 to 30 pallets of a few kinds, and with days that were cut from full
-  trucks.
-- That the swaps and the jigsaw find plans, that the prices are good ones, and that the lower bound
-  is as high as trying each of its formulas makes it. Fixed sets of days with two sizes of pallet, or
-  nearly equal ones, have to get as few trucks as a plain method does, and test/settle.sh has to settle
-  98 in 100 days of orders.
-- Reading the options and the CSV: that the limits are those that were typed, that every row is read
-  and the right columns are found, and that each name stays with its own row's weight, bays and order.
-  So are the complaints, their order, that a list which meets the ditto rule is refused, and that good
-  lists aren't.
-- With `--together`, that a plan passes the check once it's unpacked, the sequence of the trucks and of
-  what's on them, that each pallet is under its own order's heading, and the parts' numbers.
-- With `--even`, that the moves are just those of the rule, ties included, and stop when it says, that
-  the plan then passes the check, and the sequence in which it's printed. It's compared with a plain
-  version of the rule. That the exit code and the saved file are as without the option is tested too.
-- That a signal or a limit stops the search, and that it's then saved, however slow the disk is.
-- That a damaged file or another day's is refused, and that a save survives kills and power losses.
+### Only tested
+- The options and the list are read as they were typed, and good lists are accepted. That includes
+  matching the headings, the rule for ditto marks, and the complaints and their sequence.
+- The plans that the program comes up with pass the check, also once they're evened or their lots are
+  unpacked. Their trucks are counted against plain solvers on up to 30 pallets, and on larger days that
+  were made to fit.
+- The swaps and the jigsaw find plans, the prices are good ones, and the lower bound is as high as its
+  formulas allow. At least 98 in 100 sample days of orders are settled.
+- Trucks and pallets are printed in the right sequence, under the right orders and part numbers.
+- `--even` makes just the moves described, and leaves the exit code and the saved file alone. It isn't
+  proved to move anything at all.
+- A signal or a limit stops the search, which is then saved, however slow the disk is. A save survives
+  kills and power losses, and a damaged file or another day's is refused.
