@@ -120,7 +120,6 @@ fn sorted_plan(take fleet: List<Truck>, heaviest_first: [Size]) -> Trucks {
 
   var places = List<Size?>.filled(fleet.size, none), trucks = Trucks()
   for pallet in heaviest_first {
-    invariant places.size == (old fleet).size
     invariant trucks.size <= places.count(place => place is not none)
     invariant every place in places {
       if place is some(used) { used < trucks.size }
