@@ -148,7 +148,7 @@ fn find_column(reader: csv.Reader, headings: [Text], name: Str) -> Size? {
 
 // Moves to the next row, or returns false if there's none. This is the only call that reads the
 // CSV, so it's where that library's errors become Mistakes.
-fn advance(edit reader: csv.Reader) -> Bool {
+inline fn advance(edit reader: csv.Reader) -> Bool {
   reader.next() catch csv.ParseError { line, kind } {
     if kind is :too_many_cells { fail Mistake { line, message: wrong_cell_count } }
     fail Mistake { line, message: "{kind.message()}" }
@@ -202,7 +202,7 @@ fn on_one_line(text: Str) -> Text {
 }
 
 // Reads the name of a pallet or an order, which may be blank. `owner` says which, for a complaint.
-fn read_name(reader: csv.Reader, column: Size, owner: Str) -> Str {
+inline fn read_name(reader: csv.Reader, column: Size, owner: Str) -> Str {
   name = cell(reader, column)
   if name.chars.any(c => c.is_unsafe_to_print() or c is '\n' | '\t') {
     fail mistake(reader, "the {owner}'s name has a control character")
